@@ -1,0 +1,165 @@
+// The exact solution for two uniform regions that touch at one point, known as the Riemann problem.
+// The pattern keeps its shape as it grows, so a place in it is given as a speed: the distance from
+// the partition divided by the time.
+//
+// Powers are written with expm1 and log1p, which stay accurate for a gamma that is close to 1.
+import ./gas { Gas, State }
+
+// The shock or rarefaction that runs into one region.
+pub data Front {
+  ahead: State,  // the undisturbed gas
+  behind: State,
+  head: F64,  // the speed of the edge that touches the undisturbed gas
+  tail: F64,  // the speed of the other edge, which for a shock is the same
+}
+
+// Between the two fronts is a contact, or a vacuum if the regions move apart too fast to fill it.
+pub data Solution { gas: Gas, left: Front, right: Front }
+
+// The gas between the fronts. Its two velocities differ only across a vacuum.
+data Middle { pressure: F64, left_velocity: F64, right_velocity: F64 }
+
+pub fn Front.is_shock(self) -> Bool { @behind.pressure > @ahead.pressure }
+
+fn Front.mirrored(self) -> Front {
+  Front { ahead: @ahead.mirrored(), behind: @behind.mirrored(), head: -@head, tail: -@tail }
+}
+
+pub fn solve(gas: Gas, left: State, right: State) -> Solution {
+  middle = find_middle(gas, left, right)
+  Solution {
+    gas,
+    left: left_front(gas, left, middle.pressure, middle.left_velocity),
+    right: left_front(gas, right.mirrored(), middle.pressure, -middle.right_velocity).mirrored(),
+  }
+}
+
+pub fn Solution.has_vacuum(self) -> Bool { @left.behind.velocity < @right.behind.velocity }
+
+pub fn Solution.state_at(self, speed: F64) -> State {
+  if speed <= @left.behind.velocity { return left_state_at(@gas, @left, speed) }
+  if speed < @right.behind.velocity {
+    return State { density: 0.0, velocity: speed, pressure: 0.0 }
+  }
+
+  left_state_at(@gas, @right.mirrored(), -speed).mirrored()
+}
+
+fn find_middle(gas: Gas, left: State, right: State) -> Middle {
+  parting = right.velocity - left.velocity
+  var pressure = min(left.pressure, right.pressure)
+  var on_left = slowing(gas, left, pressure), on_right = slowing(gas, right, pressure)
+  if on_left.amount + on_right.amount + parting > 0.0 {
+    return middle_of_two_rarefactions(gas, left, right)
+  }
+
+  // The mismatch in velocity rises with pressure and is concave, so from below the answer Newton's
+  // method climbs to it without passing it.
+  loop {
+    rise = -(on_left.amount + on_right.amount + parting) / (on_left.slope + on_right.slope)
+    if not (rise > 1e-14 * pressure) { break }
+    pressure += rise
+    on_left = slowing(gas, left, pressure)
+    on_right = slowing(gas, right, pressure)
+  }
+
+  velocity = 0.5 * (left.velocity + right.velocity) + 0.5 * (on_right.amount - on_left.amount)
+  Middle { pressure, left_velocity: velocity, right_velocity: velocity }
+}
+
+// How much a front slows the gas that it passes, and the derivative of that by the pressure behind.
+data Slowing { amount: F64, slope: F64 }
+
+fn slowing(gas: Gas, ahead: State, pressure: F64) -> Slowing {
+  gamma = gas.gamma
+  if pressure >= ahead.pressure {
+    weighted = (gamma + 1.0) * pressure + (gamma - 1.0) * ahead.pressure
+    mass_flow = (0.5 * weighted).sqrt() * ahead.density.sqrt()
+    jump = pressure - ahead.pressure
+    slope = (1.0 - 0.5 * (gamma + 1.0) * jump / weighted) / mass_flow
+    return Slowing { amount: jump / mass_flow, slope }
+  }
+
+  sound = gas.sound_speed(ahead)
+  change = sound_change(gas, pressure / ahead.pressure)
+  Slowing {
+    amount: 2.0 * sound / (gamma - 1.0) * change,
+    slope: sound * (1.0 + change) / (gamma * pressure),
+  }
+}
+
+// Returns the relative change in the speed of sound, when pressure changes smoothly by this ratio.
+fn sound_change(gas: Gas, pressure_ratio: F64) -> F64 {
+  ((gas.gamma - 1.0) / (2.0 * gas.gamma) * pressure_ratio.ln()).expm1()
+}
+
+// This is the inverse of sound_change. Gas that has lost all of its sound speed has no pressure.
+fn pressure_ratio(gas: Gas, change: F64) -> F64 {
+  if change <= -1.0 { return 0.0 }
+  (2.0 * gas.gamma / (gas.gamma - 1.0) * change.log1p()).exp()
+}
+
+// With no shock, the answer has a closed form.
+fn middle_of_two_rarefactions(gas: Gas, left: State, right: State) -> Middle {
+  reach = 2.0 / (gas.gamma - 1.0)
+  left_sound = gas.sound_speed(left)
+  right_sound = gas.sound_speed(right)
+  left_limit = left.velocity + reach * left_sound
+  right_limit = right.velocity - reach * right_sound
+  if left_limit <= right_limit {
+    return Middle { pressure: 0.0, left_velocity: left_limit, right_velocity: right_limit }
+  }
+
+  on_left = left_sound_change(gas, left, right)
+  on_right = left_sound_change(gas, right.mirrored(), left.mirrored())
+  velocity = 0.5 * (left.velocity + right.velocity)
+    + 0.5 * reach * (right_sound * on_right - left_sound * on_left)
+
+  // The side that starts at the lower pressure changes less, and so loses fewer digits.
+  (start, change) = if left.pressure <= right.pressure {
+    (left, on_left)
+  } else {
+    (right, on_right)
+  }
+
+  pressure = start.pressure * pressure_ratio(gas, change)
+  Middle { pressure, left_velocity: velocity, right_velocity: velocity }
+}
+
+// Returns the relative change in the speed of sound across the left one of two rarefactions.
+fn left_sound_change(gas: Gas, left: State, right: State) -> F64 {
+  offset = sound_change(gas, left.pressure / right.pressure)
+  right_sound = gas.sound_speed(right)
+  pull = 0.5 * (gas.gamma - 1.0) * (right.velocity - left.velocity) + right_sound * offset
+  -pull / (gas.sound_speed(left) + right_sound * (1.0 + offset))
+}
+
+// Returns the front that runs left into `ahead`, and leaves this pressure and velocity behind it.
+fn left_front(gas: Gas, ahead: State, pressure: F64, velocity: F64) -> Front {
+  gamma = gas.gamma
+  if pressure > ahead.pressure {
+    weighted = (gamma + 1.0) * pressure + (gamma - 1.0) * ahead.pressure
+    compression = weighted / ((gamma - 1.0) * pressure + (gamma + 1.0) * ahead.pressure)
+    speed = ahead.velocity - (0.5 * weighted / ahead.density).sqrt()
+    behind = State { density: ahead.density * compression, velocity, pressure }
+    return Front { ahead, behind, head: speed, tail: speed }
+  }
+
+  head = ahead.velocity - gas.sound_speed(ahead)
+  density = ahead.density * (pressure / ahead.pressure).pow(1.0 / gamma)
+  tail = head + 0.5 * (gamma + 1.0) * (velocity - ahead.velocity)
+  Front { ahead, behind: State { density, velocity, pressure }, head, tail }
+}
+
+fn left_state_at(gas: Gas, front: Front, speed: F64) -> State {
+  if speed <= front.head { return front.ahead }
+  if speed >= front.tail { return front.behind }
+
+  gain = 2.0 / (gas.gamma + 1.0) * (speed - front.head)
+  ratio = pressure_ratio(gas, -0.5 * (gas.gamma - 1.0) * gain / gas.sound_speed(front.ahead))
+  State {
+    density: front.ahead.density * ratio.pow(1.0 / gas.gamma),
+    velocity: front.ahead.velocity + gain,
+    pressure: front.ahead.pressure * ratio,
+  }
+}

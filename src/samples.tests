@@ -1,0 +1,42 @@
+// Values and comparisons that the other tests share.
+import ./gas { Conserved, Gas, State }
+
+pub const air = Gas { gamma: 1.4 }
+
+pub fn state(density: F64, velocity: F64, pressure: F64) -> State {
+  State { density, velocity, pressure }
+}
+
+// Allows an error of `tolerance` times the expected value, or times 1 if that is smaller.
+pub fn is_close(found: F64, expected: F64, tolerance: F64) -> Bool {
+  found.is_near(expected, tolerance * max(expected.abs(), 1.0))
+}
+
+pub fn is_close_state(found: State, expected: State, tolerance: F64) -> Bool {
+  is_close(found.density, expected.density, tolerance)
+    and is_close(found.velocity, expected.velocity, tolerance)
+    and is_close(found.pressure, expected.pressure, tolerance)
+}
+
+pub fn is_close_amount(found: Conserved, expected: Conserved, tolerance: F64) -> Bool {
+  is_close(found.mass, expected.mass, tolerance)
+    and is_close(found.momentum, expected.momentum, tolerance)
+    and is_close(found.energy, expected.energy, tolerance)
+}
+
+pub type Notch = Int where -8 <= it <= 8
+
+// A generated state. Density and pressure each span a factor of 65,536, and two of these can part
+// fast enough to leave a vacuum.
+pub data AnyState { density: Notch, velocity: Notch, pressure: Notch }
+
+pub fn AnyState.state(self) -> State {
+  state(F64(@density).exp2(), 0.75 * F64(@velocity), F64(@pressure).exp2())
+}
+
+pub table AnyGas | gas: Gas {
+  diatomic       | Gas { gamma: 1.4 }
+  monatomic      | Gas { gamma: 5.0 / 3.0 }
+  heavy          | Gas { gamma: 1.05 }
+  stiff          | Gas { gamma: 3.0 }
+}
