@@ -3,6 +3,15 @@ import ./gas { Conserved, Gas, State }
 
 pub const air = Gas { gamma: 1.4 }
 
+// Sod's shock tube, to which a test can add lines.
+pub const sod = """
+  region 0 0.5 density 1 velocity 0 pressure 1
+  region 0.5 1 density 0.125 velocity 0 pressure 0.1
+  ends wall wall
+  time 0.2
+
+  """
+
 pub fn state(density: F64, velocity: F64, pressure: F64) -> State {
   State { density, velocity, pressure }
 }

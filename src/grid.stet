@@ -1,0 +1,44 @@
+// The tube, cut into equal cells. The code counts cells from 0, and the report from 1.
+
+pub type Count = Int where it >= 1
+
+// A wall reflects waves. An open end lets them out, as if the tube went on.
+pub type End = wall | open
+
+pub data Grid { start: F64, finish: F64, cells: Count }
+
+pub fn Grid.length(self) -> F64 { @finish - @start }
+
+pub fn Grid.cell_width(self) -> F64 { @length() / F64(@cells) }
+
+pub fn Grid.center(self, cell: Int) -> F64 { @position(F64(cell) + 0.5) }
+
+// Returns the position that is this many cells from the left end.
+pub fn Grid.position(self, offset: F64) -> F64 { @start + @length() * (offset / F64(@cells)) }
+
+// Returns how many cells a position is from the left end. A decimal such as 0.29 can miss the face
+// that it names by a rounding error, so a position that near to a face is put on it.
+pub fn Grid.offset(self, position: F64) -> F64 {
+  offset = (position - @start) / @length() * F64(@cells)
+  rounding = 4.0 * F64.epsilon() * max(@start.abs(), @finish.abs()) / @cell_width()
+  if offset.is_near(offset.round(), rounding) { offset.round() } else { offset }
+}
+
+// A face belongs to the cell on its right, and the right end to the last cell.
+pub fn Grid.cell_at(self, position: F64) -> Int {
+  claim 0 <= result < @cells
+
+  @offset(position).floor().to_int_clamped(0, @cells - 1)
+}
+
+test "a position on a face belongs to the cell on its right" {
+  grid = Grid { start: 0.0, finish: 1.0, cells: 100 }
+  for face in 0..100 { expect grid.cell_at(F64.from_decimal(face, -2)) == face }
+  expect grid.cell_at(0.2899999) == 28
+  expect grid.cell_at(1.0) == 99
+}
+
+test "each cell holds its own center" {
+  grid = Grid { start: -3.0, finish: 4.1, cells: each(1, 2, 37) }
+  for cell in 0..grid.cells { expect grid.cell_at(grid.center(cell)) == cell }
+}

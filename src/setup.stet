@@ -1,0 +1,165 @@
+// Reads the instructor's setup file. README.md describes its lines.
+import ./gas { Gamma, Gas, State }
+import ./grid { Count, End, Grid }
+
+pub data Region { start: F64, finish: F64, state: State }
+
+pub data Setup {
+  gas: Gas,
+  grid: Grid,
+  regions: List<Region>,  // from left to right, filling the tube
+  left_end: End,
+  right_end: End,
+  probes: List<F64>,
+  duration: F64,
+  reports: Count,  // how many evenly spaced times are reported after time 0
+  courant: F64,    // the most of a cell that the fastest signal crosses in one step
+}
+
+pub data Mistake { line_number: Int?, message: Text }
+
+pub fn Mistake.describe(self) -> Text {
+  if @line_number is some(number) { "line {number}: {@message}" } else { @message }
+}
+
+table Keyword | may_repeat: Bool | form: Str {
+  region      | true             | "region FROM TO density D velocity V pressure P"
+  ends        | false            | "ends LEFT RIGHT"
+  probe       | true             | "probe POSITION"
+  time        | false            | "time DURATION"
+  cells       | false            | "cells COUNT"
+  reports     | false            | "reports COUNT"
+  gamma       | false            | "gamma RATIO"
+  courant     | false            | "courant FRACTION"
+}
+
+// What the lines have said so far.
+type Draft {
+  seen: List<Keyword> = [],
+  regions: List<Region> = [],
+  ends: (End, End)? = none,
+  probes: List<(Int, F64)> = [],  // each with its line number
+  duration: F64? = none,
+  cells: Count = 200,
+  reports: Count = 10,
+  gamma: Gamma = 1.4,
+  courant: F64 = 0.8,
+}
+
+// A mistake on the line that is being read.
+type BadLine { message: Text }
+
+pub fn parse(text: Str) -> Setup {
+  var draft = Draft {}
+  for index, line in text.trim_prefix("\u{feff}").lines() {
+    (content, _) = line.cut('#')
+    words = content.words().list()
+    if words.is_empty() { continue }
+    draft.read_line(index + 1, words[0], words[1..]) catch bad {
+      fail Mistake { line_number: index + 1, message: bad.message }
+    }
+  }
+
+  draft.finish()
+}
+
+fn Draft.read_line(edit self, line_number: Int, first: Str, values: [Str]) {
+  keyword = Keyword.from_name(first) else {
+    known = Keyword.all.map(keyword => keyword.name).join(", ")
+    fail BadLine { message: "\"{first}\" isn't one of {known}" }
+  }
+
+  if @seen.has(keyword) and not keyword.may_repeat {
+    fail BadLine { message: "there is already a \"{first}\" line" }
+  }
+
+  @seen.push_unique(keyword)
+  match (keyword, values) {
+    (:region, [from, to, "density", density, "velocity", velocity, "pressure", pressure]) => {
+      state = State {
+        density: positive("density", density),
+        velocity: number(velocity),
+        pressure: positive("pressure", pressure),
+      }
+
+      @add_region(Region { start: number(from), finish: number(to), state })
+    }
+    (:ends, [left, right]) => @ends = (end(left), end(right))
+    (:probe, [position]) => @probes.push((line_number, number(position)))
+    (:time, [duration]) => @duration = positive("time", duration)
+    (:cells, [cells]) => @cells = count("cells", cells)
+    (:reports, [reports]) => @reports = count("reports", reports)
+    (:gamma, [ratio]) => {
+      @gamma = Gamma.of(number(ratio)) else fail BadLine { message: "gamma must be above 1" }
+    }
+    (:courant, [fraction]) => @courant = positive("courant", fraction)
+    else => fail BadLine { message: "expected \"{keyword.form}\"" }
+  }
+}
+
+fn Draft.add_region(edit self, region: Region) {
+  if region.finish <= region.start {
+    fail BadLine { message: "a region must end to the right of where it starts" }
+  }
+
+  if @regions.last() is some(previous) and previous.finish != region.start {
+    fail BadLine { message: "this region must start at {previous.finish}, where the last one ends" }
+  }
+
+  @regions.push(region)
+}
+
+fn Draft.finish(self) -> Setup {
+  first = @regions.first() else fail missing(:region)
+  last = @regions.last() else fail missing(:region)
+  (left_end, right_end) = @ends else fail missing(:ends)
+  duration = @duration else fail missing(:time)
+  grid = Grid { start: first.start, finish: last.finish, cells: @cells }
+  if not (F64.smallest_normal() <= grid.cell_width() <= F64.max_value()) {
+    fail Mistake { line_number: none, message: "the cells' width doesn't fit in a 64-bit number" }
+  }
+
+  for (line_number, position) in @probes {
+    if not (grid.start <= position <= grid.finish) {
+      message = "the probe is outside the tube, which runs from {grid.start} to {grid.finish}"
+      fail Mistake { line_number, message }
+    }
+  }
+
+  Setup {
+    gas: Gas { gamma: @gamma },
+    grid,
+    regions: @regions,
+    left_end,
+    right_end,
+    probes: @probes.map(probe => probe.1),
+    duration,
+    reports: @reports,
+    courant: @courant,
+  }
+}
+
+fn missing(keyword: Keyword) -> Mistake {
+  Mistake { line_number: none, message: "the setup needs a line \"{keyword.form}\"" }
+}
+
+fn number(word: Str) -> F64 {
+  word.to_float() else fail BadLine { message: "\"{word}\" isn't a number, or is too large" }
+}
+
+fn positive(name: Str, word: Str) -> F64 {
+  claim if succeeds { result > 0.0 }
+
+  value = number(word)
+  if not (value > 0.0) { fail BadLine { message: "{name} must be above 0" } }
+  value
+}
+
+fn count(name: Str, word: Str) -> Count {
+  if word.to_int() is some(value) and value >= 1 { return value }
+  fail BadLine { message: "{name} must be a whole number, 1 or more" }
+}
+
+fn end(word: Str) -> End {
+  End.from_name(word) else fail BadLine { message: "an end is wall or open, not \"{word}\"" }
+}

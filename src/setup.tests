@@ -1,0 +1,70 @@
+import ./samples { sod, state }
+
+test "a setup is read, with defaults for what it leaves out" {
+  expect parse(sod + "probe 0.75\nprobe 0") == Setup {
+    gas: Gas { gamma: 1.4 },
+    grid: Grid { start: 0.0, finish: 1.0, cells: 200 },
+    regions: [
+      Region { start: 0.0, finish: 0.5, state: state(1.0, 0.0, 1.0) },
+      Region { start: 0.5, finish: 1.0, state: state(0.125, 0.0, 0.1) },
+    ],
+    left_end: :wall,
+    right_end: :wall,
+    probes: [0.75, 0.0],
+    duration: 0.2,
+    reports: 10,
+    courant: 0.8,
+  }
+}
+
+test "each default can be changed" {
+  setup = parse(sod + "cells 7\nreports 3\ngamma 1.67\ncourant 0.5")
+  expect (setup.grid.cells, setup.reports, setup.gas.gamma, setup.courant) == (7, 3, 1.67, 0.5)
+}
+
+test "comments, blank lines, tabs and a Windows editor's marks are ignored" {
+  expect parse("\u{feff}# Sod\r\n\r\n" + sod + "\tcells\t200 # plenty\r\n") == parse(sod)
+}
+
+fn mistake_in(text: Str) -> Text {
+  _ = parse(text) catch mistake { return mistake.describe() }
+  "none"
+}
+
+table WrongLine     | line: Str                                      | message: Str {
+  unknown           | "cell 5"                                       | "\"cell\" isn't one of region, ends, probe, time, cells, reports, gamma, courant"
+  repeated          | "time 1"                                       | "there is already a \"time\" line"
+  extra_value       | "probe 0.1 0.2"                                | "expected \"probe POSITION\""
+  unlabeled         | "region 1 2 1 0 1"                             | "expected \"region FROM TO density D velocity V pressure P\""
+  gap               | "region 1.1 2 density 1 velocity 0 pressure 1" | "this region must start at 1, where the last one ends"
+  overlap           | "region 0.9 2 density 1 velocity 0 pressure 1" | "this region must start at 1, where the last one ends"
+  empty_region      | "region 1 1 density 1 velocity 0 pressure 1"   | "a region must end to the right of where it starts"
+  no_density        | "region 1 2 density 0 velocity 0 pressure 1"   | "density must be above 0"
+  negative_pressure | "region 1 2 density 1 velocity 0 pressure -1"  | "pressure must be above 0"
+  not_a_number      | "probe nan"                                    | "\"nan\" isn't a number, or is too large"
+  too_large         | "probe 1e999"                                  | "\"1e999\" isn't a number, or is too large"
+  probe_outside     | "probe 1.01"                                   | "the probe is outside the tube, which runs from 0 to 1"
+  no_cells          | "cells 0"                                      | "cells must be a whole number, 1 or more"
+  part_of_a_report  | "reports 2.5"                                  | "reports must be a whole number, 1 or more"
+  low_gamma         | "gamma 1"                                      | "gamma must be above 1"
+  no_courant        | "courant 0"                                    | "courant must be above 0"
+}
+
+test "a wrong line is refused by its number" {
+  wrong = each(WrongLine.all)
+  expect mistake_in(sod + wrong.line) == "line 5: {wrong.message}"
+}
+
+test "a setup needs regions, ends and a time" {
+  region = "region 0 1 density 1 velocity 0 pressure 1\n"
+  expect mistake_in("") == "the setup needs a line \"{Keyword.region.form}\""
+  expect mistake_in(region + "time 1") == "the setup needs a line \"ends LEFT RIGHT\""
+  expect mistake_in(region + "ends wall open") == "the setup needs a line \"time DURATION\""
+  expect mistake_in(region + "ends wall shut") == "line 2: an end is wall or open, not \"shut\""
+  expect mistake_in(region + "time 0") == "line 2: time must be above 0"
+}
+
+test "a tube whose length overflows is refused" {
+  text = "region -1e308 1e308 density 1 velocity 0 pressure 1\nends wall wall\ntime 1"
+  expect mistake_in(text) == "the cells' width doesn't fit in a 64-bit number"
+}
