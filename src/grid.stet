@@ -5,6 +5,8 @@ pub type Count = Int where it >= 1
 // A wall reflects waves. An open end lets them out, as if the tube went on.
 pub type End = wall | open
 
+pub type Side = left | right
+
 pub data Grid { start: F64, finish: F64, cells: Count }
 
 pub fn Grid.length(self) -> F64 { @finish - @start }

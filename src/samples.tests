@@ -1,5 +1,6 @@
 // Values and comparisons that the other tests share.
 import ./gas { Conserved, Gas, State }
+import ./setup { Setup }
 
 pub const air = Gas { gamma: 1.4 }
 
@@ -14,6 +15,17 @@ pub const sod = """
 
 pub fn state(density: F64, velocity: F64, pressure: F64) -> State {
   State { density, velocity, pressure }
+}
+
+// Makes a tube that starts at 0, and has a region of length 1 for each state.
+pub fn setup_of(states: [State], other_lines: Str) -> Setup {
+  var text = ""
+  for at, region in states {
+    text.add("region {at} {at + 1} density {region.density} velocity {region.velocity}")
+    text.add(" pressure {region.pressure}\n")
+  }
+
+  setup.parse(text + other_lines)
 }
 
 // Allows an error of `tolerance` times the expected value, or times 1 if that is smaller.

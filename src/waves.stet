@@ -1,0 +1,111 @@
+// Names the waves that start when the partitions are removed.
+import ./gas { State }
+import ./riemann { Front, Solution }
+import ./setup { Setup }
+
+pub type Kind = shock | contact | rarefaction | vacuum
+
+// A shock or a contact has one speed for both of its edges.
+pub data Wave {
+  kind: Kind,
+  origin: F64,
+  left_speed: F64,
+  right_speed: F64,
+  left: State,
+  right: State,
+  solution: Solution,  // the two-region solution that it's part of
+}
+
+// The numbers are too large or too far apart for the waves to be worked out.
+pub data OutOfRange { origin: F64 }
+
+// A relative jump that is smaller than this can't be told from the solver's rounding.
+const weakest_jump = 1e-10
+
+pub fn Wave.left_edge(self, time: F64) -> F64 { @origin + @left_speed * time }
+
+pub fn Wave.right_edge(self, time: F64) -> F64 { @origin + @right_speed * time }
+
+// Returns the waves from left to right. Gas that starts out moving at a wall makes one there too.
+pub fn identify(setup: Setup) -> List<Wave> {
+  regions = setup.regions
+  var waves = List<Wave>()
+  if setup.left_end is :wall {
+    state = regions[0].state
+    solution = solve_at(setup, setup.grid.start, state.mirrored(), state)
+    add_right_front(edit waves, setup.grid.start, solution)
+  }
+
+  for index in 1..regions.size {
+    origin = regions[index].start
+    solution = solve_at(setup, origin, regions[index - 1].state, regions[index].state)
+    add_left_front(edit waves, origin, solution)
+    add_middle(edit waves, origin, solution)
+    add_right_front(edit waves, origin, solution)
+  }
+
+  if setup.right_end is :wall {
+    state = regions[regions.size - 1].state
+    solution = solve_at(setup, setup.grid.finish, state, state.mirrored())
+    add_left_front(edit waves, setup.grid.finish, solution)
+  }
+
+  waves
+}
+
+fn solve_at(setup: Setup, origin: F64, left: State, right: State) -> Solution {
+  solution = riemann.solve(setup.gas, left, right)
+  if not (is_finite(solution.left) and is_finite(solution.right)) { fail OutOfRange { origin } }
+  solution
+}
+
+fn is_finite(front: Front) -> Bool {
+  [front.head, front.tail, front.behind.density, front.behind.velocity, front.behind.pressure].all(
+    number => number.is_finite()
+  )
+}
+
+fn add_left_front(edit waves: List<Wave>, origin: F64, solution: Solution) {
+  front = solution.left
+  if not is_jump(front.ahead.pressure, front.behind.pressure) { return }
+  waves.push(Wave {
+    kind: if front.is_shock() { :shock } else { :rarefaction },
+    origin,
+    left_speed: front.head,
+    right_speed: front.tail,
+    left: front.ahead,
+    right: front.behind,
+    solution,
+  })
+}
+
+fn add_middle(edit waves: List<Wave>, origin: F64, solution: Solution) {
+  left = solution.left.behind
+  right = solution.right.behind
+  if not solution.has_vacuum() and not is_jump(left.density, right.density) { return }
+  waves.push(Wave {
+    kind: if solution.has_vacuum() { :vacuum } else { :contact },
+    origin,
+    left_speed: left.velocity,
+    right_speed: right.velocity,
+    left,
+    right,
+    solution,
+  })
+}
+
+fn add_right_front(edit waves: List<Wave>, origin: F64, solution: Solution) {
+  front = solution.right
+  if not is_jump(front.ahead.pressure, front.behind.pressure) { return }
+  waves.push(Wave {
+    kind: if front.is_shock() { :shock } else { :rarefaction },
+    origin,
+    left_speed: front.tail,
+    right_speed: front.head,
+    left: front.behind,
+    right: front.ahead,
+    solution,
+  })
+}
+
+fn is_jump(one: F64, other: F64) -> Bool { (one - other).abs() > weakest_jump * max(one, other) }
