@@ -1,4 +1,5 @@
 // The tube, cut into equal cells. The code counts cells from 0, and the report from 1.
+import ./gas { Conserved }
 
 pub type Count = Int where it >= 1
 
@@ -31,6 +32,22 @@ pub fn Grid.cell_at(self, position: F64) -> Int {
   claim 0 <= result < @cells
 
   @offset(position).floor().to_int_clamped(0, @cells - 1)
+}
+
+// Visits each cell that the stretch between two offsets covers, with the offsets of its part.
+pub fn Grid.each_overlap(self, from: F64, to: F64, visit: fn(Int, F64, F64)) {
+  for cell in from.floor().to_int_clamped(0, @cells)..to.ceil().to_int_clamped(0, @cells) {
+    low = max(from, F64(cell))
+    high = min(to, F64(cell + 1))
+    if low < high { visit(cell, low, high) }
+  }
+}
+
+// Adds uniform gas between two offsets. A cell that is partly covered gets its share.
+pub fn Grid.fill(self, edit cells: [Conserved], from: F64, to: F64, amounts: Conserved) {
+  @each_overlap(from, to, (cell, low, high) => {
+    cells[cell] = cells[cell].plus(amounts.times(high - low))
+  })
 }
 
 test "a position on a face belongs to the cell on its right" {

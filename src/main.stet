@@ -4,9 +4,9 @@
 import cli
 import io
 import system
+import ./exact { Pattern }
 import ./report
 import ./setup
-import ./waves
 
 // Steps gas along a shock tube with several finite-volume methods, and compares them with the exact
 // solution.
@@ -31,11 +31,11 @@ fn main() -> u8 {
 
   text = input.utf8() else return complain(bad_input, "the setup isn't UTF-8 text")
   tube = setup.parse(text) catch mistake { return complain(bad_input, mistake.describe()) }
-  found = waves.identify(tube) catch e {
+  pattern = Pattern.new(tube) catch e {
     return complain(bad_input, "the waves at {e.origin} don't fit in 64-bit numbers")
   }
 
-  io.with_stdout(add => add(report.render(tube, found))) catch e {
+  io.with_stdout(add => add(report.render(tube, pattern))) catch e {
     return complain(lost_output, "the report is incomplete: {e}")
   }
 

@@ -20,6 +20,8 @@ test "the waves of Sod's tube are named" with scenarios {
         rarefaction 1        0.5  -1.1832 to -0.070273        1 to 0.42632  0 to 0.92745    1 to 0.30313
         contact 2            0.5               0.92745  0.42632 to 0.26557       0.92745         0.30313
         shock 3              0.5                1.7522    0.26557 to 0.125  0.92745 to 0  0.30313 to 0.1
+
+      The exact solution holds until time 0.28536, when shock 3 reaches the right end.
       """)
   })
 }

@@ -1,12 +1,13 @@
 // Words the results as plain-text sections.
 import printf
 import unicode { Align }
+import ./exact { Pattern }
 import ./gas { State }
 import ./setup { Setup }
 import ./waves { Wave }
 
-pub fn render(setup: Setup, waves: [Wave]) -> Text {
-  [tube_section(setup), waves_section(waves)].join("\n")
+pub fn render(setup: Setup, pattern: Pattern) -> Text {
+  [tube_section(setup), waves_section(pattern.waves), horizon_section(pattern)].join("\n")
 }
 
 fn tube_section(setup: Setup) -> Text {
@@ -34,6 +35,17 @@ fn waves_section(waves: [Wave]) -> Text {
   }
 
   section("Waves, from left to right. A range runs from a wave's left side to its right.", rows)
+}
+
+fn horizon_section(pattern: Pattern) -> Text {
+  event = match pattern.horizon.cause {
+    :nothing => return "No wave reaches an end or meets another, so the exact solution holds.\n"
+    :reaches_end(index, side) => "{wave_name(pattern.waves, index)} reaches the {side.name} end"
+    :meets_next(index) =>
+      "{wave_name(pattern.waves, index)} meets {wave_name(pattern.waves, index + 1)}"
+  }
+
+  "The exact solution holds until time {number(pattern.horizon.time)}, when {event}.\n"
 }
 
 fn wave_name(waves: [Wave], index: Int) -> Text { "{waves[index].kind.name} {index + 1}" }

@@ -1,0 +1,110 @@
+import ./riemann
+import ./samples {
+  AnyGas, AnyState, is_close, is_close_amount, is_close_state, setup_of, sod, state,
+}
+
+const high = state(1.0, 0.0, 1.0)
+const low = state(0.125, 0.0, 0.1)
+
+fn horizon(states: [State], ends: Str) -> Horizon {
+  Pattern(setup_of(states, "ends {ends}\ntime 1")).horizon
+}
+
+test "the first wave to reach an end stops the comparison, even at an open end" {
+  ends = each("wall wall", "open open")
+  expect horizon([high, low], ends).cause == :reaches_end(2, :right)
+  expect horizon([low, high], ends).cause == :reaches_end(0, :left)
+  expect is_close(horizon([high, low], ends).time, 1.0 / 1.75216, 1e-5)
+
+  // With more room for the shock, the rarefaction's head arrives first.
+  expect horizon([high, low, low], ends).cause == :reaches_end(0, :left)
+  expect is_close(horizon([high, low, low], ends).time, 1.0 / 1.18322, 1e-5)
+}
+
+test "two waves that meet stop the comparison" {
+  expect horizon([high, low, high], "wall wall").cause == :meets_next(2)
+  expect is_close(horizon([high, low, high], "wall wall").time, 0.5 / 1.75216, 1e-5)
+}
+
+test "gas that starts out moving at a wall is never compared" {
+  wind = state(1.0, each(1.0, -1.0), 1.0)
+  expect horizon([wind], "wall open") == Horizon { time: 0.0, cause: :reaches_end(0, :left) }
+  expect horizon([wind], "open wall") == Horizon { time: 0.0, cause: :reaches_end(0, :right) }
+}
+
+test "a contact at rest is compared forever" {
+  expect horizon([high, state(3.0, 0.0, 1.0)], "wall wall").cause == :nothing
+}
+
+test "the comparison is withheld from the very moment of the event" {
+  pattern = Pattern(setup.parse(sod))
+  expect pattern.cells_at(pattern.horizon.time.nextafter(0.0)) is not none
+  expect pattern.cells_at(pattern.horizon.time) is none
+}
+
+test "a slab that drifts past the next partition keeps its shape" {
+  thin = state(1.0, 1.0, 1.0)
+  setup = setup_of([thin, state(3.0, 1.0, 1.0), thin, thin], "ends open open\ntime 1\ncells 4")
+  cells = Pattern(setup).cells_at(1.25) else panic("the slab is still inside")
+  expect cells.map(cell => cell.density) == [1.0, 1.0, 2.5, 1.5]
+}
+
+// The model samples the solution at many points in each cell.
+test "cells hold the averages of the two-region solution" (
+  kind: AnyGas,
+  left: AnyState,
+  right: AnyState,
+) {
+  gas = kind.gas
+  lines = "ends open open\ntime 1\ncells 7\ngamma {gas.gamma}"
+  pattern = Pattern(setup_of([left.state(), right.state()], lines))
+  time = min(0.9 * pattern.horizon.time, 1.0)
+  solution = riemann.solve(gas, left.state(), right.state())
+  points = 400
+  for cell, found in pattern.averages(time) {
+    var sum = Conserved {}, largest = 0.0
+    for point in 0..points {
+      position = (F64(cell) + (F64(point) + 0.5) / F64(points)) * 2.0 / 7.0
+      amounts = gas.conserved(solution.state_at((position - 1.0) / time))
+      sum = sum.plus(amounts.times(1.0 / F64(points)))
+    }
+
+    for side in [solution.left, solution.right] {
+      for uniform in [side.ahead, side.behind] {
+        largest = max(largest, max(uniform.density, gas.conserved(uniform).energy))
+      }
+    }
+
+    // Each of the three waves can fall between two points.
+    expect is_close_amount(found.minus(sum).times(1.0 / largest), Conserved {}, 3.0 / F64(points))
+  }
+}
+
+test "until the horizon waves are apart and inside, and just after it some aren't" (
+  states: [AnyState; 4],
+  has_wall: Bool,
+) {
+  ends = if has_wall { "wall open" } else { "open open" }
+  pattern = Pattern(setup_of(states.map(one => one.state()), "ends {ends}\ntime 1"))
+  time = pattern.horizon.time
+  if pattern.horizon.cause is :nothing {
+    expect are_apart_and_inside(pattern, 1000.0)
+  } else if time == 0.0 {
+    expect has_wall and states[0].velocity != 0
+  } else {
+    expect not has_wall or states[0].velocity == 0
+    expect are_apart_and_inside(pattern, 0.9999 * time)
+    expect not are_apart_and_inside(pattern, 1.0001 * time)
+  }
+}
+
+fn are_apart_and_inside(pattern: Pattern, time: F64) -> Bool {
+  var edges: List<F64> = [pattern.grid.start]
+  for wave in pattern.waves { edges.extend([wave.left_edge(time), wave.right_edge(time)]) }
+  edges.push(pattern.grid.finish)
+  for at in 1..edges.size {
+    if edges[at] < edges[at - 1] - 1e-9 { return false }
+  }
+
+  true
+}
