@@ -1,0 +1,65 @@
+import ./samples { AnyState, air, is_close, is_close_amount, state }
+
+fn step_between(left_end: End, right_end: End) -> Step {
+  Step { gas: air, left_end, right_end, ratio: 0.001 }
+}
+
+fn advanced(method: Method, step: Step, states: [State]) -> List<Conserved> {
+  advance(method, step, states.map(one => air.conserved(one)), states)
+}
+
+fn total(cells: [Conserved]) -> Conserved {
+  var sum = Conserved {}
+  for cell in cells { sum = sum.plus(cell) }
+  sum
+}
+
+type Cells = List<AnyState> where it.size > 0
+
+test "no mass or energy passes a wall" (method: Method, cells: Cells) {
+  states = cells.map(cell => cell.state())
+  before = total(states.map(one => air.conserved(one)))
+  after = total(advanced(method, step_between(:wall, :wall), states))
+  expect is_close(after.mass, before.mass, 1e-13) and is_close(after.energy, before.energy, 1e-13)
+}
+
+test "the totals change only by what the gas at open ends carries" (method: Method, cells: Cells) {
+  states = cells.map(cell => cell.state())
+  step = step_between(:open, :open)
+  gained = air.flux(states[0]).minus(air.flux(states[states.size - 1])).times(step.ratio)
+  expected = total(states.map(one => air.conserved(one))).plus(gained)
+  expect is_close_amount(total(advanced(method, step, states)), expected, 1e-10)
+}
+
+test "no method tells left from right" (method: Method, cells: Cells) {
+  states = cells.map(cell => cell.state())
+  forward = advanced(method, step_between(:wall, :open), states)
+  mirror = states.reversed().map(one => one.mirrored())
+  for at, cell in advanced(method, step_between(:open, :wall), mirror).reversed() {
+    expect is_close_amount(Conserved { ..cell, momentum: -cell.momentum }, forward[at], 1e-11)
+  }
+}
+
+// These were worked out by hand, for gas at rest whose speeds of sound are 2 and 1.
+test "the simple fluxes match their formulas" {
+  left = state(1.4, 0.0, 4.0)
+  right = state(0.7, 0.0, 0.5)
+  step = Step { ..step_between(:wall, :wall), ratio: 0.1 }
+  expect is_close_amount(
+    flux(:lax_friedrichs, step, left, right),
+    Conserved { mass: 3.5, momentum: 2.25, energy: 43.75 },
+    1e-12,
+  )
+  expect is_close_amount(
+    flux(:hll, step, left, right),
+    Conserved { mass: 0.7, momentum: 2.25, energy: 8.75 },
+    1e-12,
+  )
+}
+
+test "in a supersonic stream, the upwind methods hear nothing from downstream" {
+  method = each(Method.hll, Method.godunov)
+  upstream = state(1.0, 5.0, 1.0)
+  expect flux(method, step_between(:open, :open), upstream, state(0.5, 4.0, 0.8))
+    == air.flux(upstream)
+}
