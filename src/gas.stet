@@ -15,6 +15,20 @@ pub data Gas { gamma: Gamma }
 // Returns the same gas as it looks with left and right swapped.
 pub fn State.mirrored(self) -> State { State { ..self, velocity: -@velocity } }
 
+// Zero is ruled out too, since the methods divide by both density and pressure.
+pub fn State.is_physical(self) -> Bool {
+  claim result
+    == (0.0 < @density < F64.infinity()
+      and 0.0 < @pressure < F64.infinity()
+      and @velocity.abs() < F64.infinity())
+
+  @density > 0.0
+    and @pressure > 0.0
+    and @density.is_finite()
+    and @velocity.is_finite()
+    and @pressure.is_finite()
+}
+
 pub fn Conserved.plus(self, other: Conserved) -> Conserved {
   Conserved {
     mass: @mass + other.mass,
@@ -32,6 +46,9 @@ pub fn Conserved.times(self, factor: F64) -> Conserved {
 pub fn Gas.sound_speed(self, state: State) -> F64 {
   (@gamma * state.pressure / state.density).sqrt()
 }
+
+// Returns the speed of the fastest sound wave in this gas, as seen from the tube.
+pub fn Gas.signal_speed(self, state: State) -> F64 { state.velocity.abs() + @sound_speed(state) }
 
 pub fn Gas.conserved(self, state: State) -> Conserved {
   momentum = state.density * state.velocity

@@ -1,6 +1,7 @@
 // Reads the instructor's setup file. README.md describes its lines.
 import ./gas { Gamma, Gas, State }
 import ./grid { Count, End, Grid }
+import ./methods { Method }
 
 pub data Region { start: F64, finish: F64, state: State }
 
@@ -11,6 +12,7 @@ pub data Setup {
   left_end: End,
   right_end: End,
   probes: List<F64>,
+  methods: List<Method>,
   duration: F64,
   reports: Count,  // how many evenly spaced times are reported after time 0
   courant: F64,    // the most of a cell that the fastest signal crosses in one step
@@ -27,6 +29,7 @@ table Keyword | may_repeat: Bool | form: Str {
   ends        | false            | "ends LEFT RIGHT"
   probe       | true             | "probe POSITION"
   time        | false            | "time DURATION"
+  methods     | false            | "methods NAME..."
   cells       | false            | "cells COUNT"
   reports     | false            | "reports COUNT"
   gamma       | false            | "gamma RATIO"
@@ -40,6 +43,7 @@ type Draft {
   ends: (End, End)? = none,
   probes: List<(Int, F64)> = [],  // each with its line number
   duration: F64? = none,
+  methods: List<Method> = copy Method.all,
   cells: Count = 200,
   reports: Count = 10,
   gamma: Gamma = 1.4,
@@ -87,6 +91,7 @@ fn Draft.read_line(edit self, line_number: Int, first: Str, values: [Str]) {
     (:ends, [left, right]) => @ends = (end(left), end(right))
     (:probe, [position]) => @probes.push((line_number, number(position)))
     (:time, [duration]) => @duration = positive("time", duration)
+    (:methods, [_, ..]) => @methods = method_list(values)
     (:cells, [cells]) => @cells = count("cells", cells)
     (:reports, [reports]) => @reports = count("reports", reports)
     (:gamma, [ratio]) => {
@@ -133,6 +138,7 @@ fn Draft.finish(self) -> Setup {
     left_end,
     right_end,
     probes: @probes.map(probe => probe.1),
+    methods: @methods,
     duration,
     reports: @reports,
     courant: @courant,
@@ -158,6 +164,21 @@ fn positive(name: Str, word: Str) -> F64 {
 fn count(name: Str, word: Str) -> Count {
   if word.to_int() is some(value) and value >= 1 { return value }
   fail BadLine { message: "{name} must be a whole number, 1 or more" }
+}
+
+fn method_list(words: [Str]) -> List<Method> {
+  var chosen = List<Method>()
+  for word in words {
+    method = Method.all.first_where(method => method.label == word) else {
+      known = Method.all.map(method => method.label).join(", ")
+      fail BadLine { message: "\"{word}\" isn't one of {known}" }
+    }
+
+    if chosen.has(method) { fail BadLine { message: "{word} is named twice" } }
+    chosen.push(method)
+  }
+
+  chosen
 }
 
 fn end(word: Str) -> End {

@@ -11,6 +11,7 @@ test "a setup is read, with defaults for what it leaves out" {
     left_end: :wall,
     right_end: :wall,
     probes: [0.75, 0.0],
+    methods: [:lax_friedrichs, :hll, :godunov],
     duration: 0.2,
     reports: 10,
     courant: 0.8,
@@ -20,6 +21,7 @@ test "a setup is read, with defaults for what it leaves out" {
 test "each default can be changed" {
   setup = parse(sod + "cells 7\nreports 3\ngamma 1.67\ncourant 0.5")
   expect (setup.grid.cells, setup.reports, setup.gas.gamma, setup.courant) == (7, 3, 1.67, 0.5)
+  expect parse(sod + "methods godunov lax-friedrichs").methods == [:godunov, :lax_friedrichs]
 }
 
 test "comments, blank lines, tabs and a Windows editor's marks are ignored" {
@@ -32,7 +34,7 @@ fn mistake_in(text: Str) -> Text {
 }
 
 table WrongLine     | line: Str                                      | message: Str {
-  unknown           | "cell 5"                                       | "\"cell\" isn't one of region, ends, probe, time, cells, reports, gamma, courant"
+  unknown           | "cell 5"                                       | "\"cell\" isn't one of region, ends, probe, time, methods, cells, reports, gamma, courant"
   repeated          | "time 1"                                       | "there is already a \"time\" line"
   extra_value       | "probe 0.1 0.2"                                | "expected \"probe POSITION\""
   unlabeled         | "region 1 2 1 0 1"                             | "expected \"region FROM TO density D velocity V pressure P\""
@@ -47,6 +49,9 @@ table WrongLine     | line: Str                                      | message: 
   no_cells          | "cells 0"                                      | "cells must be a whole number, 1 or more"
   part_of_a_report  | "reports 2.5"                                  | "reports must be a whole number, 1 or more"
   low_gamma         | "gamma 1"                                      | "gamma must be above 1"
+  no_methods        | "methods"                                      | "expected \"methods NAME...\""
+  odd_method        | "methods roe"                                  | "\"roe\" isn't one of lax-friedrichs, hll, godunov"
+  method_twice      | "methods hll hll"                              | "hll is named twice"
   no_courant        | "courant 0"                                    | "courant must be above 0"
 }
 

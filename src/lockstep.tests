@@ -1,0 +1,97 @@
+import math
+import ./samples { AnyState, air, is_close, is_close_state, setup_of, sod, state }
+
+fn start(setup: Setup) -> Run { Run(setup, waves.identify(setup)) }
+
+fn Run.go_to(edit self, time: F64) {
+  while @time < time { @step_toward(time) }
+}
+
+test "a cell that a partition cuts starts with its share of each side" {
+  for lane in start(setup.parse(sod + "cells 3")).lanes {
+    expect lane.states.map(cell => cell.density) == [1.0, 0.5625, 0.125]
+    expect is_close(lane.states[1].pressure, 0.55, 1e-15)
+  }
+}
+
+test "the first step is short enough for the shock, and the last lands on the time" {
+  var run = start(setup.parse(sod + "cells 100\ncourant 1"))
+  run.step_toward(0.2)
+  expect run.time == 0.2 / 36.0  // The shock crosses 35.04 cells by then.
+  run.go_to(0.2)
+  expect run.time == 0.2
+}
+
+test "every method finds the gas on both sides of Sod's contact" {
+  var run = start(setup.parse(sod + "cells 400"))
+  run.go_to(0.2)
+  for lane in run.lanes {
+    expect is_close_state(lane.states[232], state(0.42632, 0.92745, 0.30313), 0.01)
+    expect is_close_state(lane.states[312], state(0.26557, 0.92745, 0.30313), 0.01)
+  }
+}
+
+test "a closed tube keeps its mass and energy through many reflections" {
+  var run = start(setup.parse(sod + "cells {each(1, 2, 31)}"))
+  run.go_to(3.0)
+  for lane in run.lanes {
+    cells = F64(lane.amounts.size)
+    expect is_close(math.sum_of(lane.amounts, cell => cell.mass) / cells, 0.5625, 1e-13)
+    expect is_close(math.sum_of(lane.amounts, cell => cell.energy) / cells, 1.375, 1e-13)
+  }
+}
+
+test "the sturdy methods get through any start" (states: [AnyState; 3], has_walls: Bool) {
+  ends = if has_walls { "wall wall" } else { "open open" }
+  lines = "ends {ends}\ntime 1\ncells 20\nmethods lax-friedrichs hll godunov"
+  var run = start(setup_of(states.map(one => one.state()), lines))
+  for _ in 0..40 { run.step_toward(1000.0) }
+}
+
+// At the partition, Lax-Friedrichs moves half of the difference in mass, and a push of 0.45 times
+// the ratio goes to each of the two cells. With a long enough step, that's more motion than their
+// energy can pay for.
+test "negative pressure stops the run at its first step and cell" {
+  var run = start(setup.parse(sod + "cells 10\ncourant 9\nmethods lax-friedrichs"))
+  run.step_toward(0.4) catch stop {
+    :unphysical(fault) = stop.reason else panic("it shouldn't stall")
+    expect (stop.step, stop.time, fault.cell) == (1, 0.4, 4)
+    expect is_close_state(fault.state, state(0.5625, 3.2, 0.4 * (1.375 - 2.88)), 1e-12)
+    expect (run.steps, run.time) == (0, 0.0)
+    return
+  }
+
+  panic("the run should have stopped")
+}
+
+test "the leftmost fault is named, whichever method has it" {
+  good = state(1.0, 0.0, 1.0)
+  bad = each(
+    state(-1.0, 0.0, 1.0),
+    state(1.0, 0.0, -1e-300),
+    state(0.0, 0.0, 1.0),
+    state(1.0, F64.nan(), 1.0),
+    state(1.0, 0.0, F64.infinity()),
+  )
+
+  lanes = [
+    Lane { method: :lax_friedrichs, amounts: [], states: [good, good, bad] },
+    Lane { method: :hll, amounts: [], states: [good, bad, bad] },
+    Lane { method: :godunov, amounts: [], states: [good, bad, good] },
+  ]
+
+  expect first_fault(lanes, 3) is some(Fault { method: :hll, cell: 1, .. })
+}
+
+test "a pressure that is lost in rounding stops the run before it starts" {
+  expect start(setup_of([state(1.0, 1e10, 1e-10)], "ends open open\ntime 1")) fails Stop {
+    step: 0,
+    reason: :unphysical(Fault { cell: 0, .. }),
+    ..,
+  }
+}
+
+test "a time that the clock could never reach stops the run" {
+  var run = start(setup.parse(sod))
+  expect run.step_toward(1e30) fails Stop { step: 1, reason: :stalled, .. }
+}
