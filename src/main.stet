@@ -1,10 +1,10 @@
-// shocktube [SETUP]
+// shocktube [--profile] [SETUP]
 //
 // Reads a setup, runs it and prints the report. Only this module uses ports.
 import cli
 import io
 import system
-import ./exact { Pattern }
+import ./experiment
 import ./report
 import ./setup
 
@@ -12,10 +12,12 @@ import ./setup
 // solution.
 data Options {
   file: cli.File?,  // the setup file, or standard input if there's none
+  profile: Bool,    // also print every cell, at the last reported time
 }
 
 Options is cli.Cli { file as "SETUP" }
 
+const stopped: u8 = 1
 const bad_input: u8 = 2
 const lost_output: u8 = 3
 
@@ -31,13 +33,14 @@ fn main() -> u8 {
 
   text = input.utf8() else return complain(bad_input, "the setup isn't UTF-8 text")
   tube = setup.parse(text) catch mistake { return complain(bad_input, mistake.describe()) }
-  pattern = Pattern.new(tube) catch e {
+  results = experiment.conduct(tube) catch e {
     return complain(bad_input, "the waves at {e.origin} don't fit in 64-bit numbers")
   }
 
-  io.with_stdout(add => add(report.render(tube, pattern))) catch e {
+  io.with_stdout(add => add(report.render(results, options.profile))) catch e {
     return complain(lost_output, "the report is incomplete: {e}")
   }
 
+  if results.stop is some(stop) { return complain(stopped, report.describe_stop(tube, stop)) }
   0
 }

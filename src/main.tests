@@ -26,6 +26,68 @@ test "the waves of Sod's tube are named" with scenarios {
   })
 }
 
+test "a probe's exact history is withheld after the shock reaches the wall" with scenarios {
+  input = sod.replace("time 0.2", "time 0.4") + "reports 4\nprobe 0.8\nmethods hll godunov"
+  with_tool(() => {
+    result = run_command("", input: input)
+    expect result.exit_code == 0
+    expect result.stdout.contains("""
+      Probe at 0.8, in cell 161 (x = 0.8025): density
+        time     exact      hll  godunov
+        0        0.125    0.125    0.125
+        0.1      0.125    0.125    0.125
+        0.2    0.26557  0.26572  0.26569
+        0.3   withheld  0.30003  0.29592
+        0.4   withheld   0.4141  0.41785
+      """)
+  })
+}
+
+test "--profile prints every cell" with scenarios {
+  input = sod + "cells 2\nreports 1\nmethods lax-friedrichs"
+
+  // One step of Lax-Friedrichs mixes the two cells, and by then the shock has crossed 70% of one.
+  with_tool(() => {
+    expect run_command("--profile", input: input).stdout.contains("""
+      Profile at time 0.2: density
+        cell     x    exact  lax-friedrichs
+        1     0.25  0.84184          0.5625
+        2     0.75  0.28316          0.5625
+      """)
+  })
+}
+
+test "negative pressure ends the run with 1, and names the step and the cell" with scenarios {
+  input =
+    sod.replace("time 0.2", "time 0.4") + "cells 10\ncourant 9\nreports 1\nmethods lax-friedrichs"
+  stop = "stopped at step 1, time 0.4: lax-friedrichs has negative pressure (-0.602)"
+    + " in cell 5 (x = 0.45)"
+  with_tool(() => {
+    result = run_command("", input: input)
+    expect (result.exit_code, result.stderr) == (1, "shocktube: {stop}\n")
+    expect result.stdout.ends_with("\nThe run {stop}.\n")
+  })
+}
+
+// In one step, cell 6 loses four times its mass, and gains 0.0501 of it from the rarefaction.
+test "negative density is named as that" with scenarios {
+  input = """
+    region 0 0.5 density 1 velocity 0 pressure 0.001
+    region 0.5 1 density 1 velocity 1 pressure 0.001
+    ends open open
+    time 0.4
+    reports 1
+    cells 10
+    courant 9
+    methods godunov
+    """
+  with_tool(() => {
+    expect run_command("", input: input).stderr
+      == "shocktube: stopped at step 1, time 0.4: "
+        + "godunov has negative density (-2.9499) in cell 6 (x = 0.55)\n"
+  })
+}
+
 test "the setup can come from standard input" with scenarios {
   with_tool(() => { expect run_command("", input: sod) == run_command("sod") })
 }

@@ -2,12 +2,57 @@
 import printf
 import unicode { Align }
 import ./exact { Pattern }
+import ./experiment { Results, Snapshot }
 import ./gas { State }
+import ./lockstep { Stop }
 import ./setup { Setup }
 import ./waves { Wave }
 
-pub fn render(setup: Setup, pattern: Pattern) -> Text {
-  [tube_section(setup), waves_section(pattern.waves), horizon_section(pattern)].join("\n")
+pub fn render(results: Results, shows_profile: Bool) -> Text {
+  setup = results.setup
+  var sections: List<Text> = [
+    tube_section(setup),
+    waves_section(results.pattern.waves),
+    horizon_section(results.pattern),
+  ]
+
+  if results.profile is some(profile) {
+    for probe in 0..setup.probes.size {
+      for quantity in Quantity.all { sections.push(probe_section(results, probe, quantity)) }
+    }
+
+    if shows_profile {
+      for quantity in Quantity.all { sections.push(profile_section(setup, profile, quantity)) }
+    }
+
+    if results.stop is none {
+      sections.push("Reached time {number(profile.time)} at step {profile.step}.\n")
+    }
+  }
+
+  if results.stop is some(stop) { sections.push("The run {describe_stop(setup, stop)}.\n") }
+  sections.join("\n")
+}
+
+pub fn describe_stop(setup: Setup, stop: Stop) -> Text {
+  reason = match stop.reason {
+    :stalled => "the steps are too short ever to reach the next reported time"
+    :unphysical(fault) => {
+      "{fault.method.label} has {describe_flaw(fault.state)} in {cell_name(setup, fault.cell)}"
+    }
+  }
+
+  "stopped at step {stop.step}, time {number(stop.time)}: {reason}"
+}
+
+fn describe_flaw(state: State) -> Text {
+  for quantity in [Quantity.density, Quantity.pressure] {
+    value = quantity.of(state)
+    if value < 0.0 { return "negative {quantity.name} ({number(value)})" }
+    if value == 0.0 { return "zero {quantity.name}" }
+  }
+
+  "a value that doesn't fit in a 64-bit number"
 }
 
 fn tube_section(setup: Setup) -> Text {
@@ -23,7 +68,7 @@ fn waves_section(waves: [Wave]) -> Text {
   for index, wave in waves {
     var row: List<Text> = [
       wave_name(waves, index),
-      number(wave.origin),
+      place(wave.origin),
       span(wave.left_speed, wave.right_speed),
     ]
 
@@ -46,6 +91,48 @@ fn horizon_section(pattern: Pattern) -> Text {
   }
 
   "The exact solution holds until time {number(pattern.horizon.time)}, when {event}.\n"
+}
+
+fn probe_section(results: Results, probe: Int, quantity: Quantity) -> Text {
+  setup = results.setup
+  var rows: List<List<Text>> = [headings(["time", "exact"], setup)]
+  for snapshot in results.probes {
+    rows.push([number(snapshot.time)] + readings(snapshot, probe, quantity))
+  }
+
+  position = setup.probes[probe]
+  cell = cell_name(setup, setup.grid.cell_at(position))
+  section("Probe at {position}, in {cell}: {quantity.name}", rows)
+}
+
+fn profile_section(setup: Setup, profile: Snapshot, quantity: Quantity) -> Text {
+  var rows: List<List<Text>> = [headings(["cell", "x", "exact"], setup)]
+  for cell in 0..setup.grid.cells {
+    rows.push(["{cell + 1}", place(setup.grid.center(cell))] + readings(profile, cell, quantity))
+  }
+
+  section("Profile at time {number(profile.time)}: {quantity.name}", rows)
+}
+
+fn headings(take first: List<Text>, setup: Setup) -> List<Text> {
+  for method in setup.methods { first.push(method.label) }
+  first
+}
+
+// Returns the exact value of one of the snapshot's cells, and then each method's.
+fn readings(snapshot: Snapshot, index: Int, quantity: Quantity) -> List<Text> {
+  claim if snapshot.exact is none { result[0] == "withheld" }
+
+  exact = if snapshot.exact is some(states) { reading(states[index], quantity) } else { "withheld" }
+  [exact] + snapshot.methods.map(states => reading(states[index], quantity))
+}
+
+fn reading(state: State, quantity: Quantity) -> Text {
+  if quantity is :velocity and state.density == 0.0 { "vacuum" } else { number(quantity.of(state)) }
+}
+
+fn cell_name(setup: Setup, cell: Int) -> Text {
+  "cell {cell + 1} (x = {place(setup.grid.center(cell))})"
 }
 
 fn wave_name(waves: [Wave], index: Int) -> Text { "{waves[index].kind.name} {index + 1}" }
@@ -71,6 +158,9 @@ fn section(title: Str, rows: [List<Text>]) -> Text {
 fn span(left: F64, right: F64) -> Text {
   if left == right { number(left) } else { "{number(left)} to {number(right)}" }
 }
+
+// A position needs more digits than a reading, to tell small cells apart.
+fn place(position: F64) -> Text { printf.format_double(position + 0.0, 'g', 8) }
 
 // Adding 0 turns a negative zero into a plain one.
 fn number(value: F64) -> Text { printf.format_double(value + 0.0, 'g', 5) }
