@@ -1,5 +1,6 @@
 // The finite-volume methods. Each one only chooses the flux through every face. One shared update
 // then takes that flux from the cell on one side and gives it to the cell on the other.
+import arrays
 import ./gas { Conserved, Gas, State }
 import ./grid { End }
 import ./riemann
@@ -8,6 +9,8 @@ pub table Method | label: Str {
   lax_friedrichs | "lax-friedrichs"
   hll            | "hll"
   godunov        | "godunov"
+  lax_wendroff   | "lax-wendroff"
+  muscl          | "muscl"
 }
 
 // What one time step is, which is the same for every method.
@@ -34,14 +37,57 @@ pub fn advance(
   })
 }
 
+// The gas that a method takes to be at a cell's two faces.
+data Edges { left: State, right: State }
+
 // Face i is on the left of cell i, and the last face is the right end.
 fn face_fluxes(method: Method, step: Step, states: [State]) -> List<Conserved> {
   last = states.size - 1
+  edges = List.filled_by(states.size, cell => {
+    state = states[cell]
+    if method is not :muscl { return Edges { left: state, right: state } }
+    before = if cell == 0 { beyond(step.left_end, state) } else { states[cell - 1] }
+    after = if cell == last { beyond(step.right_end, state) } else { states[cell + 1] }
+    sloped_edges(step, before, state, after)
+  })
+
   List.filled_by(states.size + 1, face => {
-    left = if face == 0 { beyond(step.left_end, states[0]) } else { states[face - 1] }
-    right = if face > last { beyond(step.right_end, states[last]) } else { states[face] }
+    left = if face == 0 { beyond(step.left_end, edges[0].left) } else { edges[face - 1].right }
+    right = if face > last { beyond(step.right_end, edges[last].right) } else { edges[face].left }
     flux(method, step, left, right)
   })
+}
+
+// MUSCL-Hancock gives the cell a limited slope, and moves both edges on by half of the step. If
+// that would empty an edge, the cell stays flat, as in Godunov's method. The cell's own contents
+// are never corrected.
+fn sloped_edges(step: Step, before: State, state: State, after: State) -> Edges {
+  density = half_slope(before.density, state.density, after.density)
+  velocity = half_slope(before.velocity, state.velocity, after.velocity)
+  pressure = half_slope(before.pressure, state.pressure, after.pressure)
+  midway = State {
+    density: state.density - step.ratio * (state.velocity * density + state.density * velocity),
+    velocity: state.velocity - step.ratio * (state.velocity * velocity + pressure / state.density),
+    pressure: state.pressure
+      - step.ratio * (state.velocity * pressure + step.gas.gamma * state.pressure * velocity),
+  }
+
+  [left, right] = arrays.map([-1.0, 1.0], side => State {
+    density: midway.density + side * density,
+    velocity: midway.velocity + side * velocity,
+    pressure: midway.pressure + side * pressure,
+  })
+
+  if left.is_physical() and right.is_physical() { return Edges { left, right } }
+  Edges { left: state, right: state }
+}
+
+// Returns the change from a cell's center to its right face, by van Leer's limiter. A peak or a dip
+// gets no slope.
+fn half_slope(before: F64, here: F64, after: F64) -> F64 {
+  behind = here - before
+  ahead = after - here
+  if behind.sign() * ahead.sign() <= 0.0 { 0.0 } else { behind * (ahead / (behind + ahead)) }
 }
 
 // Returns the gas that is imagined just outside an end.
@@ -57,7 +103,8 @@ fn flux(method: Method, step: Step, left: State, right: State) -> Conserved {
   match method {
     :lax_friedrichs => lax_friedrichs(step, left, right)
     :hll => hll(step.gas, left, right)
-    :godunov => godunov(step.gas, left, right)
+    :godunov | :muscl => godunov(step.gas, left, right)
+    :lax_wendroff => lax_wendroff(step, left, right)
   }
 }
 
@@ -87,4 +134,11 @@ fn hll(gas: Gas, left: State, right: State) -> Conserved {
 // Treats the face as a partition, and takes the flux of the exact solution there.
 fn godunov(gas: Gas, left: State, right: State) -> Conserved {
   gas.flux(riemann.solve(gas, left, right).state_at(0.0))
+}
+
+// Richtmyer's two-step form: the flux of the gas that is predicted at the face, half a step on.
+fn lax_wendroff(step: Step, left: State, right: State) -> Conserved {
+  gas = step.gas
+  inflow = gas.flux(left).minus(gas.flux(right)).times(step.ratio)
+  gas.flux(gas.state(gas.conserved(left).plus(gas.conserved(right)).plus(inflow).times(0.5)))
 }

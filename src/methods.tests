@@ -63,3 +63,39 @@ test "in a supersonic stream, the upwind methods hear nothing from downstream" {
   expect flux(method, step_between(:open, :open), upstream, state(0.5, 4.0, 0.8))
     == air.flux(upstream)
 }
+
+// Returns the mean error in density after a small, smooth pulse of sound has run right through a
+// stream. Both are uniform at the ends.
+fn pulse_error(method: Method, cells: Int) -> F64 {
+  step = Step { ..step_between(:open, :open), ratio: 0.4 }
+  var states = List.filled_by(cells, cell => pulse((F64(cell) + 0.5) / F64(cells) - 0.35))
+  for _ in 0..cells / 2 {
+    states = advanced(method, step, states).map(cell => air.state(cell))
+  }
+
+  // The time is 0.2, and the pulse has moved at 1.5.
+  var error = 0.0
+  for cell, found in states {
+    error += (found.density - pulse((F64(cell) + 0.5) / F64(cells) - 0.65).density).abs()
+  }
+
+  error / F64(cells)
+}
+
+fn pulse(distance: F64) -> State {
+  height = 1e-6 * (-(distance / 0.08).powi(2)).exp()
+  state(1.4 + 1.4 * height, 0.5 + height, 1.0 + 1.4 * height)
+}
+
+test "each method converges at its own order" {
+  method = each(Method.all)
+  expected = if method is :lax_wendroff | :muscl { 2.0 } else { 1.0 }
+  expect (pulse_error(method, 200) / pulse_error(method, 400)).log2().is_near(expected, 0.2)
+}
+
+test "MUSCL leaves a cell flat if its slope would empty an edge" {
+  step = Step { ..step_between(:open, :open), ratio: 0.1 }
+  middle = state(1.0, 0.0, 1.0)
+  edges = sloped_edges(step, state(1.0, -20.0, 1.0), middle, state(1.0, 20.0, 1.0))
+  expect edges == Edges { left: middle, right: middle }
+}

@@ -11,7 +11,7 @@ test "a setup is read, with defaults for what it leaves out" {
     left_end: :wall,
     right_end: :wall,
     probes: [0.75, 0.0],
-    methods: [:lax_friedrichs, :hll, :godunov],
+    methods: [:lax_friedrichs, :hll, :godunov, :lax_wendroff, :muscl],
     duration: 0.2,
     reports: 10,
     courant: 0.8,
@@ -50,7 +50,7 @@ table WrongLine     | line: Str                                      | message: 
   part_of_a_report  | "reports 2.5"                                  | "reports must be a whole number, 1 or more"
   low_gamma         | "gamma 1"                                      | "gamma must be above 1"
   no_methods        | "methods"                                      | "expected \"methods NAME...\""
-  odd_method        | "methods roe"                                  | "\"roe\" isn't one of lax-friedrichs, hll, godunov"
+  odd_method        | "methods roe"                                  | "\"roe\" isn't one of lax-friedrichs, hll, godunov, lax-wendroff, muscl"
   method_twice      | "methods hll hll"                              | "hll is named twice"
   no_courant        | "courant 0"                                    | "courant must be above 0"
 }
