@@ -2,6 +2,7 @@
 import ./exact { Pattern }
 import ./gas { State }
 import ./lockstep { Run, Stop }
+import ./measure { Shape, Site }
 import ./setup { Setup }
 
 // Some of the cells, in every method at one moment. Probes and whole profiles both use this.
@@ -12,15 +13,23 @@ pub data Snapshot {
   exact: List<State>?,         // none once the comparison is withheld
 }
 
+// How the methods compare with the exact solution at one time. Shapes are in the order of the
+// waves.
+pub data Scorecard { time: F64, exact_shapes: List<Shape?>, methods: List<Score> }
+
+pub data Score { errors: State, shapes: List<Shape?> }
+
 pub type Results {
   pub readonly setup: Setup,
   pub readonly pattern: Pattern,
-  pub readonly probes: List<Snapshot> = [],  // the probes' cells, at each reported time
-  pub readonly profile: Snapshot? = none,    // every cell, at the last reported time
+  pub readonly probes: List<Snapshot> = [],   // the probes' cells, at each reported time
+  pub readonly profile: Snapshot? = none,     // every cell, at the last reported time
+  pub readonly scorecard: Scorecard? = none,  // at the last reported time that allows one
   pub readonly stop: Stop? = none,
 }
   claim every snapshot in @probes { is_withheld_in_time(snapshot, @pattern) }
   claim if @profile is some(snapshot) { is_withheld_in_time(snapshot, @pattern) }
+  claim if @scorecard is some(card) { card.time < @pattern.horizon.time }
 
 spec fn is_withheld_in_time(snapshot: Snapshot, pattern: Pattern) -> Bool {
   (snapshot.exact is not none) == (snapshot.time < pattern.horizon.time)
@@ -51,8 +60,27 @@ fn Results.record(edit self, run: Run) {
     exact: @pattern.cells_at(run.time),
   }
 
+  if profile.exact is some(exact) and profile.step > 0 {
+    @scorecard = score(@pattern, profile, exact)
+  }
+
   @probes.push(profile.only(@setup.probes.map(position => @setup.grid.cell_at(position))))
   @profile = profile
+}
+
+fn score(pattern: Pattern, profile: Snapshot, exact: [State]) -> Scorecard {
+  sites = measure.find_sites(pattern.grid, pattern.waves, profile.time)
+  Scorecard {
+    time: profile.time,
+    exact_shapes: shapes(sites, exact),
+    methods: profile.methods.map(cells => {
+      Score { errors: measure.mean_errors(cells, exact), shapes: shapes(sites, cells) }
+    }),
+  }
+}
+
+fn shapes(sites: [Site?], cells: [State]) -> List<Shape?> {
+  sites.map(site => site.map(place => place.shape(cells)))
 }
 
 fn Snapshot.only(self, cells: [Int]) -> Snapshot {

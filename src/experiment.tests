@@ -28,3 +28,34 @@ test "a run that stops keeps only what came before" {
   expect results.probes.size < 5
   expect results.probes.all(snapshot => snapshot.step < stop.step and snapshot.time < stop.time)
 }
+
+fn scorecard(text: Str) -> Scorecard {
+  conduct(setup.parse(text)).scorecard else panic("there should be a comparison")
+}
+
+fn Score.shape(self, wave: Int) -> Shape { @shapes[wave] else panic("it should be measured") }
+
+test "the methods are scored at the last reported time before the horizon" {
+  expect scorecard(long_sod + "cells 50\nreports 4").time == 0.2
+  expect conduct(setup.parse(long_sod + "cells 50\nreports 1")).scorecard is none
+}
+
+test "on Sod's tube, the methods rank as the textbooks say" {
+  methods = scorecard(sod).methods
+  [friedrichs, hll, godunov, wendroff, muscl] = methods[..] else panic("there are five methods")
+  ranked = [muscl, godunov, hll, friedrichs]
+  (contact, shock) = (1, 2)
+  expect ranked.map(score => score.errors.density).is_sorted()
+  expect ranked.map(score => score.shape(contact).width).is_sorted()
+  expect ranked.all(score => score.shape(shock).width < score.shape(contact).width)
+  expect ranked.all(score => score.shape(shock).overshoot < 0.01)
+  expect wendroff.shape(shock).overshoot > 0.1
+}
+
+test "Godunov keeps a contact at rest sharp, and HLL doesn't" {
+  states = [state(1.0, 0.0, 1.0), state(2.0, 0.0, 1.0)]
+  results = conduct(setup_of(states, "ends wall wall\ntime 1\ncells 100\nmethods godunov hll"))
+  card = results.scorecard else panic("no wave moves")
+  expect card.methods[0].errors.density == 0.0 and card.methods[0].shape(0).width == 0
+  expect card.methods[1].shape(0).width > 10
+}

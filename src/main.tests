@@ -43,6 +43,14 @@ test "a probe's exact history is withheld after the shock reaches the wall" with
   })
 }
 
+test "a run with no reported time before the horizon has no scores" with scenarios {
+  with_tool(() => {
+    output = run_command("", input: sod.replace("time 0.2", "time 0.3") + "reports 1").stdout
+    expect output.contains("is withheld from time 0.28536 on.\nTo get one, ask for a shorter time")
+    expect not ["error", "Smearing", "Overshoot"].any(word => output.contains(word))
+  })
+}
+
 test "--profile prints every cell" with scenarios {
   input = sod + "cells 2\nreports 1\nmethods lax-friedrichs"
 

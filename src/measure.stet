@@ -35,7 +35,7 @@ data Span { first: Int, last: Int }
 
 pub data Shape {
   width: Int,  // the number of cells that are between 10% and 90% of the way through the jump
-  is_cut_short: Bool,  // the smear runs into another wave or an end, so the width is a minimum
+  is_cut_short: Bool,  // the count was ended by another wave or an end of the tube
   overshoot: F64,  // as a fraction of the jump
 }
 

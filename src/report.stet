@@ -2,9 +2,10 @@
 import printf
 import unicode { Align }
 import ./exact { Pattern }
-import ./experiment { Results, Snapshot }
+import ./experiment { Results, Scorecard, Snapshot }
 import ./gas { State }
 import ./lockstep { Stop }
+import ./measure { Shape }
 import ./setup { Setup }
 import ./waves { Wave }
 
@@ -21,6 +22,7 @@ pub fn render(results: Results, shows_profile: Bool) -> Text {
       for quantity in Quantity.all { sections.push(probe_section(results, probe, quantity)) }
     }
 
+    sections.append(comparison_sections(results, profile.time))
     if shows_profile {
       for quantity in Quantity.all { sections.push(profile_section(setup, profile, quantity)) }
     }
@@ -103,6 +105,75 @@ fn probe_section(results: Results, probe: Int, quantity: Quantity) -> Text {
   position = setup.probes[probe]
   cell = cell_name(setup, setup.grid.cell_at(position))
   section("Probe at {position}, in {cell}: {quantity.name}", rows)
+}
+
+fn comparison_sections(results: Results, last_time: F64) -> List<Text> {
+  var sections = List<Text>()
+  if results.scorecard is some(card) {
+    sections.push(errors_section(results.setup, card))
+    if not results.pattern.waves.is_empty() {
+      sections.push(smearing_section(results, card))
+      sections.push(overshoot_section(results, card))
+    }
+  }
+
+  horizon = results.pattern.horizon.time
+  if last_time >= horizon {
+    var notice = "The exact comparison is withheld from time {number(horizon)} on.\n"
+    if results.scorecard is none and horizon > 0.0 {
+      notice.add("To get one, ask for a shorter time or more reports.\n")
+    }
+
+    sections.push(notice)
+  }
+
+  sections
+}
+
+fn errors_section(setup: Setup, card: Scorecard) -> Text {
+  var rows: List<List<Text>> = [headings(["quantity"], setup)]
+  for quantity in Quantity.all {
+    label: Text = quantity.name
+    rows.push([label] + card.methods.map(score => number(quantity.of(score.errors))))
+  }
+
+  section("Mean absolute error at time {number(card.time)}", rows)
+}
+
+fn smearing_section(results: Results, card: Scorecard) -> Text {
+  title = "Smearing at time {number(card.time)}: cells between 10% and 90% of the jump in density"
+  var text = section(title, shape_rows(results, card, shape => {
+    if shape.is_cut_short { "{shape.width}+" } else { "{shape.width}" }
+  }))
+
+  if card.methods.any(score => score.shapes.any(shape => shape?.is_cut_short else false)) {
+    text.add("  (+ doesn't level off before it runs into another wave or an end)\n")
+  }
+
+  if card.exact_shapes.has(none) {
+    text.add("  (- has no jump in density, or no whole cell of uniform gas on each side)\n")
+  }
+
+  text
+}
+
+fn overshoot_section(results: Results, card: Scorecard) -> Text {
+  title = "Overshoot at time {number(card.time)}: percent of the jump in density"
+  section(title, shape_rows(results, card, shape => (100.0 * shape.overshoot).to_fixed(1)))
+}
+
+fn shape_rows(results: Results, card: Scorecard, show: fn(Shape) -> Text) -> List<List<Text>> {
+  var rows: List<List<Text>> = [headings(["wave", "exact"], results.setup)]
+  for wave, exact in card.exact_shapes {
+    var row: List<Text> = [wave_name(results.pattern.waves, wave)]
+    for shape in [exact] + card.methods.map(score => score.shapes[wave]) {
+      row.push(if shape is some(measured) { show(measured) } else { "-" })
+    }
+
+    rows.push(row)
+  }
+
+  rows
 }
 
 fn profile_section(setup: Setup, profile: Snapshot, quantity: Quantity) -> Text {
