@@ -1,8 +1,10 @@
 // Runs a setup from start to finish, and keeps what the report needs.
 import ./exact { Pattern }
 import ./gas { State }
+import ./grid { Side }
 import ./lockstep { Run, Stop }
 import ./measure { Shape, Site }
+import ./reflections { Watch }
 import ./setup { Setup }
 
 // Some of the cells, in every method at one moment. Probes and whole profiles both use this.
@@ -19,12 +21,16 @@ pub data Scorecard { time: F64, exact_shapes: List<Shape?>, methods: List<Score>
 
 pub data Score { errors: State, shapes: List<Shape?> }
 
+// The watches on one wall, in the setup's order of methods.
+pub data Wall { side: Side, cell: Int, watches: List<Watch> }
+
 pub type Results {
   pub readonly setup: Setup,
   pub readonly pattern: Pattern,
   pub readonly probes: List<Snapshot> = [],   // the probes' cells, at each reported time
   pub readonly profile: Snapshot? = none,     // every cell, at the last reported time
   pub readonly scorecard: Scorecard? = none,  // at the last reported time that allows one
+  pub readonly walls: List<Wall> = [],
   pub readonly stop: Stop? = none,
 }
   claim every snapshot in @probes { is_withheld_in_time(snapshot, @pattern) }
@@ -44,12 +50,30 @@ pub fn conduct(setup: Setup) -> Results {
 
 fn Results.run_to_end(edit self) {
   var run = Run(@setup, @pattern.waves)
+  @walls = watch_walls(run, @pattern)
   @record(run)
   for report in 1..=@setup.reports {
     target = @setup.duration * (F64(report) / F64(@setup.reports))
-    while run.time < target { run.step_toward(target) }
+    while run.time < target {
+      run.step_toward(target)
+      for edit wall in @walls { wall.observe(run) }
+    }
+
     @record(run)
   }
+}
+
+fn watch_walls(run: Run, pattern: Pattern) -> List<Wall> {
+  setup = run.setup
+  Side.all.filter(side => setup.end(side) is :wall).map(side => {
+    cell = if side is :left { 0 } else { setup.grid.cells - 1 }
+    watches = run.lanes.map(lane => Watch(setup.gas, setup.grid, pattern.waves, lane.states[cell]))
+    Wall { side, cell, watches }
+  })
+}
+
+fn Wall.observe(edit self, run: Run) {
+  for method, lane in run.lanes { @watches[method].observe(run.time, lane.states[@cell]) }
 }
 
 fn Results.record(edit self, run: Run) {

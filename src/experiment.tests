@@ -59,3 +59,36 @@ test "Godunov keeps a contact at rest sharp, and HLL doesn't" {
   expect card.methods[0].errors.density == 0.0 and card.methods[0].shape(0).width == 0
   expect card.methods[1].shape(0).width > 10
 }
+
+// By the reflection formula, Sod's shock comes off the wall with a pressure of 0.78039. A smeared
+// shock reflects late, by up to the time that it takes to cross two cells.
+test "every method sees Sod's shock reflect at the right time and strength" {
+  cells = each(200, 500)
+  results = conduct(setup.parse(long_sod + "cells {cells}"))
+  [left, right] = results.walls[..] else panic("there are two walls")
+  expect (left.side, right.side) == (:left, :right)
+  for watch in right.watches {
+    first = watch.reflections()[0]
+    expect first.time.is_near(0.28536, 2.0 / F64(cells) / 1.75216)
+    expect first.before.is_near(0.1, 0.001) and first.after.is_near(0.78039, 0.02)
+  }
+}
+
+test "a wave leaves through an open end, and doesn't come back" {
+  results = conduct(setup.parse(long_sod.replace("wall wall", "wall open") + "probe 0.97"))
+  expect results.walls.map(wall => wall.side) == [:left]
+  for states in results.probes[10].methods { expect states[0].pressure.is_near(0.30313, 0.02) }
+}
+
+// Sound has a speed of 1 here, so a weak wave takes 1 to reach a wall, and 2 to cross the tube.
+test "weak waves go back and forth at the speed of sound" {
+  states = [state(1.4, 0.0, 1.001), state(1.4, 0.0, 1.0)]
+  results = conduct(setup_of(states, "ends wall wall\ntime 8\ncells 100\nmethods godunov muscl"))
+  for wall in results.walls {
+    for watch in wall.watches {
+      found = watch.reflections()
+      expect found.map(reflection => reflection.time.round_to(1)) == [1.0, 3.0, 5.0, 7.0]
+      expect (found[0].after > found[0].before) == (wall.side is :right)
+    }
+  }
+}

@@ -2,7 +2,7 @@
 import printf
 import unicode { Align }
 import ./exact { Pattern }
-import ./experiment { Results, Scorecard, Snapshot }
+import ./experiment { Results, Scorecard, Snapshot, Wall }
 import ./gas { State }
 import ./lockstep { Stop }
 import ./measure { Shape }
@@ -23,6 +23,7 @@ pub fn render(results: Results, shows_profile: Bool) -> Text {
     }
 
     sections.append(comparison_sections(results, profile.time))
+    for wall in results.walls { sections.push(reflections_section(setup, wall)) }
     if shows_profile {
       for quantity in Quantity.all { sections.push(profile_section(setup, profile, quantity)) }
     }
@@ -174,6 +175,26 @@ fn shape_rows(results: Results, card: Scorecard, show: fn(Shape) -> Text) -> Lis
   }
 
   rows
+}
+
+fn reflections_section(setup: Setup, wall: Wall) -> Text {
+  found = wall.watches.map(watch => watch.reflections())
+  if found.all(list => list.is_empty()) { return "No reflection at the {wall.side.name} wall.\n" }
+  var rows: List<List<Text>> = [["method", "wave", "time", "pressure"]]
+  for index, method in setup.methods {
+    if found[index].is_empty() { rows.push([method.label, "none"]) }
+    for reflection in found[index] {
+      rows.push([
+        method.label,
+        if reflection.after > reflection.before { "compression" } else { "rarefaction" },
+        number(reflection.time),
+        span(reflection.before, reflection.after),
+        if reflection.is_finished { "" } else { "so far" },
+      ])
+    }
+  }
+
+  section("Reflections at the {wall.side.name} wall", rows)
 }
 
 fn profile_section(setup: Setup, profile: Snapshot, quantity: Quantity) -> Text {

@@ -1,6 +1,6 @@
 // Reads the instructor's setup file. README.md describes its lines.
 import ./gas { Gamma, Gas, State }
-import ./grid { Count, End, Grid }
+import ./grid { Count, End, Grid, Side }
 import ./methods { Method }
 
 pub data Region { start: F64, finish: F64, state: State }
@@ -16,6 +16,10 @@ pub data Setup {
   duration: F64,
   reports: Count,  // how many evenly spaced times are reported after time 0
   courant: F64,    // the most of a cell that the fastest signal crosses in one step
+}
+
+pub fn Setup.end(self, side: Side) -> End {
+  if side is :left { @left_end } else { @right_end }
 }
 
 pub data Mistake { line_number: Int?, message: Text }

@@ -1,0 +1,101 @@
+// Finds reflections in the pressure that one method computes beside a wall. No exact solution is
+// used, so this goes on working after the comparison is withheld.
+//
+// The pressure is averaged over short windows of time, which evens out a method's ripples. A
+// reflection is a series of windows in which that average keeps moving the same way.
+import ./gas { Gas, State }
+import ./grid { Grid }
+import ./waves { Wave }
+
+pub data Reflection {
+  time: F64,    // when a sudden jump would have given the wall the same push
+  before: F64,  // the pressures
+  after: F64,
+  is_finished: Bool,  // false if the pressure was still changing when the run ended
+}
+
+pub type Watch {
+  gas: Gas,
+  window_length: F64,  // a window lasts until a signal in the gas at the wall has gone this far
+  least_change: F64,   // for a reflection, in the logarithm of the pressure
+  time: F64 = 0.0,
+  pressure: F64,  // at that time
+  level: F64,     // the average over the last window
+  window: Window = Window { start: 0.0 },
+  swing: Swing? = none,
+  is_ringing: Bool = false,  // the pressure hasn't been steady since the last reflection
+  found: List<Reflection> = [],
+}
+
+// Impulse is pressure summed over time.
+data Window { start: F64, distance: F64 = 0.0, impulse: F64 = 0.0 }
+
+// A change that is under way. Its impulse is what it has added to that of the pressure before it.
+data Swing { before: F64, is_rising: Bool, impulse: F64 = 0.0 }
+
+pub fn Watch.new(gas: Gas, grid: Grid, waves: [Wave], start: State) -> Watch {
+  Watch {
+    gas,
+    window_length: max(grid.length() / 50.0, 6.0 * grid.cell_width()),
+    least_change: least_change(waves),
+    pressure: start.pressure,
+    level: start.pressure,
+  }
+}
+
+// This is about 10%, or a tenth of the strongest starting wave if all of them are weak. Without any
+// wave in pressure, there's nothing to reflect.
+fn least_change(waves: [Wave]) -> F64 {
+  strengths = waves
+    .filter(wave => wave.left.pressure != wave.right.pressure)
+    .map(wave => (wave.left.pressure / wave.right.pressure).ln().abs())
+  strongest = strengths.max() else return F64.infinity()
+  0.1 * min(strongest, 1.0)
+}
+
+// Takes the gas beside the wall, after each step.
+pub fn Watch.observe(edit self, time: F64, state: State) {
+  @window.distance += @gas.signal_speed(state) * (time - @time)
+  @window.impulse += 0.5 * (@pressure + state.pressure) * (time - @time)
+  @time = time
+  @pressure = state.pressure
+  if @window.distance >= @window_length { @close_window() }
+}
+
+// Returns the reflections so far, in order of time.
+pub fn Watch.reflections(self) -> List<Reflection> {
+  var ended = copy self
+  if ended.time > ended.window.start { ended.close_window() }
+  ended.close_swing(false)
+  ended.found
+}
+
+fn Watch.close_window(edit self) {
+  duration = @time - @window.start
+  mean = @window.impulse / duration
+  is_rising = mean > @level
+  is_moving = (mean / @level).ln().abs() > 0.1 * @least_change
+  if not is_moving or @swing?.is_rising != is_rising { @close_swing(true) }
+  if is_moving {
+    swing = @swing else Swing { before: @level, is_rising }
+    @swing = Swing { ..swing, impulse: swing.impulse + (mean - swing.before) * duration }
+  } else {
+    @is_ringing = false
+  }
+
+  @level = mean
+  @window = Window { start: @time }
+}
+
+// A swing ends where the open window starts.
+fn Watch.close_swing(edit self, is_finished: Bool) {
+  swing = @swing.take() else return
+  if (@level / swing.before).ln().abs() >= @least_change {
+    time = @window.start - swing.impulse / (@level - swing.before)
+    @found.push(Reflection { time, before: swing.before, after: @level, is_finished })
+    @is_ringing = true
+  } else if @is_ringing {
+    // The last reflection overshot, and this is it settling.
+    @found[@found.size - 1].after = @level
+  }
+}

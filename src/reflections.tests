@@ -1,0 +1,50 @@
+import ./samples { air, setup_of, state }
+
+// Watches this history of pressure for a time of 1, in a tube with these starting pressures.
+fn found_in(left: F64, right: F64, pressure_at: fn(F64) -> F64) -> List<Reflection> {
+  setup = setup_of([state(1.0, 0.0, left), state(2.0, 0.0, right)], "ends wall wall\ntime 1")
+  var watch = Watch(air, setup.grid, waves.identify(setup), state(1.0, 0.0, pressure_at(0.0)))
+  for step in 1..=1000 {
+    time = F64(step) / 1000.0
+    watch.observe(time, state(1.0, 0.0, pressure_at(time)))
+  }
+
+  watch.reflections()
+}
+
+fn Reflection.is_about(self, time: F64, before: F64, after: F64) -> Bool {
+  @time.is_near(time, 0.001) and @before.is_near(before, 1e-9) and @after.is_near(after, 1e-9)
+}
+
+test "two shocks in a row are two reflections, each at its own time" {
+  found = found_in(10.0, 1.0, time => if time < 0.3 { 1.0 } else if time < 0.6 { 3.0 } else { 5.0 })
+  expect found.size == 2 and found.all(reflection => reflection.is_finished)
+  expect found[0].is_about(0.3, 1.0, 3.0) and found[1].is_about(0.6, 3.0, 5.0)
+}
+
+test "a reflection that overshoots is given the pressure that it settles at" {
+  found =
+    found_in(10.0, 1.0, time => if time < 0.3 { 1.0 } else if time < 0.35 { 3.2 } else { 3.0 })
+  expect found.size == 1 and found[0].is_about(0.3, 1.0, 3.0)
+}
+
+test "a slow fall is one reflection, dated by its middle" {
+  found = found_in(10.0, 1.0, time => 4.0 - 6.0 * (time - 0.2).clamp(0.0, 0.5))
+  expect found.size == 1 and found[0].time.is_near(0.45, 0.01)
+  expect found[0].before.is_near(4.0, 0.04) and found[0].after.is_near(1.0, 0.01)
+}
+
+test "a change that the end of the run cuts off is marked" {
+  found = found_in(10.0, 1.0, time => 4.0 - 6.0 * max(time - 0.8, 0.0))
+  expect found.map(reflection => reflection.is_finished) == [false]
+}
+
+test "a fast ripple isn't a reflection" {
+  expect found_in(10.0, 1.0, time => 1.0 + 0.2 * (700.0 * time).sin()) == []
+}
+
+test "a small jump counts only where the starting waves are small too" {
+  expect found_in(10.0, 1.0, time => if time < 0.5 { 1.0 } else { 1.01 }) == []
+  expect found_in(1.01, 1.0, time => if time < 0.5 { 1.0 } else { 1.01 }).size == 1
+  expect found_in(1.0, 1.0, time => if time < 0.5 { 1.0 } else { 1.0 + 1e-15 }) == []
+}
