@@ -96,6 +96,20 @@ test "negative density is named as that" with scenarios {
   })
 }
 
+test "an overflow isn't called a negative pressure" with scenarios {
+  input = """
+    region 0 1 density 1 velocity 1e140 pressure 1e280
+    ends open open
+    time 1e-140
+    cells 2
+    methods godunov
+    """
+  with_tool(() => {
+    expect run_command("", input: input).stderr
+      .ends_with("godunov has a value that doesn't fit in a 64-bit number in cell 1 (x = 0.25)\n")
+  })
+}
+
 test "the setup can come from standard input" with scenarios {
   with_tool(() => { expect run_command("", input: sod) == run_command("sod") })
 }

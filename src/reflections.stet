@@ -27,11 +27,11 @@ pub type Watch {
   found: List<Reflection> = [],
 }
 
-// Impulse is pressure summed over time.
-data Window { start: F64, distance: F64 = 0.0, impulse: F64 = 0.0 }
+data Window { start: F64, distance: F64 = 0.0, mean: F64 = 0.0 }
 
-// A change that is under way. Its impulse is what it has added to that of the pressure before it.
-data Swing { before: F64, is_rising: Bool, impulse: F64 = 0.0 }
+// A change that is under way. Its time is the mean of its windows' starts, each weighted by how far
+// that window moved the pressure.
+data Swing { before: F64, is_rising: Bool, time: F64 }
 
 pub fn Watch.new(gas: Gas, grid: Grid, waves: [Wave], start: State) -> Watch {
   Watch {
@@ -56,7 +56,8 @@ fn least_change(waves: [Wave]) -> F64 {
 // Takes the gas beside the wall, after each step.
 pub fn Watch.observe(edit self, time: F64, state: State) {
   @window.distance += @gas.signal_speed(state) * (time - @time)
-  @window.impulse += 0.5 * (@pressure + state.pressure) * (time - @time)
+  share = (time - @time) / (time - @window.start)
+  @window.mean += (0.5 * @pressure + 0.5 * state.pressure - @window.mean) * share
   @time = time
   @pressure = state.pressure
   if @window.distance >= @window_length { @close_window() }
@@ -71,14 +72,14 @@ pub fn Watch.reflections(self) -> List<Reflection> {
 }
 
 fn Watch.close_window(edit self) {
-  duration = @time - @window.start
-  mean = @window.impulse / duration
+  mean = @window.mean
   is_rising = mean > @level
   is_moving = (mean / @level).ln().abs() > 0.1 * @least_change
   if not is_moving or @swing?.is_rising != is_rising { @close_swing(true) }
   if is_moving {
-    swing = @swing else Swing { before: @level, is_rising }
-    @swing = Swing { ..swing, impulse: swing.impulse + (mean - swing.before) * duration }
+    swing = @swing else Swing { before: @level, is_rising, time: @window.start }
+    share = (mean - @level) / (mean - swing.before)
+    @swing = Swing { ..swing, time: swing.time + (@window.start - swing.time) * share }
   } else {
     @is_ringing = false
   }
@@ -87,12 +88,10 @@ fn Watch.close_window(edit self) {
   @window = Window { start: @time }
 }
 
-// A swing ends where the open window starts.
 fn Watch.close_swing(edit self, is_finished: Bool) {
   swing = @swing.take() else return
   if (@level / swing.before).ln().abs() >= @least_change {
-    time = @window.start - swing.impulse / (@level - swing.before)
-    @found.push(Reflection { time, before: swing.before, after: @level, is_finished })
+    @found.push(Reflection { time: swing.time, before: swing.before, after: @level, is_finished })
     @is_ringing = true
   } else if @is_ringing {
     // The last reflection overshot, and this is it settling.

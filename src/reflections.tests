@@ -48,3 +48,10 @@ test "a small jump counts only where the starting waves are small too" {
   expect found_in(1.01, 1.0, time => if time < 0.5 { 1.0 } else { 1.01 }).size == 1
   expect found_in(1.0, 1.0, time => if time < 0.5 { 1.0 } else { 1.0 + 1e-15 }) == []
 }
+
+test "a huge pressure for a long time doesn't overflow" {
+  setup = setup_of([state(1.0, 0.0, 9.0), state(1.0, 0.0, 1.0)], "ends wall wall\ntime 1")
+  var watch = Watch(air, setup.grid, waves.identify(setup), state(1.0, 0.0, 1e200))
+  for step in 1..=3 { watch.observe(F64(step) * 1e200, state(1.0, 0.0, 3e200)) }
+  expect watch.reflections().map(found => (found.time, found.after)) == [(0.5e200, 3e200)]
+}

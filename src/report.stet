@@ -51,6 +51,7 @@ pub fn describe_stop(setup: Setup, stop: Stop) -> Text {
 fn describe_flaw(state: State) -> Text {
   for quantity in [Quantity.density, Quantity.pressure] {
     value = quantity.of(state)
+    if not value.is_finite() { break }
     if value < 0.0 { return "negative {quantity.name} ({number(value)})" }
     if value == 0.0 { return "zero {quantity.name}" }
   }

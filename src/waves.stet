@@ -1,5 +1,5 @@
 // Names the waves that start when the partitions are removed.
-import ./gas { State }
+import ./gas { Gas, State }
 import ./riemann { Front, Solution }
 import ./setup { Setup }
 
@@ -55,14 +55,19 @@ pub fn identify(setup: Setup) -> List<Wave> {
 
 fn solve_at(setup: Setup, origin: F64, left: State, right: State) -> Solution {
   solution = riemann.solve(setup.gas, left, right)
-  if not (is_finite(solution.left) and is_finite(solution.right)) { fail OutOfRange { origin } }
+  if not (fits(setup.gas, solution.left) and fits(setup.gas, solution.right)) {
+    fail OutOfRange { origin }
+  }
+
   solution
 }
 
-fn is_finite(front: Front) -> Bool {
-  [front.head, front.tail, front.behind.density, front.behind.velocity, front.behind.pressure].all(
-    number => number.is_finite()
-  )
+// The flux of energy is the first thing to overflow. This tests a bound on it, across the front.
+fn fits(gas: Gas, front: Front) -> Bool {
+  speed = front.head.abs() + front.tail.abs() + front.behind.velocity.abs()
+  [front.ahead, front.behind].all(state => {
+    ((gas.conserved(state).energy + state.pressure) * speed).is_finite()
+  })
 }
 
 fn add_left_front(edit waves: List<Wave>, origin: F64, solution: Solution) {

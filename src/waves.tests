@@ -36,5 +36,6 @@ test "moving gas makes a wave at a wall, but not at an open end" {
 
 test "waves that overflow are refused" {
   expect kinds([state(1.0, 1e200, 1.0), state(1.0, -1e200, 1.0)]) fails OutOfRange { .. }
+  expect kinds([state(1.0, 0.0, 1e280), state(1.0, 0.0, 1.0)]) fails OutOfRange { .. }
   expect kinds([state(1e-300, 0.0, 1e300), state(1.0, 0.0, 1.0)]) fails OutOfRange { .. }
 }
