@@ -52,6 +52,8 @@ pub fn Run.new(setup: Setup, waves: [Wave]) -> Run {
 // Takes one step. The time that's left is split evenly, since a short last step would smear
 // Lax-Friedrichs as much as a full one.
 pub fn Run.step_toward(edit self, target: F64) {
+  require @time < target
+
   claim if fails { identical(self, old self) }
   claim if succeeds { @steps == old @steps + 1 and old @time < @time <= target }
 

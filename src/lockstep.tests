@@ -45,7 +45,7 @@ test "the sturdy methods get through any start" (states: [AnyState; 3], has_wall
   ends = if has_walls { "wall wall" } else { "open open" }
   lines = "ends {ends}\ntime 1\ncells 20\nmethods lax-friedrichs hll godunov"
   var run = start(setup_of(states.map(one => one.state()), lines))
-  for _ in 0..40 { run.step_toward(1000.0) }
+  while run.steps < 40 { run.step_toward(run.time + 1000.0) }
 }
 
 // At the partition, Lax-Friedrichs moves half of the difference in mass, and a push of 0.45 times
