@@ -1,4 +1,5 @@
 // These tests run the real main on a simulated machine.
+import tasks
 import server/scenarios { CommandResult, run_command, start_command }
 import ./samples { sod }
 
@@ -108,6 +109,79 @@ test "an overflow isn't called a negative pressure" with scenarios {
     expect run_command("", input: input).stderr
       .ends_with("godunov has a value that doesn't fit in a 64-bit number in cell 1 (x = 0.25)\n")
   })
+}
+
+const sod_example: [u8] = embed "../examples/sod.tube"
+const echo_example: [u8] = embed "../examples/echo.tube"
+const blasts_example: [u8] = embed "../examples/blasts.tube"
+const breakdown_example: [u8] = embed "../examples/breakdown.tube"
+
+fn run_example(example: [u8]) -> CommandResult { run_command("", input: example.utf8_lossy()) }
+
+test "the Sod example prints its scores" with scenarios {
+  with_tool(() => {
+    expect run_example(sod_example).stdout.contains("""
+      Mean absolute error at time 0.2
+        quantity  lax-friedrichs        hll    godunov  lax-wendroff      muscl
+        density         0.024171   0.010893  0.0096643     0.0056026  0.0020079
+        velocity         0.04068   0.014566   0.012958      0.007848  0.0026725
+        pressure         0.02237  0.0083863  0.0076272     0.0038757  0.0012468
+
+      Smearing at time 0.2: cells between 10% and 90% of the jump in density
+        wave           exact  lax-friedrichs  hll  godunov  lax-wendroff  muscl
+        rarefaction 1     35              52   41       40            35     35
+        contact 2          0              30   16       14             6      4
+        shock 3            0               8    3        3             2      2
+
+      Overshoot at time 0.2: percent of the jump in density
+        wave           exact  lax-friedrichs  hll  godunov  lax-wendroff  muscl
+        rarefaction 1    0.0             0.0  0.0      0.3          24.5    0.3
+        contact 2        0.0             0.0  0.0      0.0          23.8    0.6
+        shock 3          0.0             0.0  0.0      0.0          23.6    0.1
+      """)
+  })
+}
+
+test "the echo example prints the shock, its echo from the contact, and the rarefaction"
+    with scenarios {
+  with_tool(() => {
+    (_, some(right_wall)) = run_example(echo_example).stdout.cut_text("at the right wall")
+      else panic("the right wall should have a section")
+    rows = right_wall.lines().filter(line => line.contains("muscl"))
+    expect rows.map(row => row.words().list()[1]) == ["compression", "compression", "rarefaction"]
+    expect rows.map(row => row.ends_with("so far")) == [false, false, true]
+  })
+}
+
+test "the breakdown example stops" with scenarios {
+  with_tool(() => {
+    expect run_example(breakdown_example).stderr
+      == "shocktube: stopped at step 2, time 0.0027273: "
+        + "lax-wendroff has negative pressure (-0.042192) in cell 100 (x = 0.4975)\n"
+  })
+}
+
+// Woodward and Colella's finest grid has the densest gas near 0.78, at a little over 6.
+test "the blast example ends with the published peak" {
+  tube = setup.parse(blasts_example.utf8_lossy())
+  results = experiment.conduct(setup.Setup { ..tube, methods: [:muscl] })
+  expect results.stop is none
+  cells = (results.profile else panic("the run started")).methods[0]
+  peak = cells.find_max_by(cell => cell.density) else panic("there are cells")
+  expect tube.grid.center(peak).is_near(0.78, 0.005) and 6.0 < cells[peak].density < 6.6
+}
+
+// Changes one byte of a valid setup, or cuts it off there.
+test "a damaged setup is refused or run, without a panic or a hang" (position: u16, new_byte: u8?) {
+  var input =
+    concat([sod, "probe 0.7\ncells 6\nreports 2\ngamma 1.4\ncourant 0.8\nmethods hll muscl"])
+  index = Int(position) % input.size
+  if new_byte is some(byte) { input[index] = byte } else { input.truncate(index) }
+  tube = setup.parse(input.utf8_lossy()) catch _ { return }
+  _ = tasks.isolated(
+    limits: tasks.Limits { cpu: :total(10s), memory: 1 << 28 },
+    () => report.render(experiment.conduct(tube), true).size,
+  )
 }
 
 test "the setup can come from standard input" with scenarios {

@@ -27,6 +27,17 @@ END
 expect_exit 0 "$PROGRAM" sod
 expect_text out 'shock 3'
 
+{ cat sod; echo 'courant 2'; } > unstable
+expect_exit 1 "$PROGRAM" unstable
+expect_text err 'stopped at step'
+
+# On a fine grid, every method's mean error in density is below 0.004.
+{ cat sod; echo 'cells 4000'; } > fine
+expect_exit 0 "$PROGRAM" --profile fine
+expect_text out 'Reached time 0.2 '
+test "$(grep -c '^  4000 ' out)" = 3
+awk '$1 == "density" { for (i = 2; i <= NF; i++) if ($i < 0.004) good++ } END { exit good != 5 }' out
+
 expect_exit 2 "$PROGRAM" missing
 expect_text err 'no such file or folder'
 
