@@ -22,3 +22,23 @@ SPEC.md is a brief, so these were decided without the owner.
    or energy passes a wall.
 5. What is called exact is the true solution, and each wave has its right name.
 6. A setup with a mistake in it is refused, and never run with a guess.
+
+## Other rules that a user would notice
+- All methods take the same steps, as short as the fastest signal in any of them needs, and each
+  reported time ends a step. So changing `methods` or `reports` changes the others' numbers a little,
+  and many reports smear Lax-Friedrichs a lot.
+- A cell that a partition cuts starts with its share of each side.
+- A probe reads the cell that it's in. On a face, that's the cell to the right.
+- The first bad cell is the leftmost one in the earliest bad step. A tie between methods goes to the
+  one that's listed first. Step 0 is the filling of the cells.
+- Zero density, zero pressure and overflow also stop the run, and so do steps that are too short for
+  the clock ever to reach the next reported time. Only cells are checked, and not the values that a
+  method predicts at a face.
+- MUSCL drops a cell's slope for a step if it would give a face no density or pressure.
+- A setup whose exact waves overflow 64-bit numbers is refused.
+- A wave whose relative jump is below 1e-10 isn't named, and doesn't end the exact comparison.
+- An exact vacuum has no velocity, and adds nothing to the error in velocity.
+- A reflection changes the wall's pressure by about 10% or more, or by a tenth of the strongest
+  starting wave if they're all weak. Two that push the same way with no pause between count as one.
+  Echoes from a contact are listed when they reach a wall.
+- Cells, reports and time have no upper limit. More cells than memory holds exits with 102.
