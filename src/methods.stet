@@ -1,6 +1,5 @@
 // The finite-volume methods. Each one only chooses the flux through every face. One shared update
 // then takes that flux from the cell on one side and gives it to the cell on the other.
-import arrays
 import ./gas { Conserved, Gas, State }
 import ./grid { End }
 import ./riemann
@@ -72,14 +71,18 @@ fn sloped_edges(step: Step, before: State, state: State, after: State) -> Edges 
       - step.ratio * (state.velocity * pressure + step.gas.gamma * state.pressure * velocity),
   }
 
-  [left, right] = arrays.map([-1.0, 1.0], side => State {
-    density: midway.density + side * density,
-    velocity: midway.velocity + side * velocity,
-    pressure: midway.pressure + side * pressure,
-  })
-
+  left = shifted(midway, -density, -velocity, -pressure)
+  right = shifted(midway, density, velocity, pressure)
   if left.is_physical() and right.is_physical() { return Edges { left, right } }
   Edges { left: state, right: state }
+}
+
+fn shifted(state: State, density: F64, velocity: F64, pressure: F64) -> State {
+  State {
+    density: state.density + density,
+    velocity: state.velocity + velocity,
+    pressure: state.pressure + pressure,
+  }
 }
 
 // Returns the change from a cell's center to its right face, by van Leer's limiter. A peak or a dip
