@@ -11,43 +11,66 @@ pub type Cause = nothing | reaches_end(Int, Side) | meets_next(Int)
 // The moment when the exact solution stops being known. Its time is infinite if nothing ends it.
 pub data Horizon { time: F64, cause: Cause }
 
+// How much nearer and faster than the computed wave the true one may be. Without this, a wave at
+// 0.7 with a speed of 1 would reach 1 at 0.30000000000000004, just after a report at 0.3.
+data Margin { gap: F64 = 0.0, speed: F64 = 0.0 }
+
+// As a share of the fastest speed in the tube, this is 100 times the solver's tolerance.
+const speed_rounding = 1e-12
+
 pub type Pattern {
   gas: Gas,
   pub readonly grid: Grid,
   pub readonly waves: List<Wave>,
   rightmost: State,
+  margin: Margin,
   pub readonly horizon: Horizon,
+  pub readonly cutoff: F64,  // the earliest that the true horizon may be, allowing for rounding
 }
-  claim is_before_every_event(@horizon.time, @grid, @waves)
+  claim is_before_every_event(@horizon.time, @grid, @waves, Margin {})
+  claim is_before_every_event(@cutoff, @grid, @waves, @margin)
 
-spec fn is_before_every_event(time: F64, grid: Grid, waves: [Wave]) -> Bool {
+spec fn is_before_every_event(time: F64, grid: Grid, waves: [Wave], margin: Margin) -> Bool {
   (every wave in waves {
-    not (left_arrival(grid, wave) < time) and not (right_arrival(grid, wave) < time)
-  }) and (every index in 1..waves.size { not (meeting(waves[index - 1], waves[index]) < time) })
+    not (left_arrival(grid, wave, margin) < time) and not (right_arrival(grid, wave, margin) < time)
+  })
+    and (every index in 1..waves.size {
+      not (meeting(waves[index - 1], waves[index], margin) < time)
+    })
 }
 
 pub fn Pattern.new(setup: Setup) -> Pattern {
   found = waves.identify(setup)
+  margin = margin_for(setup, found)
   Pattern {
     gas: setup.gas,
     grid: setup.grid,
     waves: found,
     rightmost: setup.regions[setup.regions.size - 1].state,
-    horizon: find_horizon(setup.grid, found),
+    margin,
+    horizon: find_horizon(setup.grid, found, Margin {}),
+    cutoff: find_horizon(setup.grid, found, margin).time,
   }
 }
 
-fn find_horizon(grid: Grid, waves: [Wave]) -> Horizon {
-  claim is_before_every_event(result.time, grid, waves)
+// A slow wave's speed can be the difference of two large ones, and then it has their rounding.
+fn margin_for(setup: Setup, found: [Wave]) -> Margin {
+  var fastest = waves.fastest_speed(found)
+  for region in setup.regions { fastest = max(fastest, setup.gas.signal_speed(region.state)) }
+  Margin { gap: setup.grid.rounding(), speed: speed_rounding * fastest }
+}
+
+fn find_horizon(grid: Grid, waves: [Wave], margin: Margin) -> Horizon {
+  claim is_before_every_event(result.time, grid, waves, margin)
 
   var first = Horizon { time: F64.infinity(), cause: :nothing }
   for index, wave in waves {
-    invariant is_before_every_event(first.time, grid, waves[..index])
+    invariant is_before_every_event(first.time, grid, waves[..index], margin)
 
-    first = first.or_earlier(left_arrival(grid, wave), :reaches_end(index, :left))
-    first = first.or_earlier(right_arrival(grid, wave), :reaches_end(index, :right))
+    first = first.or_earlier(left_arrival(grid, wave, margin), :reaches_end(index, :left))
+    first = first.or_earlier(right_arrival(grid, wave, margin), :reaches_end(index, :right))
     if index > 0 {
-      first = first.or_earlier(meeting(waves[index - 1], wave), :meets_next(index - 1))
+      first = first.or_earlier(meeting(waves[index - 1], wave, margin), :meets_next(index - 1))
     }
   }
 
@@ -58,40 +81,44 @@ fn Horizon.or_earlier(self, time: F64, cause: Cause) -> Horizon {
   if time < @time { Horizon { time, cause } } else { self }
 }
 
-fn left_arrival(grid: Grid, wave: Wave) -> F64 {
-  time_to_close(wave.origin - grid.start, -wave.left_speed)
+fn left_arrival(grid: Grid, wave: Wave, margin: Margin) -> F64 {
+  time_to_close(wave.origin - grid.start, -wave.left_speed, margin)
 }
 
-fn right_arrival(grid: Grid, wave: Wave) -> F64 {
-  time_to_close(grid.finish - wave.origin, wave.right_speed)
+fn right_arrival(grid: Grid, wave: Wave, margin: Margin) -> F64 {
+  time_to_close(grid.finish - wave.origin, wave.right_speed, margin)
 }
 
 // Waves from one partition only spread apart.
-fn meeting(left: Wave, right: Wave) -> F64 {
+fn meeting(left: Wave, right: Wave, margin: Margin) -> F64 {
   if left.origin == right.origin { return F64.infinity() }
-  time_to_close(right.origin - left.origin, left.right_speed - right.left_speed)
+  time_to_close(right.origin - left.origin, left.right_speed - right.left_speed, margin)
 }
 
 // A wave that starts at a wall has no gap to close, whichever way it runs.
-fn time_to_close(gap: F64, speed: F64) -> F64 {
-  if gap == 0.0 { 0.0 } else if speed > 0.0 { gap / speed } else { F64.infinity() }
+fn time_to_close(gap: F64, speed: F64, margin: Margin) -> F64 {
+  if gap == 0.0 { return 0.0 }
+  if speed > 0.0 { max(gap - margin.gap, 0.0) / (speed + margin.speed) } else { F64.infinity() }
 }
 
 // Returns what each cell would hold if a method made no error: the exact mass, momentum and energy,
 // averaged over the cell. Returns none once the comparison has to be withheld.
 pub fn Pattern.cells_at(self, time: F64) -> List<State>? {
-  claim (result is not none) == (time < @horizon.time)
+  claim (result is not none) == (time < @cutoff)
   claim if result is not none {
     every wave in @waves {
-      not (left_arrival(@grid, wave) <= time) and not (right_arrival(@grid, wave) <= time)
+      not (left_arrival(@grid, wave, @margin) <= time)
+        and not (right_arrival(@grid, wave, @margin) <= time)
     }
   }
 
   claim if result is not none {
-    every index in 1..@waves.size { not (meeting(@waves[index - 1], @waves[index]) <= time) }
+    every index in 1..@waves.size {
+      not (meeting(@waves[index - 1], @waves[index], @margin) <= time)
+    }
   }
 
-  if not (time < @horizon.time) { return none }
+  if not (time < @cutoff) { return none }
   @averages(time).map(amounts => @state_or_vacuum(amounts))
 }
 

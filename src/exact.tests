@@ -38,8 +38,60 @@ test "a contact at rest is compared forever" {
 
 test "the comparison is withheld from the very moment of the event" {
   pattern = Pattern(setup.parse(sod))
-  expect pattern.cells_at(pattern.horizon.time.nextafter(0.0)) is not none
+  expect pattern.cells_at(pattern.cutoff.nextafter(0.0)) is not none
+  expect pattern.cells_at(pattern.cutoff) is none
   expect pattern.cells_at(pattern.horizon.time) is none
+  expect is_close(pattern.cutoff, pattern.horizon.time, 1e-12)
+}
+
+// Sound has a speed of 1 in the still gas, and each of the others makes a known wave beside it.
+// Velocities are in hundredths.
+table Parcel | density: F64 | velocity: Int | pressure: F64 {
+  still      | 4.2          | 0             | 3.0
+  dense      | 9.0          | 0             | 3.0
+  pushed     | 11.2         | 125           | 13.5  // behind a shock that runs right at 2
+  receding   | 4.2          | -50           | 3.0   // makes a fan whose head runs right at 1
+}
+
+type Hundredths = Int where 1 <= it <= 300
+type Event = contact_leaves | shock_leaves | fan_leaves | shock_meets_contact
+
+fn decimal(hundredths: Int) -> F64 { F64.from_decimal(hundredths, -2) }
+
+// Every number here is a short decimal, so the true time of the event is known with no rounding.
+test "rounding never puts the cutoff after the true event" (
+  event: Event,
+  time: Hundredths,
+  speed: Hundredths,
+  place: i16,
+  runs_left: Bool,
+) {
+  // These give the wind, and the speed at which the gap closes.
+  (parcels, wind, closing): (List<Parcel>, Int, Int) = match event {
+    :contact_leaves => ([:dense, :still], speed, speed)
+    :shock_leaves => ([:pushed, :still], speed - 200, speed)
+    :fan_leaves => ([:receding, :still], speed - 100, speed)
+    :shock_meets_contact => ([:pushed, :still, :dense], 100 * speed, 200)
+  }
+
+  // Positions are in ten-thousandths. The second region is the gap, and the others are long.
+  origin = 37 * Int(place)
+  long = 2 * time * (wind.abs() + 300)
+  faces = [origin - long, origin, origin + closing * time, origin + long]
+  direction = if runs_left { -1 } else { 1 }
+  var lines = List<Text>()
+  for at, parcel in parcels {
+    (one, other) = (direction * faces[at], direction * faces[at + 1])
+    lines.push(
+      "region {min(one, other)}e-4 {max(one, other)}e-4 density {parcel.density}"
+        + " velocity {direction * (parcel.velocity + wind)}e-2 pressure {parcel.pressure}\n"
+    )
+  }
+
+  if runs_left { lines.reverse() }
+  pattern = Pattern(setup.parse(lines.join("") + "ends open open\ntime 1\ncells 2"))
+  expect pattern.cells_at(decimal(time)) is none
+  expect pattern.cells_at(0.999999 * decimal(time)) is not none
 }
 
 test "a slab that drifts past the next partition keeps its shape" {
@@ -107,4 +159,18 @@ fn are_apart_and_inside(pattern: Pattern, time: F64) -> Bool {
   }
 
   true
+}
+
+// The shock's speed is the difference of two numbers near 2, and the tube is too short for the
+// rounding of its positions to cover that.
+test "rounding never puts the cutoff after a creeping shock's arrival" {
+  speed = each(1..30)  // in millionths
+  pattern = Pattern(setup.parse("""
+    region -1e-6 0 density 11.2 velocity {speed - 750_000}e-6 pressure 13.5
+    region 0 {speed}e-6 density 4.2 velocity {speed - 2_000_000}e-6 pressure 3
+    ends open open
+    time 1
+    """))
+  expect pattern.cells_at(1.0) is none
+  expect pattern.cells_at(0.99999) is not none
 }

@@ -35,10 +35,10 @@ pub type Results {
 }
   claim every snapshot in @probes { is_withheld_in_time(snapshot, @pattern) }
   claim if @profile is some(snapshot) { is_withheld_in_time(snapshot, @pattern) }
-  claim if @scorecard is some(card) { card.time < @pattern.horizon.time }
+  claim if @scorecard is some(card) { card.time < @pattern.cutoff }
 
 spec fn is_withheld_in_time(snapshot: Snapshot, pattern: Pattern) -> Bool {
-  (snapshot.exact is not none) == (snapshot.time < pattern.horizon.time)
+  (snapshot.exact is not none) == (snapshot.time < pattern.cutoff)
 }
 
 // A run that stops still has results, for the reported times that it reached.

@@ -19,12 +19,14 @@ pub fn Grid.center(self, cell: Int) -> F64 { @position(F64(cell) + 0.5) }
 // Returns the position that is this many cells from the left end.
 pub fn Grid.position(self, offset: F64) -> F64 { @start + @length() * (offset / F64(@cells)) }
 
+// Returns how far rounding can move a position in this tube.
+pub fn Grid.rounding(self) -> F64 { 4.0 * F64.epsilon() * max(@start.abs(), @finish.abs()) }
+
 // Returns how many cells a position is from the left end. A decimal such as 0.29 can miss the face
 // that it names by a rounding error, so a position that near to a face is put on it.
 pub fn Grid.offset(self, position: F64) -> F64 {
   offset = (position - @start) / @length() * F64(@cells)
-  rounding = 4.0 * F64.epsilon() * max(@start.abs(), @finish.abs()) / @cell_width()
-  if offset.is_near(offset.round(), rounding) { offset.round() } else { offset }
+  if offset.is_near(offset.round(), @rounding() / @cell_width()) { offset.round() } else { offset }
 }
 
 // A face belongs to the cell on its right, and the right end to the last cell.

@@ -31,7 +31,7 @@ pub type Reason =
 
 pub data Fault { method: Method, cell: Int, state: State }
 
-pub fn Run.new(setup: Setup, waves: [Wave]) -> Run {
+pub fn Run.new(setup: Setup, starting_waves: [Wave]) -> Run {
   claim if succeeds { result.lanes.map(lane => lane.method) == setup.methods }
 
   grid = setup.grid
@@ -46,7 +46,7 @@ pub fn Run.new(setup: Setup, waves: [Wave]) -> Run {
     fail Stop { step: 0, time: 0.0, reason: :unphysical(fault) }
   }
 
-  Run { setup, fastest_wave: fastest_wave(waves), lanes }
+  Run { setup, fastest_wave: waves.fastest_speed(starting_waves), lanes }
 }
 
 // Takes one step. The time that's left is split evenly, since a short last step would smear
@@ -88,15 +88,6 @@ fn Run.longest_step(self) -> F64 {
   }
 
   @setup.courant * @setup.grid.cell_width() / fastest
-}
-
-fn fastest_wave(waves: [Wave]) -> F64 {
-  var fastest = 0.0
-  for wave in waves {
-    fastest = max(fastest, max(-wave.left_speed, wave.right_speed))
-  }
-
-  fastest
 }
 
 fn lane_of(gas: Gas, method: Method, take amounts: List<Conserved>) -> Lane {

@@ -44,6 +44,26 @@ test "a probe's exact history is withheld after the shock reaches the wall" with
   })
 }
 
+// In 64-bit numbers, 1 - 0.7 is a little more than 0.3.
+test "a report at the very time that a wave arrives is withheld" with scenarios {
+  input = """
+    region 0 0.7 density 1 velocity 1 pressure 1
+    region 0.7 1 density 2 velocity 1 pressure 1
+    ends open open
+    time 0.3
+    reports 3
+    probe 0.99
+    """
+  with_tool(() => {
+    output = run_command("", input: input).stdout
+    expect output.contains("holds until time 0.3, when contact 1 reaches the right end.")
+    expect output.contains("\n  0.2          2          1.9686")
+    expect output.count("\n  0.3   withheld") == 3
+    expect output.contains("error at time 0.2\n") and not output.contains("at time 0.3")
+    expect output.contains("The exact comparison is withheld from time 0.3 on.")
+  })
+}
+
 test "a run with no reported time before the horizon has no scores" with scenarios {
   with_tool(() => {
     output = run_command("", input: sod.replace("time 0.2", "time 0.3") + "reports 1").stdout

@@ -119,10 +119,10 @@ fn comparison_sections(results: Results, last_time: F64) -> List<Text> {
     }
   }
 
-  horizon = results.pattern.horizon.time
-  if last_time >= horizon {
-    var notice = "The exact comparison is withheld from time {number(horizon)} on.\n"
-    if results.scorecard is none and horizon > 0.0 {
+  cutoff = results.pattern.cutoff
+  if last_time >= cutoff {
+    var notice = "The exact comparison is withheld from time {number(cutoff)} on.\n"
+    if results.scorecard is none and cutoff > 0.0 {
       notice.add("To get one, ask for a shorter time or more reports.\n")
     }
 

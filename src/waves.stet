@@ -26,6 +26,15 @@ pub fn Wave.left_edge(self, time: F64) -> F64 { @origin + @left_speed * time }
 
 pub fn Wave.right_edge(self, time: F64) -> F64 { @origin + @right_speed * time }
 
+pub fn fastest_speed(waves: [Wave]) -> F64 {
+  var fastest = 0.0
+  for wave in waves {
+    fastest = max(fastest, max(-wave.left_speed, wave.right_speed))
+  }
+
+  fastest
+}
+
 // Returns the waves from left to right. Gas that starts out moving at a wall makes one there too.
 pub fn identify(setup: Setup) -> List<Wave> {
   regions = setup.regions
