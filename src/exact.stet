@@ -5,6 +5,8 @@ import ./grid { Grid, Side }
 import ./setup { Setup }
 import ./waves { Wave }
 
+part proofs/exact
+
 // Waves are given by their index.
 pub type Cause = nothing | reaches_end(Int, Side) | meets_next(Int)
 
@@ -27,8 +29,29 @@ pub type Pattern {
   pub readonly horizon: Horizon,
   pub readonly cutoff: F64,  // the earliest that the true horizon may be, allowing for rounding
 }
-  claim is_before_every_event(@horizon.time, @grid, @waves, Margin {})
+  claim is_first_event(@horizon, @grid, @waves, Margin {})
   claim is_before_every_event(@cutoff, @grid, @waves, @margin)
+  claim @cutoff == F64.infinity() or not is_clear_at(@cutoff, @grid, @waves, @margin)
+  claim every wave in @waves { covers(@margin, @grid, wave) }
+
+spec fn covers(margin: Margin, grid: Grid, wave: Wave) -> Bool {
+  identical(margin.gap, grid.rounding())
+    and not (margin.speed < 1e-12 * -wave.left_speed)
+    and not (margin.speed < 1e-12 * wave.right_speed)
+}
+
+// No event comes before the horizon, and the one that it names comes at just that time.
+spec fn is_first_event(horizon: Horizon, grid: Grid, waves: [Wave], margin: Margin) -> Bool {
+  is_before_every_event(horizon.time, grid, waves, margin) and match horizon.cause {
+    :nothing => horizon.time == F64.infinity()
+    :reaches_end(index, :left) =>
+      0 <= index < waves.size and horizon.time == left_arrival(grid, waves[index], margin)
+    :reaches_end(index, :right) =>
+      0 <= index < waves.size and horizon.time == right_arrival(grid, waves[index], margin)
+    :meets_next(index) => 0 <= index < waves.size - 1
+      and horizon.time == meeting(waves[index], waves[index + 1], margin)
+  }
+}
 
 spec fn is_before_every_event(time: F64, grid: Grid, waves: [Wave], margin: Margin) -> Bool {
   (every wave in waves {
@@ -36,6 +59,17 @@ spec fn is_before_every_event(time: F64, grid: Grid, waves: [Wave], margin: Marg
   })
     and (every index in 1..waves.size {
       not (meeting(waves[index - 1], waves[index], margin) < time)
+    })
+}
+
+// No event has come by this time, or comes at it.
+spec fn is_clear_at(time: F64, grid: Grid, waves: [Wave], margin: Margin) -> Bool {
+  (every wave in waves {
+    not (left_arrival(grid, wave, margin) <= time)
+      and not (right_arrival(grid, wave, margin) <= time)
+  })
+    and (every index in 1..waves.size {
+      not (meeting(waves[index - 1], waves[index], margin) <= time)
     })
 }
 
@@ -55,17 +89,26 @@ pub fn Pattern.new(setup: Setup) -> Pattern {
 
 // A slow wave's speed can be the difference of two large ones, and then it has their rounding.
 fn margin_for(setup: Setup, found: [Wave]) -> Margin {
+  claim every wave in found { covers(result, setup.grid, wave) }
+
   var fastest = waves.fastest_speed(found)
-  for region in setup.regions { fastest = max(fastest, setup.gas.signal_speed(region.state)) }
+  for region in setup.regions {
+    invariant every wave in found {
+      not (fastest < -wave.left_speed) and not (fastest < wave.right_speed)
+    }
+
+    fastest = max(fastest, setup.gas.signal_speed(region.state))
+  }
+
   Margin { gap: setup.grid.rounding(), speed: speed_rounding * fastest }
 }
 
 fn find_horizon(grid: Grid, waves: [Wave], margin: Margin) -> Horizon {
-  claim is_before_every_event(result.time, grid, waves, margin)
+  claim is_first_event(result, grid, waves, margin)
 
   var first = Horizon { time: F64.infinity(), cause: :nothing }
   for index, wave in waves {
-    invariant is_before_every_event(first.time, grid, waves[..index], margin)
+    invariant is_first_event(first, grid, waves[..index], margin)
 
     first = first.or_earlier(left_arrival(grid, wave, margin), :reaches_end(index, :left))
     first = first.or_earlier(right_arrival(grid, wave, margin), :reaches_end(index, :right))
@@ -105,17 +148,11 @@ fn time_to_close(gap: F64, speed: F64, margin: Margin) -> F64 {
 // averaged over the cell. Returns none once the comparison has to be withheld.
 pub fn Pattern.cells_at(self, time: F64) -> List<State>? {
   claim (result is not none) == (time < @cutoff)
-  claim if result is not none {
-    every wave in @waves {
-      not (left_arrival(@grid, wave, @margin) <= time)
-        and not (right_arrival(@grid, wave, @margin) <= time)
-    }
-  }
+  claim if result is not none { is_clear_at(time, @grid, @waves, @margin) }
 
-  claim if result is not none {
-    every index in 1..@waves.size {
-      not (meeting(@waves[index - 1], @waves[index], @margin) <= time)
-    }
+  // Nothing is withheld without an event.
+  claim if time < F64.infinity() and is_clear_at(time, @grid, @waves, @margin) {
+    result is not none
   }
 
   if not (time < @cutoff) { return none }

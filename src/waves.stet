@@ -27,8 +27,16 @@ pub fn Wave.left_edge(self, time: F64) -> F64 { @origin + @left_speed * time }
 pub fn Wave.right_edge(self, time: F64) -> F64 { @origin + @right_speed * time }
 
 pub fn fastest_speed(waves: [Wave]) -> F64 {
+  claim every wave in waves {
+    not (result < -wave.left_speed) and not (result < wave.right_speed)
+  }
+
   var fastest = 0.0
-  for wave in waves {
+  for index, wave in waves {
+    invariant every done in waves[..index] {
+      not (fastest < -done.left_speed) and not (fastest < done.right_speed)
+    }
+
     fastest = max(fastest, max(-wave.left_speed, wave.right_speed))
   }
 
