@@ -21,6 +21,19 @@ pub type Run {
   claim every lane in @lanes {
     every state in lane.states { state.density > 0.0 and state.pressure > 0.0 }
   }
+  claim is_one_lane_each(@lanes, @setup)
+
+// Each of the setup's methods has its lane, in which the states describe the amounts.
+spec fn is_one_lane_each(lanes: [Lane], setup: Setup) -> Bool {
+  lanes.size == setup.methods.size and every index, lane in lanes {
+    lane.method == setup.methods[index]
+      and lane.amounts.size == setup.grid.cells
+      and lane.states.size == setup.grid.cells
+      and every cell, amounts in lane.amounts {
+        identical(lane.states[cell], setup.gas.state(amounts))
+      }
+  }
+}
 
 // The step that couldn't be taken, and the time that it would have reached. Step 0 fills the cells.
 pub data Stop { step: Int, time: F64, reason: Reason }
@@ -33,6 +46,24 @@ pub data Fault { method: Method, cell: Int, state: State }
 
 pub fn Run.new(setup: Setup, starting_waves: [Wave]) -> Run {
   claim if succeeds { result.lanes.map(lane => lane.method) == setup.methods }
+  claim if succeeds {
+    identical(result.setup, setup)
+      and result.time == 0.0
+      and result.steps == 0
+      and identical(result.lanes, starting_lanes(setup))
+  }
+
+  lanes = starting_lanes(setup)
+  if first_fault(lanes, setup.grid.cells) is some(fault) {
+    fail Stop { step: 0, time: 0.0, reason: :unphysical(fault) }
+  }
+
+  Run { setup, fastest_wave: waves.fastest_speed(starting_waves), lanes }
+}
+
+fn starting_lanes(setup: Setup) -> List<Lane> {
+  claim is_one_lane_each(result, setup)
+  claim every lane in result { identical(lane.amounts, result[0].amounts) }
 
   grid = setup.grid
   var amounts = List.filled(grid.cells, Conserved {})
@@ -41,36 +72,24 @@ pub fn Run.new(setup: Setup, starting_waves: [Wave]) -> Run {
     grid.fill(edit amounts, grid.offset(region.start), grid.offset(region.finish), contents)
   }
 
-  lanes = setup.methods.map(method => lane_of(setup.gas, method, amounts))
-  if first_fault(lanes, grid.cells) is some(fault) {
-    fail Stop { step: 0, time: 0.0, reason: :unphysical(fault) }
-  }
-
-  Run { setup, fastest_wave: waves.fastest_speed(starting_waves), lanes }
+  setup.methods.map(method => lane_of(setup.gas, method, amounts))
 }
 
-// Takes one step. The time that's left is split evenly, since a short last step would smear
-// Lax-Friedrichs as much as a full one.
+// Takes one step.
 pub fn Run.step_toward(edit self, target: F64) {
   require @time < target
 
+  claim identical(@setup, old @setup)
   claim if fails { identical(self, old self) }
   claim if succeeds { @steps == old @steps + 1 and old @time < @time <= target }
 
-  longest = @longest_step()
-  steps_left = ((target - @time) / longest).ceil()
-  time = if steps_left <= 1.0 { target } else { @time + (target - @time) / steps_left }
-  if not (@time < time <= target and target < target + longest) {
-    fail Stop { step: @steps + 1, time: @time, reason: :stalled }
-  }
+  // Every lane moves on by just the time that the clock does.
+  claim if succeeds { identical(@lanes, (old self).lanes_at(@time)) }
 
-  gas = @setup.gas
-  ratio = (time - @time) / @setup.grid.cell_width()
-  step = Step { gas, left_end: @setup.left_end, right_end: @setup.right_end, ratio }
-  lanes = @lanes.map(lane => {
-    lane_of(gas, lane.method, methods.advance(lane.method, step, lane.amounts, lane.states))
-  })
+  time = next_time(@time, target, @longest_step())
+    else fail Stop { step: @steps + 1, time: @time, reason: :stalled }
 
+  lanes = @lanes_at(time)
   if first_fault(lanes, @setup.grid.cells) is some(fault) {
     fail Stop { step: @steps + 1, time, reason: :unphysical(fault) }
   }
@@ -78,6 +97,44 @@ pub fn Run.step_toward(edit self, target: F64) {
   @lanes = lanes
   @time = time
   @steps += 1
+}
+
+// The time that's left is split evenly, since a short last step would smear Lax-Friedrichs as much
+// as a full one. Returns none if steps of this length would never bring the clock to the target.
+fn next_time(now: F64, target: F64, longest: F64) -> F64? {
+  claim if result is some(time) { now < time <= target }
+
+  steps_left = ((target - now) / longest).ceil()
+  time = if steps_left <= 1.0 { target } else { now + (target - now) / steps_left }
+  if now < time <= target and target < target + longest { time } else { none }
+}
+
+// Returns what one step from now to this time makes of each lane.
+fn Run.lanes_at(self, time: F64) -> List<Lane> {
+  claim is_one_lane_each(result, @setup)
+  claim every index, lane in @lanes {
+    identical(
+      result[index].amounts,
+      methods.advance(lane.method, step_lasting(time - @time, @setup), lane.amounts, lane.states),
+    )
+  }
+
+  gas = @setup.gas
+  ratio = (time - @time) / @setup.grid.cell_width()
+  step = Step { gas, left_end: @setup.left_end, right_end: @setup.right_end, ratio }
+  @lanes.map(lane => {
+    lane_of(gas, lane.method, methods.advance(lane.method, step, lane.amounts, lane.states))
+  })
+}
+
+spec fn step_lasting(duration: F64, setup: Setup) -> Step {
+  width = (setup.grid.finish - setup.grid.start) / F64(setup.grid.cells)
+  Step {
+    gas: setup.gas,
+    left_end: setup.left_end,
+    right_end: setup.right_end,
+    ratio: duration / width,
+  }
 }
 
 // At first, a shock outruns the sound in every cell, so the starting waves count too.

@@ -22,6 +22,37 @@ test "the first step is short enough for the shock, and the last lands on the ti
   expect run.time == 0.2
 }
 
+test "no step lets a signal in any method cross more of a cell than the Courant number" (
+  states: [AnyState; 3],
+  is_cautious: Bool,
+) {
+  courant = if is_cautious { 0.3 } else { 0.8 }
+  lines = "ends wall open\ntime 1\ncells 12\ncourant {courant}\nmethods lax-friedrichs hll godunov"
+  var run = start(setup_of(states.map(one => one.state()), lines))
+  while run.steps < 20 {
+    before = run
+    run.step_toward(run.time + 1000.0)
+    for lane in before.lanes {
+      for cell in lane.states {
+        speed = cell.velocity.abs() + (1.4 * cell.pressure / cell.density).sqrt()
+        expect speed * (run.time - before.time) <= courant * 0.25 * (1.0 + 1e-9)
+      }
+    }
+  }
+}
+
+// Until a wave is near an end, the ends' pressures of 1 and 0.1 are all that changes the momentum.
+// So a lane's total tells how long it has been stepped for.
+test "every lane has been pushed for just the time on the clock" {
+  var run = start(setup.parse(sod + "cells 60"))
+  for target in [0.001, 0.0173, 0.02, 0.06] {
+    run.go_to(target)
+    for lane in run.lanes {
+      expect is_close(math.sum_of(lane.amounts, cell => cell.momentum) / 60.0, 0.9 * target, 1e-14)
+    }
+  }
+}
+
 test "every method finds the gas on both sides of Sod's contact" {
   var run = start(setup.parse(sod + "cells 400"))
   run.go_to(0.2)
