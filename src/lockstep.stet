@@ -5,6 +5,8 @@ import ./methods { Method, Step }
 import ./setup { Setup }
 import ./waves { Wave }
 
+part proofs/lockstep
+
 // One method's copy of the tube.
 pub data Lane { method: Method, amounts: List<Conserved>, states: List<State> }
 
@@ -53,6 +55,14 @@ pub fn Run.new(setup: Setup, starting_waves: [Wave]) -> Run {
       and identical(result.lanes, starting_lanes(setup))
   }
 
+  claim succeeds == are_physical(starting_lanes(setup))
+  claim if fails stop {
+    stop.step == 0
+      and stop.time == 0.0
+      and stop.reason is :unphysical(fault)
+      and is_first_fault(fault, starting_lanes(setup))
+  }
+
   lanes = starting_lanes(setup)
   if first_fault(lanes, setup.grid.cells) is some(fault) {
     fail Stop { step: 0, time: 0.0, reason: :unphysical(fault) }
@@ -86,6 +96,21 @@ pub fn Run.step_toward(edit self, target: F64) {
   // Every lane moves on by just the time that the clock does.
   claim if succeeds { identical(@lanes, (old self).lanes_at(@time)) }
 
+  // A step fails only if it has to, and then the stop says where.
+  claim match next_time(old @time, target, (old self).longest_step()) {
+    none => fails stop and stop.reason is :stalled and stop.time == @time
+    some(next) => if are_physical((old self).lanes_at(next)) {
+      succeeds and @time == next
+    } else {
+      fails stop
+        and stop.time == next
+        and stop.reason is :unphysical(fault)
+        and is_first_fault(fault, @lanes_at(next))
+    }
+  }
+
+  claim if fails stop { stop.step == @steps + 1 and stop.time >= @time }
+
   time = next_time(@time, target, @longest_step())
     else fail Stop { step: @steps + 1, time: @time, reason: :stalled }
 
@@ -103,10 +128,17 @@ pub fn Run.step_toward(edit self, target: F64) {
 // as a full one. Returns none if steps of this length would never bring the clock to the target.
 fn next_time(now: F64, target: F64, longest: F64) -> F64? {
   claim if result is some(time) { now < time <= target }
+  claim if is_within_reach(now, target, longest) { result is not none }
 
+  proof makes_headway(now, target, longest)
   steps_left = ((target - now) / longest).ceil()
   time = if steps_left <= 1.0 { target } else { now + (target - now) / steps_left }
   if now < time <= target and target < target + longest { time } else { none }
+}
+
+// The numbers aren't extreme, and a trillion of these steps would get from time 0 to the target.
+spec fn is_within_reach(now: F64, target: F64, longest: F64) -> Bool {
+  0.0 <= now < target and 1e-20 <= target <= 1e20 and 1e-12 * target <= longest <= 1e30
 }
 
 // Returns what one step from now to this time makes of each lane.
@@ -155,28 +187,40 @@ fn lane_of(gas: Gas, method: Method, take amounts: List<Conserved>) -> Lane {
 // Finds the leftmost cell that isn't physical in some method. A tie goes to the earlier method.
 fn first_fault(lanes: [Lane], cells: Int) -> Fault? {
   require every lane in lanes { lane.states.size == cells }
-  claim (result is none) == every lane in lanes {
-    every state in lane.states { state.is_physical() }
-  }
-
-  claim if result is some(fault) {
-    0 <= fault.cell < cells and not fault.state.is_physical() and any lane in lanes {
-      lane.method == fault.method and identical(lane.states[fault.cell], fault.state)
-    }
-  }
-
-  claim if result is some(fault) {
-    every lane in lanes {
-      every cell in 0..fault.cell { lane.states[cell].is_physical() }
-    }
-  }
+  claim (result is none) == are_physical(lanes)
+  claim if result is some(fault) { is_first_fault(fault, lanes) }
 
   for cell in 0..cells {
-    for lane in lanes {
+    invariant every lane in lanes {
+      every done in 0..cell { lane.states[done].is_physical() }
+    }
+
+    for index, lane in lanes {
+      invariant every earlier in lanes[..index] { earlier.states[cell].is_physical() }
+
       state = lane.states[cell]
       if not state.is_physical() { return Fault { method: lane.method, cell, state } }
     }
   }
 
   none
+}
+
+spec fn is_first_fault(fault: Fault, lanes: [Lane]) -> Bool {
+  not fault.state.is_physical()
+    and (every lane in lanes {
+      0 <= fault.cell < lane.states.size
+        and every cell in 0..fault.cell { lane.states[cell].is_physical() }
+    })
+    and any index, lane in lanes {
+      lane.method == fault.method
+        and identical(lane.states[fault.cell], fault.state)
+        and every earlier in lanes[..index] { earlier.states[fault.cell].is_physical() }
+    }
+}
+
+spec fn are_physical(lanes: [Lane]) -> Bool {
+  every lane in lanes {
+    every state in lane.states { state.is_physical() }
+  }
 }

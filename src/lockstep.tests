@@ -126,3 +126,39 @@ test "a time that the clock could never reach stops the run" {
   var run = start(setup.parse(sod))
   expect run.step_toward(1e30) fails Stop { step: 1, reason: :stalled, .. }
 }
+
+test "a run stops at the first bad step and cell of methods that are stepped by hand" (
+  states: [AnyState; 2],
+  first: Method,
+  second: Method,
+) {
+  base = setup_of(states.map(one => one.state()), "ends wall open\ntime 1\ncells 8\ncourant 1.5")
+  tube = Setup { ..base, methods: if first == second { [first] } else { [first, second] } }
+  var run = start(tube)
+  var tubes = run.lanes.map(lane => lane.amounts)
+  for number in 1..=12 {
+    before = run.time
+    var stop: Stop? = none
+    run.step_toward(before + 1000.0) catch e { stop = e }
+    ratio = ((stop?.time else run.time) - before) / 0.25
+    step = Step { gas: air, left_end: :wall, right_end: :open, ratio }
+    var bad = List<(Int, Int)>()
+    for lane, method in tube.methods {
+      tubes[lane] =
+        methods.advance(method, step, tubes[lane], tubes[lane].map(cell => air.state(cell)))
+      for cell, amounts in tubes[lane] {
+        if not (amounts.mass > 0.0 and air.state(amounts).pressure > 0.0) { bad.push((cell, lane)) }
+      }
+    }
+
+    expect (stop is none) == bad.is_empty()
+    if stop is some(found) and bad.min() is some((cell, lane)) {
+      expect found.step == number
+      expect found.reason is :unphysical(fault)
+        and (fault.cell, fault.method) == (cell, tube.methods[lane])
+      return
+    }
+
+    expect run.lanes.map(lane => lane.amounts) == tubes
+  }
+}
