@@ -41,20 +41,71 @@ spec fn is_withheld_in_time(snapshot: Snapshot, pattern: Pattern) -> Bool {
   (snapshot.exact is not none) == (snapshot.time < pattern.cutoff)
 }
 
+// The steps are numbered and timed in order. A step that stalled has the time of the one before it.
+spec fn is_all_before(results: Results, stop: Stop) -> Bool {
+  (every snapshot in results.probes { snapshot.step < stop.step and precedes(snapshot.time, stop) })
+    and (if results.profile is some(snapshot) {
+      snapshot.step < stop.step and precedes(snapshot.time, stop)
+    })
+    and (if results.scorecard is some(card) { precedes(card.time, stop) })
+    and every wall in results.walls {
+      every watch in wall.watches { precedes(watch.time, stop) }
+    }
+}
+
+spec fn precedes(time: F64, stop: Stop) -> Bool {
+  if stop.reason is :stalled { time <= stop.time } else { time < stop.time }
+}
+
+spec fn is_all_up_to(results: Results, time: F64, step: Int) -> Bool {
+  (every snapshot in results.probes { snapshot.step <= step and snapshot.time <= time })
+    and (if results.profile is some(snapshot) { snapshot.step <= step and snapshot.time <= time })
+    and (if results.scorecard is some(card) { card.time <= time })
+    and every wall in results.walls {
+      every watch in wall.watches { watch.time <= time }
+    }
+}
+
 // A run that stops still has results, for the reported times that it reached.
 pub fn conduct(setup: Setup) -> Results {
+  claim if succeeds and result.stop is some(stop) { is_all_before(result, stop) }
+  claim if succeeds and result.stop is none { result.probes.size == setup.reports + 1 }
+
   var results = Results { setup, pattern: Pattern(setup) }
   results.run_to_end() catch stop { results.stop = stop }
   results
 }
 
 fn Results.run_to_end(edit self) {
+  proved require @probes.is_empty()
+    and @profile is none
+    and @scorecard is none
+    and @walls.is_empty()
+
+  claim identical(@setup, old @setup) and identical(@stop, old @stop)
+
+  // The first step that fails is the last that's tried, and its stop is the one that's kept.
+  claim before Run.step_toward(_, _) { not Run.step_toward failed _ }
+  claim if succeeds { Run.step_toward never failed _ }
+  claim if fails stop {
+    every Run.step_toward(_, _) failed cause { identical(cause, stop) }
+  }
+
+  claim if fails stop { is_all_before(self, stop) }
+  claim if succeeds { @probes.size == @setup.reports + 1 }
+
   var run = Run(@setup, @pattern.waves)
   @walls = watch_walls(run, @pattern)
   @record(run)
   for report in 1..=@setup.reports {
+    invariant is_all_up_to(self, run.time, run.steps) and @probes.size == report and run.time >= 0.0
+
     target = @setup.duration * (F64(report) / F64(@setup.reports))
     while run.time < target {
+      invariant is_all_up_to(self, run.time, run.steps)
+        and @probes.size == report
+        and run.time >= 0.0
+
       run.step_toward(target)
       for edit wall in @walls { wall.observe(run) }
     }
@@ -64,6 +115,10 @@ fn Results.run_to_end(edit self) {
 }
 
 fn watch_walls(run: Run, pattern: Pattern) -> List<Wall> {
+  claim every wall in result {
+    every watch in wall.watches { watch.time == 0.0 }
+  }
+
   setup = run.setup
   Side.all.filter(side => setup.end(side) is :wall).map(side => {
     cell = if side is :left { 0 } else { setup.grid.cells - 1 }
@@ -73,10 +128,20 @@ fn watch_walls(run: Run, pattern: Pattern) -> List<Wall> {
 }
 
 fn Wall.observe(edit self, run: Run) {
+  claim if every watch in old @watches { watch.time <= run.time } {
+    every watch in @watches { watch.time <= run.time }
+  }
+
   for method, lane in run.lanes { @watches[method].observe(run.time, lane.states[@cell]) }
 }
 
 fn Results.record(edit self, run: Run) {
+  claim identical(@setup, old @setup) and identical(@stop, old @stop)
+  claim @probes.size == old @probes.size + 1
+  claim if is_all_up_to(old self, run.time, run.steps) and run.time >= 0.0 {
+    is_all_up_to(self, run.time, run.steps)
+  }
+
   profile = Snapshot {
     time: run.time,
     step: run.steps,

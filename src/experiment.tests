@@ -1,4 +1,5 @@
-import ./samples { is_close_state, setup_of, sod, state }
+import ./methods { Method }
+import ./samples { AnyState, air, is_close_state, setup_of, sod, state }
 
 const long_sod = sod.replace("time 0.2", "time 0.4")
 
@@ -90,5 +91,95 @@ test "weak waves go back and forth at the speed of sound" {
       expect found.map(reflection => reflection.time.round_to(1)) == [1.0, 3.0, 5.0, 7.0]
       expect (found[0].after > found[0].before) == (wall.side is :right)
     }
+  }
+}
+
+type Reports = Int where 1 <= it <= 8
+
+// Half of these runs are unstable, and many of those stop. The model steps the same methods by
+// hand, and looks only at the steps that succeed.
+test "every result comes from the steps before the stop" (
+  states: [AnyState; 2],
+  method: Method,
+  reports: Reports,
+  is_stable: Bool,
+) {
+  lines = "ends wall wall\ntime 1\ncells 10\nreports {reports}\nprobe 1.9\nprobe 0.5"
+  base = setup_of(states.map(one => one.state()), lines)
+  tube = Setup {
+    ..base,
+    methods: if method is :hll { [method] } else { [:hll, method] },
+    duration: 2.0 / max(air.signal_speed(states[0].state()), air.signal_speed(states[1].state())),
+    courant: if is_stable { 0.8 } else { 1.7 },
+  }
+
+  expect_as_replayed(tube)
+}
+
+test "a run that stops after scores and reflections shows only what came before" {
+  tube = setup.parse(
+    sod.replace("time 0.2", "time 3")
+      + "cells 20\nreports 15\ncourant 1.5\nmethods hll godunov\nprobe 1"
+  )
+  results = conduct(tube)
+  expect results.stop is some(Stop { step: 49, .. }) and results.scorecard is not none
+  expect results.walls[1].watches.all(watch => not watch.reflections().is_empty())
+  expect_as_replayed(tube)
+}
+
+fn expect_as_replayed(tube: Setup) {
+  results = conduct(tube)
+  pattern = Pattern(tube)
+  var run = Run(tube, pattern.waves), stop: Stop? = none
+  var reported: List<Run> = [run], taken: List<Run> = [run]
+  {
+    for report in 1..=tube.reports {
+      target = F64(report) / F64(tube.reports) * tube.duration
+      while run.time < target {
+        run.step_toward(target)
+        taken.push(run)
+      }
+
+      reported.push(run)
+    }
+  } catch e {
+    stop = e
+  }
+
+  expect results.stop == stop
+  expect results.probes.size == reported.size
+  probed = tube.probes.map(position => tube.grid.cell_at(position))
+  for at, then in reported {
+    expect results.probes[at] == snapshot_of(then, pattern, probed)
+  }
+
+  every_cell = List.filled_by(tube.grid.cells, cell => cell)
+  expect results.profile == snapshot_of(reported[reported.size - 1], pattern, every_cell)
+
+  scored = reported.last_where(then => 0.0 < then.time < pattern.cutoff)
+  expect results.scorecard?.time == scored?.time
+  if scored is some(then) and results.scorecard is some(card) {
+    exact = pattern.cells_at(then.time) else panic("that's before the cutoff")
+    expect card.methods.map(score => score.errors)
+      == then.lanes.map(lane => measure.mean_errors(lane.states, exact))
+  }
+
+  expect results.walls.map(wall => (wall.side, wall.cell))
+    == [(:left, 0), (:right, tube.grid.cells - 1)]
+  for wall in results.walls {
+    for lane in 0..tube.methods.size {
+      var watch = Watch(tube.gas, tube.grid, pattern.waves, taken[0].lanes[lane].states[wall.cell])
+      for then in taken[1..] { watch.observe(then.time, then.lanes[lane].states[wall.cell]) }
+      expect wall.watches[lane] == watch
+    }
+  }
+}
+
+fn snapshot_of(run: Run, pattern: Pattern, cells: [Int]) -> Snapshot {
+  Snapshot {
+    time: run.time,
+    step: run.steps,
+    methods: run.lanes.map(lane => cells.map(cell => lane.states[cell])),
+    exact: pattern.cells_at(run.time).map(states => cells.map(cell => states[cell])),
   }
 }

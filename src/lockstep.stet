@@ -98,7 +98,7 @@ pub fn Run.step_toward(edit self, target: F64) {
 
   // A step fails only if it has to, and then the stop says where.
   claim match next_time(old @time, target, (old self).longest_step()) {
-    none => fails stop and stop.reason is :stalled and stop.time == @time
+    none => fails stop and stop.reason is :stalled
     some(next) => if are_physical((old self).lanes_at(next)) {
       succeeds and @time == next
     } else {
@@ -109,7 +109,10 @@ pub fn Run.step_toward(edit self, target: F64) {
     }
   }
 
-  claim if fails stop { stop.step == @steps + 1 and stop.time >= @time }
+  claim if fails stop { stop.step == @steps + 1 }
+  claim if fails stop {
+    if stop.reason is :stalled { stop.time == @time } else { stop.time > @time }
+  }
 
   time = next_time(@time, target, @longest_step())
     else fail Stop { step: @steps + 1, time: @time, reason: :stalled }

@@ -17,10 +17,10 @@ pub data Reflection {
 pub type Watch {
   gas: Gas,
   window_length: F64,  // a window lasts until a signal in the gas at the wall has gone this far
-  least_change: F64,   // for a reflection, in the logarithm of the pressure
-  time: F64 = 0.0,
+  least_change: F64,  // for a reflection, in the logarithm of the pressure
+  pub readonly time: F64 = 0.0,  // of the last gas that it was shown
   pressure: F64,  // at that time
-  level: F64,     // the average over the last window
+  level: F64,  // the average over the last window
   window: Window = Window { start: 0.0 },
   swing: Swing? = none,
   is_ringing: Bool = false,  // the pressure hasn't been steady since the last reflection
@@ -55,6 +55,8 @@ fn least_change(waves: [Wave]) -> F64 {
 
 // Takes the gas beside the wall, after each step.
 pub fn Watch.observe(edit self, time: F64, state: State) {
+  claim identical(@time, time)
+
   @window.distance += @gas.signal_speed(state) * (time - @time)
   share = (time - @time) / (time - @window.start)
   @window.mean += (0.5 * @pressure + 0.5 * state.pressure - @window.mean) * share
