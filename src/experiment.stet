@@ -37,6 +37,13 @@ pub type Results {
   claim if @profile is some(snapshot) { is_withheld_in_time(snapshot, @pattern) }
   claim if @scorecard is some(card) { card.time < @pattern.cutoff }
 
+  // If any time after the start can be scored, the last one is.
+  claim every snapshot in @probes {
+    if snapshot.step > 0 and snapshot.time < @pattern.cutoff {
+      @scorecard is some(card) and snapshot.time <= card.time
+    }
+  }
+
 spec fn is_withheld_in_time(snapshot: Snapshot, pattern: Pattern) -> Bool {
   (snapshot.exact is not none) == (snapshot.time < pattern.cutoff)
 }
@@ -136,10 +143,16 @@ fn Wall.observe(edit self, run: Run) {
 }
 
 fn Results.record(edit self, run: Run) {
+  proved require is_all_up_to(self, run.time, run.steps) and run.time >= 0.0
+
   claim identical(@setup, old @setup) and identical(@stop, old @stop)
   claim @probes.size == old @probes.size + 1
-  claim if is_all_up_to(old self, run.time, run.steps) and run.time >= 0.0 {
-    is_all_up_to(self, run.time, run.steps)
+  claim is_all_up_to(self, run.time, run.steps)
+  claim @profile is some(snapshot) and is_picture_of(snapshot, run)
+
+  // Each probe reads one cell, which is the same in every method and in the exact solution.
+  claim @profile is some(snapshot) and every probe, position in @setup.probes {
+    reads_cell(@probes[@probes.size - 1], probe, snapshot, @setup.grid.cell_at(position))
   }
 
   profile = Snapshot {
@@ -155,6 +168,22 @@ fn Results.record(edit self, run: Run) {
 
   @probes.push(profile.only(@setup.probes.map(position => @setup.grid.cell_at(position))))
   @profile = profile
+}
+
+spec fn is_picture_of(snapshot: Snapshot, run: Run) -> Bool {
+  snapshot.time == run.time
+    and snapshot.step == run.steps
+    and snapshot.methods.size == run.lanes.size
+    and every method, lane in run.lanes { identical(snapshot.methods[method], lane.states) }
+}
+
+spec fn reads_cell(probes: Snapshot, probe: Int, profile: Snapshot, cell: Int) -> Bool {
+  probes.time == profile.time
+    and probes.methods.size == profile.methods.size
+    and (every method, states in profile.methods {
+      identical(probes.methods[method].get(probe), states.get(cell))
+    })
+    and identical(probes.exact?.get(probe), profile.exact?.get(cell))
 }
 
 fn score(pattern: Pattern, profile: Snapshot, exact: [State]) -> Scorecard {
