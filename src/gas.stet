@@ -37,7 +37,13 @@ pub fn Conserved.plus(self, other: Conserved) -> Conserved {
   }
 }
 
-pub fn Conserved.minus(self, other: Conserved) -> Conserved { @plus(other.times(-1.0)) }
+pub fn Conserved.minus(self, other: Conserved) -> Conserved {
+  Conserved {
+    mass: @mass - other.mass,
+    momentum: @momentum - other.momentum,
+    energy: @energy - other.energy,
+  }
+}
 
 pub fn Conserved.times(self, factor: F64) -> Conserved {
   Conserved { mass: @mass * factor, momentum: @momentum * factor, energy: @energy * factor }

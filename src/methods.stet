@@ -30,10 +30,29 @@ pub fn advance(
   require amounts.size == states.size, states.size > 0
   claim result.size == amounts.size
 
+  // What one cell loses through a face is what its neighbor gains.
+  claim if face_fluxes(method, step, states) returns through {
+    every cell, before in amounts {
+      is_balanced(before, through[cell], through[cell + 1], step.ratio, result[cell])
+    }
+  }
+
   fluxes = face_fluxes(method, step, states)
   List.filled_by(amounts.size, cell => {
     amounts[cell].plus(fluxes[cell].minus(fluxes[cell + 1]).times(step.ratio))
   })
+}
+
+spec fn is_balanced(
+  before: Conserved,
+  gained: Conserved,
+  lost: Conserved,
+  ratio: F64,
+  after: Conserved,
+) -> Bool {
+  identical(after.mass, before.mass + (gained.mass - lost.mass) * ratio)
+    and identical(after.momentum, before.momentum + (gained.momentum - lost.momentum) * ratio)
+    and identical(after.energy, before.energy + (gained.energy - lost.energy) * ratio)
 }
 
 // The gas that a method takes to be at a cell's two faces.
@@ -41,6 +60,12 @@ data Edges { left: State, right: State }
 
 // Face i is on the left of cell i, and the last face is the right end.
 fn face_fluxes(method: Method, step: Step, states: [State]) -> List<Conserved> {
+  claim result.size == states.size + 1
+  claim if step.left_end is :wall { result[0].mass == 0.0 and result[0].energy == 0.0 }
+  claim if step.right_end is :wall {
+    result[states.size].mass == 0.0 and result[states.size].energy == 0.0
+  }
+
   last = states.size - 1
   edges = List.filled_by(states.size, cell => {
     state = states[cell]
@@ -53,7 +78,12 @@ fn face_fluxes(method: Method, step: Step, states: [State]) -> List<Conserved> {
   List.filled_by(states.size + 1, face => {
     left = if face == 0 { beyond(step.left_end, edges[0].left) } else { edges[face - 1].right }
     right = if face > last { beyond(step.right_end, edges[last].right) } else { edges[face].left }
-    flux(method, step, left, right)
+    through = flux(method, step, left, right)
+
+    // A wall only pushes. The mirror image isn't enough for that, since rounding can put a shock
+    // that barely leaves the wall on the wrong side of it.
+    is_wall = (face == 0 and step.left_end is :wall) or (face > last and step.right_end is :wall)
+    if is_wall { Conserved { momentum: through.momentum } } else { through }
   })
 }
 

@@ -99,3 +99,43 @@ test "MUSCL leaves a cell flat if its slope would empty an edge" {
   edges = sloped_edges(step, state(1.0, -20.0, 1.0), middle, state(1.0, 20.0, 1.0))
   expect edges == Edges { left: middle, right: middle }
 }
+
+// Gas that is cold and hardly heats leaves a shock that all but stands on the wall.
+test "not a trace of mass or energy passes a wall, however hard the gas hits it" {
+  method = each(Method.all)
+  gas = Gas { gamma: each(1.4, 1.00001, 1.000000000000001, 1.0000000000000002) }
+  speed = each(-1.0, 1.0) * F64.from_decimal(each(2, 7), each(0..12))
+  step = Step { ..step_between(:wall, :wall), gas, ratio: 0.5 / speed.abs() }
+  for flux in face_fluxes(method, step, [state(1.0, speed, 1.0)]) {
+    expect (flux.mass, flux.energy) == (0.0, 0.0)
+  }
+}
+
+test "a wall pushes back as the gas's mirror image would" (method: Method, cells: Cells) {
+  states = cells.map(cell => cell.state())
+  mirror = states.reversed().map(one => one.mirrored())
+  unwalled = advanced(method, step_between(:open, :open), mirror + states + mirror)
+  for at, cell in advanced(method, step_between(:wall, :wall), states) {
+    expect is_close_amount(cell, unwalled[states.size + at], 1e-11)
+  }
+}
+
+// MUSCL's slopes come from a cell's neighbors, so it looks one cell further than the others.
+test "in one step, a change in a cell is felt only next to it" (
+  method: Method,
+  cells: [AnyState; 8],
+  changed: u8,
+  other: AnyState,
+  left_end: End,
+  right_end: End,
+) {
+  step = step_between(left_end, right_end)
+  var states = cells.map(cell => cell.state())
+  before = advanced(method, step, states)
+  place = Int(changed) % states.size
+  states[place] = other.state()
+  reach = if method is :muscl { 2 } else { 1 }
+  for at, cell in advanced(method, step, states) {
+    if (at - place).abs() > reach { expect cell == before[at] }
+  }
+}
