@@ -63,8 +63,21 @@ fn find_middle(gas: Gas, left: State, right: State) -> Middle {
     on_right = slowing(gas, right, pressure)
   }
 
-  velocity = 0.5 * (left.velocity + right.velocity) + 0.5 * (on_right.amount - on_left.amount)
+  velocity = middle_velocity(gas, left, on_left.amount, right, on_right.amount)
   Middle { pressure, left_velocity: velocity, right_velocity: velocity }
+}
+
+// Each side gives its own answer, from how much its front slows it. The side with the larger speeds
+// has more rounding in that, which in a plain mean could swamp the other side's whole answer.
+fn middle_velocity(gas: Gas, left: State, on_left: F64, right: State, on_right: F64) -> F64 {
+  by_left = left.velocity - on_left
+  by_right = right.velocity + on_right
+  if by_left == by_right { return by_left }
+
+  left_scale = gas.signal_speed(left) + on_left.abs()
+  right_scale = gas.signal_speed(right) + on_right.abs()
+  total = left_scale + right_scale
+  by_left * (right_scale / total) + by_right * (left_scale / total)
 }
 
 // How much a front slows the gas that it passes, and the derivative of that by the pressure behind.
@@ -82,10 +95,16 @@ fn slowing(gas: Gas, ahead: State, pressure: F64) -> Slowing {
 
   sound = gas.sound_speed(ahead)
   change = sound_change(gas, pressure / ahead.pressure)
-  Slowing {
-    amount: 2.0 * sound / (gamma - 1.0) * change,
-    slope: sound * (1.0 + change) / (gamma * pressure),
+
+  // Near a change of -1, adding 1 leaves no digits, and too low a slope would make Newton's method
+  // pass the answer.
+  kept = if change > -0.5 {
+    1.0 + change
+  } else {
+    (pressure / ahead.pressure).pow((gamma - 1.0) / (2.0 * gamma))
   }
+
+  Slowing { amount: 2.0 * sound / (gamma - 1.0) * change, slope: sound * kept / (gamma * pressure) }
 }
 
 // Returns the relative change in the speed of sound, when pressure changes smoothly by this ratio.
@@ -112,8 +131,8 @@ fn middle_of_two_rarefactions(gas: Gas, left: State, right: State) -> Middle {
 
   on_left = left_sound_change(gas, left, right)
   on_right = left_sound_change(gas, right.mirrored(), left.mirrored())
-  velocity = 0.5 * (left.velocity + right.velocity)
-    + 0.5 * reach * (right_sound * on_right - left_sound * on_left)
+  velocity =
+    middle_velocity(gas, left, reach * left_sound * on_left, right, reach * right_sound * on_right)
 
   // The side that starts at the lower pressure changes less, and so loses fewer digits.
   (start, change) = if left.pressure <= right.pressure {
@@ -131,7 +150,9 @@ fn left_sound_change(gas: Gas, left: State, right: State) -> F64 {
   offset = sound_change(gas, left.pressure / right.pressure)
   right_sound = gas.sound_speed(right)
   pull = 0.5 * (gas.gamma - 1.0) * (right.velocity - left.velocity) + right_sound * offset
-  -pull / (gas.sound_speed(left) + right_sound * (1.0 + offset))
+
+  // On the brink of a vacuum, rounding can take away more sound speed than there is.
+  max(-pull / (gas.sound_speed(left) + right_sound * (1.0 + offset)), -1.0)
 }
 
 // Returns the front that runs left into `ahead`, and leaves this pressure and velocity behind it.

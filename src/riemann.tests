@@ -1,4 +1,4 @@
-import ./samples { AnyGas, AnyState, air, is_close, is_close_amount, is_close_state, state }
+import ./samples { AnyGas, AnyState, Notch, air, is_close, is_close_amount, is_close_state, state }
 
 // The five problems of Toro's "Riemann Solvers and Numerical Methods for Fluid Dynamics",
 // chapter 4. The answer is the middle's pressure and velocity, and then its left and right
@@ -77,4 +77,62 @@ fn expect_rarefaction(gas: Gas, front: Front) {
       expect is_close(entropy(gas, inside), entropy(gas, front.ahead), 1e-9)
     }
   }
+}
+
+// These answers come from bisection in 50-digit arithmetic.
+test "a thin, hot gas pushes a dense one at the right speed" {
+  solution = solve(air, state(6.96e-18, 0.0, 2.01e22), state(1.54e8, 0.0, 3.5e-28))
+  expect is_close(solution.right.behind.velocity, 10429105.127776247, 1e-12)
+
+  stiff =
+    solve(Gas { gamma: 20.0 }, state(1.32e9, 0.0, 3.66e-9), state(3.46e-29, -4.39e-9, 1.99e29))
+  expect is_close(stiff.left.head, -39786361299.50244, 1e-12)
+  expect is_close(stiff.left.behind.velocity, -3789177266.61928, 1e-12)
+}
+
+// Density and pressure each span a factor of 10^77.
+data WideState { density: i8, pressure: i8, mach: Notch }
+
+fn WideState.state(self, gas: Gas) -> State {
+  still = state(F64(@density).exp2(), 0.0, F64(@pressure).exp2())
+  State { ..still, velocity: 0.25 * F64(@mach) * gas.sound_speed(still) }
+}
+
+// Each error is measured against that front's own speeds, which the other side's may dwarf.
+test "each front joins its two sides, however unlike the regions are" (
+  kind: AnyGas,
+  left: WideState,
+  right: WideState,
+) {
+  expect_joined(kind.gas, left, right)
+}
+
+fn expect_joined(gas: Gas, left: WideState, right: WideState) {
+  solution = solve(gas, left.state(gas), right.state(gas))
+  for front in [solution.left, solution.right.mirrored()] {
+    (ahead, behind) = (front.ahead, front.behind)
+    slowed = if front.is_shock() {
+      ((behind.pressure - ahead.pressure) * (1.0 / ahead.density - 1.0 / behind.density)).abs()
+        .sqrt()
+    } else {
+      kept = (behind.pressure / ahead.pressure).pow(0.5 - 0.5 / gas.gamma)
+      2.0 / (gas.gamma - 1.0) * gas.sound_speed(ahead) * (kept - 1.0)
+    }
+
+    expect behind.velocity.is_near(
+      ahead.velocity - slowed,
+      1e-11 * (gas.signal_speed(ahead) + slowed.abs()),
+    )
+  }
+}
+
+test "the fronts join up on the brink of a vacuum" {
+  gas = Gas { gamma: 3.0 }
+  plain = WideState { density: 0, pressure: 0, mach: 0 }
+  expect_joined(gas, WideState { density: -25, pressure: 101, mach: -4 }, plain)
+  expect_joined(
+    gas,
+    WideState { ..plain, mach: 1 },
+    WideState { density: 26, pressure: 65, mach: 4 },
+  )
 }
