@@ -175,7 +175,7 @@ fn Pattern.averages(self, time: F64) -> List<Conserved> {
     if wave.kind is :rarefaction {
       @grid.each_overlap(left, right, (cell, low, high) => {
         inside = @fan_integral(wave, high, time).minus(@fan_integral(wave, low, time))
-        cells[cell] = cells[cell].plus(inside.times(1.0 / @grid.cell_width()))
+        cells[cell] = cells[cell].plus(inside)
       })
     }
 
@@ -187,8 +187,10 @@ fn Pattern.averages(self, time: F64) -> List<Conserved> {
 }
 
 // For a solution U with flux F that depends only on x / t, an integral of U over x is x U - t F.
+// This gives it per cell width, and divides first so that a long tube can't make it overflow.
 fn Pattern.fan_integral(self, wave: Wave, offset: F64, time: F64) -> Conserved {
   distance = @grid.position(offset) - wave.origin
   state = wave.solution.state_at(distance / time)
-  @gas.conserved(state).times(distance).minus(@gas.flux(state).times(time))
+  width = @grid.cell_width()
+  @gas.conserved(state).times(distance / width).minus(@gas.flux(state).times(time / width))
 }

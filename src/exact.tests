@@ -174,3 +174,41 @@ test "rounding never puts the cutoff after a creeping shock's arrival" {
   expect pattern.cells_at(1.0) is none
   expect pattern.cells_at(0.99999) is not none
 }
+
+// This doesn't use the two-region solver. Before the cutoff the gas at the ends is as it started,
+// so the true totals are known.
+test "the exact cells hold what the tube started with, and what came through its ends" (
+  kind: AnyGas,
+  regions: [AnyState; 4],
+) {
+  gas = kind.gas
+  states = regions.map(one => one.state())
+  pattern = Pattern(setup_of(states, "ends open open\ntime 1\ncells 13\ngamma {gas.gamma}"))
+  time = min(0.9 * pattern.cutoff, 1.0)
+  var surplus = gas.flux(states[3]).minus(gas.flux(states[0])).times(time), largest = 0.0
+  for start in states {
+    surplus = surplus.minus(gas.conserved(start))
+    largest = max(largest, max(start.density, gas.conserved(start).energy))
+  }
+
+  for cell in pattern.cells_at(time) else panic("that's before the cutoff") {
+    surplus = surplus.plus(gas.conserved(cell).times(4.0 / 13.0))
+  }
+
+  expect is_close_amount(surplus.times(1.0 / largest), Conserved {}, 1e-12)
+}
+
+test "the exact cells don't depend on the units" {
+  (length, mass) = (each(1e-200, 1.0, 1e200), each(1e-150, 1.0, 1e150))
+  scaled = Pattern(setup.parse("""
+    region 0 {0.5 * length} density {mass} velocity 0 pressure {mass}
+    region {0.5 * length} {length} density {0.125 * mass} velocity 0 pressure {0.1 * mass}
+    ends wall wall
+    time 1
+    """))
+  found = scaled.cells_at(0.2 * length) else panic("the shock is still inside")
+  for at, expected in Pattern(setup.parse(sod)).cells_at(0.2) else panic("so is Sod's") {
+    cell = state(found[at].density / mass, found[at].velocity, found[at].pressure / mass)
+    expect is_close_state(cell, expected, 1e-11)
+  }
+}
