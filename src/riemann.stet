@@ -26,12 +26,24 @@ fn Front.mirrored(self) -> Front {
 }
 
 pub fn solve(gas: Gas, left: State, right: State) -> Solution {
+  claim is_joined(result)
+
   middle = find_middle(gas, left, right)
   Solution {
     gas,
     left: left_front(gas, left, middle.pressure, middle.left_velocity),
     right: left_front(gas, right.mirrored(), middle.pressure, -middle.right_velocity).mirrored(),
   }
+}
+
+// The fronts agree on the gas between them, and a shock has one speed.
+pub spec fn is_joined(solution: Solution) -> Bool {
+  (left, right) = (solution.left, solution.right)
+  identical(left.behind.pressure, right.behind.pressure)
+    and not (left.behind.velocity > right.behind.velocity)
+    and (if solution.has_vacuum() { left.behind.pressure == 0.0 })
+    and (if left.is_shock() { identical(left.head, left.tail) })
+    and (if right.is_shock() { identical(right.head, right.tail) })
 }
 
 pub fn Solution.has_vacuum(self) -> Bool { @left.behind.velocity < @right.behind.velocity }

@@ -43,8 +43,37 @@ pub fn fastest_speed(waves: [Wave]) -> F64 {
   fastest
 }
 
+spec fn are_rightly_named(waves: [Wave]) -> Bool {
+  every wave in waves { is_rightly_named(wave) }
+}
+
+// A shock has no width, and compresses the gas that it runs into. A rarefaction lets that gas
+// expand. A contact drifts with the gas, and only density changes across it.
+spec fn is_rightly_named(wave: Wave) -> Bool {
+  match wave.kind {
+    :shock => identical(wave.left_speed, wave.right_speed) and runs_into(wave, is_higher: false)
+    :rarefaction => runs_into(wave, is_higher: true)
+    :contact => identical(wave.left.pressure, wave.right.pressure)
+      and wave.left.density != wave.right.density
+      and wave.left_speed == wave.left.velocity == wave.right.velocity == wave.right_speed
+    :vacuum => wave.left.pressure == 0.0
+      and wave.right.pressure == 0.0
+      and wave.left_speed < wave.right_speed
+  }
+}
+
+// One side of the wave is undisturbed gas, whose pressure is higher, or lower, than the other's.
+spec fn runs_into(wave: Wave, is_higher: Bool) -> Bool {
+  (higher, lower) =
+    (wave.left.pressure > wave.right.pressure, wave.left.pressure < wave.right.pressure)
+  (identical(wave.left, wave.solution.left.ahead) and if is_higher { higher } else { lower })
+    or (identical(wave.right, wave.solution.right.ahead) and if is_higher { lower } else { higher })
+}
+
 // Returns the waves from left to right. Gas that starts out moving at a wall makes one there too.
 pub fn identify(setup: Setup) -> List<Wave> {
+  claim if succeeds { are_rightly_named(result) }
+
   regions = setup.regions
   var waves = List<Wave>()
   if setup.left_end is :wall {
@@ -54,6 +83,8 @@ pub fn identify(setup: Setup) -> List<Wave> {
   }
 
   for index in 1..regions.size {
+    invariant are_rightly_named(waves)
+
     origin = regions[index].start
     solution = solve_at(setup, origin, regions[index - 1].state, regions[index].state)
     add_left_front(edit waves, origin, solution)
@@ -71,6 +102,8 @@ pub fn identify(setup: Setup) -> List<Wave> {
 }
 
 fn solve_at(setup: Setup, origin: F64, left: State, right: State) -> Solution {
+  claim if succeeds { is_usable(result) }
+
   solution = riemann.solve(setup.gas, left, right)
   if not (fits(setup.gas, solution.left) and fits(setup.gas, solution.right)) {
     fail OutOfRange { origin }
@@ -79,8 +112,16 @@ fn solve_at(setup: Setup, origin: F64, left: State, right: State) -> Solution {
   solution
 }
 
+spec fn is_usable(solution: Solution) -> Bool {
+  riemann.is_joined(solution)
+    and not solution.left.behind.velocity.is_nan()
+    and not solution.right.behind.velocity.is_nan()
+}
+
 // The flux of energy is the first thing to overflow. This tests a bound on it, across the front.
 fn fits(gas: Gas, front: Front) -> Bool {
+  claim if result { not front.behind.velocity.is_nan() }
+
   speed = front.head.abs() + front.tail.abs() + front.behind.velocity.abs()
   [front.ahead, front.behind].all(state => {
     ((gas.conserved(state).energy + state.pressure) * speed).is_finite()
@@ -88,6 +129,10 @@ fn fits(gas: Gas, front: Front) -> Bool {
 }
 
 fn add_left_front(edit waves: List<Wave>, origin: F64, solution: Solution) {
+  proved require is_usable(solution) and are_rightly_named(waves)
+
+  claim are_rightly_named(waves)
+
   front = solution.left
   if not is_jump(front.ahead.pressure, front.behind.pressure) { return }
   waves.push(Wave {
@@ -102,6 +147,10 @@ fn add_left_front(edit waves: List<Wave>, origin: F64, solution: Solution) {
 }
 
 fn add_middle(edit waves: List<Wave>, origin: F64, solution: Solution) {
+  proved require is_usable(solution) and are_rightly_named(waves)
+
+  claim are_rightly_named(waves)
+
   left = solution.left.behind
   right = solution.right.behind
   if not solution.has_vacuum() and not is_jump(left.density, right.density) { return }
@@ -117,6 +166,10 @@ fn add_middle(edit waves: List<Wave>, origin: F64, solution: Solution) {
 }
 
 fn add_right_front(edit waves: List<Wave>, origin: F64, solution: Solution) {
+  proved require is_usable(solution) and are_rightly_named(waves)
+
+  claim are_rightly_named(waves)
+
   front = solution.right
   if not is_jump(front.ahead.pressure, front.behind.pressure) { return }
   waves.push(Wave {
@@ -130,4 +183,8 @@ fn add_right_front(edit waves: List<Wave>, origin: F64, solution: Solution) {
   })
 }
 
-fn is_jump(one: F64, other: F64) -> Bool { (one - other).abs() > weakest_jump * max(one, other) }
+fn is_jump(one: F64, other: F64) -> Bool {
+  claim if result { one < other or one > other }
+
+  (one - other).abs() > weakest_jump * max(one.abs(), other.abs())
+}

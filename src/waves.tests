@@ -1,4 +1,4 @@
-import ./samples { air, setup_of, state }
+import ./samples { AnyGas, AnyState, air, is_close, is_close_state, setup_of, state }
 
 fn kinds(states: [State], ends: Str = "open open") -> List<Kind> {
   identify(setup_of(states, "ends {ends}\ntime 1")).map(wave => wave.kind)
@@ -38,4 +38,43 @@ test "waves that overflow are refused" {
   expect kinds([state(1.0, 1e200, 1.0), state(1.0, -1e200, 1.0)]) fails OutOfRange { .. }
   expect kinds([state(1.0, 0.0, 1e280), state(1.0, 0.0, 1.0)]) fails OutOfRange { .. }
   expect kinds([state(1e-300, 0.0, 1e300), state(1.0, 0.0, 1.0)]) fails OutOfRange { .. }
+}
+
+// These use the speeds of sound on a wave's two sides, and not the pressures that name it.
+test "sound runs into a shock, and spreads out with a rarefaction" (
+  kind: AnyGas,
+  regions: [AnyState; 3],
+) {
+  gas = kind.gas
+  states = regions.map(one => one.state())
+  var reached = states[0]
+  for wave in identify(setup_of(states, "ends open open\ntime 1\ngamma {gas.gamma}")) {
+    // No wave is left out, so each starts from the gas that the last one ended with.
+    expect is_close_state(wave.left, reached, 1e-9)
+    reached = wave.right
+
+    // A front that runs left has gas passing through it to the right.
+    gains = wave.left.velocity + wave.right.velocity - wave.left_speed - wave.right_speed
+    direction = if gains > 0.0 { -1.0 } else { 1.0 }
+    (left, right) = (sound_in(gas, wave.left, direction), sound_in(gas, wave.right, direction))
+    match wave.kind {
+      :shock => { expect left > wave.left_speed > right }
+      :rarefaction => {
+        expect is_close(wave.left_speed, left, 1e-9) and is_close(wave.right_speed, right, 1e-9)
+        expect left < right
+      }
+      :contact => {
+        expect wave.left_speed == wave.left.velocity and wave.left.density > 0.0
+      }
+      :vacuum => {
+        expect wave.left.density == 0.0 and wave.right.density == 0.0
+      }
+    }
+  }
+
+  expect is_close_state(reached, states[2], 1e-9)
+}
+
+fn sound_in(gas: Gas, at: State, direction: F64) -> F64 {
+  if at.density == 0.0 { at.velocity } else { at.velocity + direction * gas.sound_speed(at) }
 }
