@@ -18,6 +18,32 @@ pub data Setup {
   courant: F64,    // the most of a cell that the fastest signal crosses in one step
 }
 
+// What the rest of the program takes for granted.
+spec fn is_sound(setup: Setup) -> Bool {
+  (grid, regions) = (setup.grid, setup.regions)
+  regions.size > 0
+    and are_in_a_row(regions)
+    and grid.start == regions[0].start
+    and grid.finish == regions[regions.size - 1].finish
+    and 0.0 < grid.cell_width() < F64.infinity()
+    and (every position in setup.probes { grid.start <= position <= grid.finish })
+    and is_a_choice(setup.methods)
+    and is_amount(setup.duration)
+    and is_amount(setup.courant)
+}
+
+// Each region has some length and real gas, and starts where the last one ends.
+spec fn are_in_a_row(regions: [Region]) -> Bool {
+  (every region in regions { region.start < region.finish and region.state.is_physical() })
+    and every index in 1..regions.size { regions[index - 1].finish == regions[index].start }
+}
+
+spec fn is_a_choice(methods: [Method]) -> Bool {
+  methods.size > 0 and every index, method in methods { not methods[..index].has(method) }
+}
+
+spec fn is_amount(value: F64) -> Bool { 0.0 < value < F64.infinity() }
+
 pub fn Setup.end(self, side: Side) -> End {
   if side is :left { @left_end } else { @right_end }
 }
@@ -53,11 +79,15 @@ type Draft {
   gamma: Gamma = 1.4,
   courant: F64 = 0.8,
 }
+  claim are_in_a_row(@regions) and is_a_choice(@methods) and is_amount(@courant)
+  claim if @duration is some(duration) { is_amount(duration) }
 
 // A mistake on the line that is being read.
 type BadLine { message: Text }
 
 pub fn parse(text: Str) -> Setup {
+  claim if succeeds { is_sound(result) }
+
   var draft = Draft {}
   for index, line in text.trim_prefix("\u{feff}").lines() {
     (content, _) = line.cut('#')
@@ -72,6 +102,15 @@ pub fn parse(text: Str) -> Setup {
 }
 
 fn Draft.read_line(edit self, line_number: Int, first: Str, values: [Str]) {
+  // An unknown line isn't skipped, and a second line doesn't override the first.
+  claim if succeeds {
+    Keyword.from_name(first) is some(word)
+      and @seen.has(word)
+      and (word.may_repeat or not (old @seen).has(word))
+  }
+
+  claim every word in old @seen { @seen.has(word) }
+
   keyword = Keyword.from_name(first) else {
     known = Keyword.all.map(keyword => keyword.name).join(", ")
     fail BadLine { message: "\"{first}\" isn't one of {known}" }
@@ -107,6 +146,10 @@ fn Draft.read_line(edit self, line_number: Int, first: Str, values: [Str]) {
 }
 
 fn Draft.add_region(edit self, region: Region) {
+  proved require region.state.is_physical()
+    and region.start.is_finite()
+    and region.finish.is_finite()
+
   if region.finish <= region.start {
     fail BadLine { message: "a region must end to the right of where it starts" }
   }
@@ -119,6 +162,8 @@ fn Draft.add_region(edit self, region: Region) {
 }
 
 fn Draft.finish(self) -> Setup {
+  claim if succeeds { is_sound(result) }
+
   first = @regions.first() else fail missing(:region)
   last = @regions.last() else fail missing(:region)
   (left_end, right_end) = @ends else fail missing(:ends)
@@ -154,11 +199,13 @@ fn missing(keyword: Keyword) -> Mistake {
 }
 
 fn number(word: Str) -> F64 {
+  claim if succeeds { result.is_finite() }
+
   word.to_float() else fail BadLine { message: "\"{word}\" isn't a number, or is too large" }
 }
 
 fn positive(name: Str, word: Str) -> F64 {
-  claim if succeeds { result > 0.0 }
+  claim if succeeds { is_amount(result) }
 
   value = number(word)
   if not (value > 0.0) { fail BadLine { message: "{name} must be above 0" } }
@@ -171,6 +218,8 @@ fn count(name: Str, word: Str) -> Count {
 }
 
 fn method_list(words: [Str]) -> List<Method> {
+  claim if succeeds and words.size > 0 { is_a_choice(result) }
+
   var chosen = List<Method>()
   for word in words {
     method = Method.all.first_where(method => method.label == word) else {

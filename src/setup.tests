@@ -1,4 +1,4 @@
-import ./samples { sod, state }
+import ./samples { AnyGas, AnyState, sod, state }
 
 test "a setup is read, with defaults for what it leaves out" {
   expect parse(sod + "probe 0.75\nprobe 0") == Setup {
@@ -71,5 +71,113 @@ test "a setup needs regions, ends and a time" {
 
 test "a tube whose length overflows is refused" {
   text = "region -1e308 1e308 density 1 velocity 0 pressure 1\nends wall wall\ntime 1"
+  expect mistake_in(text) == "the cells' width doesn't fit in a 64-bit number"
+}
+
+data AnySetup {
+  start: i8,
+  first: (u8, AnyState),  // a region's length in eighths, less one, and its gas
+  others: List<(u8, AnyState)>,
+  left_end: End,
+  right_end: End,
+  probes: List<u8>,
+  method: Method,
+  more_methods: List<Method>,
+  gas: AnyGas,
+  cells: Count,
+  reports: Count,
+  duration: u8,
+  courant: u8,
+}
+
+fn AnySetup.setup(self) -> Setup {
+  start = F64(@start) / 8.0
+  var regions = List<Region>(), finish = start
+  for (length, gas) in [@first] + @others {
+    regions.push(Region {
+      start: finish,
+      finish: finish + (F64(length) + 1.0) / 8.0,
+      state: gas.state(),
+    })
+
+    finish += (F64(length) + 1.0) / 8.0
+  }
+
+  var methods: List<Method> = [@method]
+  for method in @more_methods { methods.push_unique(method) }
+  Setup {
+    gas: @gas.gas,
+    grid: Grid { start, finish, cells: @cells },
+    regions,
+    left_end: @left_end,
+    right_end: @right_end,
+    probes: @probes.map(share => start + (finish - start) * (F64(share) / 255.0)),
+    methods,
+    duration: (F64(@duration) + 1.0) / 10.0,
+    reports: @reports,
+    courant: (F64(@courant) + 1.0) / 100.0,
+  }
+}
+
+// The seven lines that can't be repeated come first.
+fn lines_of(setup: Setup) -> List<Text> {
+  var lines: List<Text> = [
+    "ends {setup.left_end.name} {setup.right_end.name}",
+    "time {setup.duration}",
+    "methods {setup.methods.map(method => method.label).join(" ")}",
+    "cells {setup.grid.cells}",
+    "reports {setup.reports}",
+    "gamma {setup.gas.gamma}",
+    "courant {setup.courant}",
+  ]
+  for position in setup.probes { lines.push("probe {position}") }
+  for region in setup.regions {
+    gas = region.state
+    lines.push(
+      "region {region.start} {region.finish} density {gas.density} velocity {gas.velocity} pressure {gas.pressure}"
+    )
+  }
+
+  lines
+}
+
+test "any sound setup is accepted, and read as it was written" (any_setup: AnySetup) {
+  setup = any_setup.setup()
+  expect parse(lines_of(setup).join("\n")) == setup
+}
+
+type Slip = extra_word | stray_letter(u8) | no_values | said_twice
+
+test "one slip anywhere in a setup gets it refused, by that line's number" (
+  any_setup: AnySetup,
+  place: u8,
+  slip: Slip,
+) {
+  var lines = lines_of(any_setup.setup())
+  var at = Int(place) % lines.size
+  var words: List<Text> = lines[at].words().map(word => "{word}")
+  match slip {
+    :extra_word => lines[at] += " 1"
+    :stray_letter(word) => {
+      words[Int(word) % words.size] += "x"
+      lines[at] = words.join(" ")
+    }
+    :no_values => lines[at] = words[0]
+    :said_twice => {
+      lines.push(lines[at % 7])
+      at = lines.size - 1
+    }
+  }
+
+  expect mistake_in(lines.join("\n")).starts_with("line {at + 1}: ")
+}
+
+test "a probe just outside either end is refused" {
+  expect mistake_in(sod + "probe {each("-1e-300", "1.0000000000000002")}")
+    .contains("outside the tube")
+}
+
+test "cells too narrow for a number are refused" {
+  text = "region 0 1e-307 density 1 velocity 0 pressure 1\nends wall wall\ntime 1"
   expect mistake_in(text) == "the cells' width doesn't fit in a 64-bit number"
 }
