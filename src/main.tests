@@ -217,6 +217,15 @@ test "a setup that can't be used is refused" with scenarios {
   })
 }
 
+test "a setup that isn't text, or a wrong option, is refused" with scenarios {
+  with_tool(() => {
+    scenarios.write_file("binary", concat([sod, [u8(0xff)]]))
+    expect run_command("binary") == refusal("the setup isn't UTF-8 text")
+    result = run_command("--profiles sod")
+    expect (result.exit_code, result.stdout) == (2, "")
+  })
+}
+
 test "a reader that goes away ends the tool with 141" with scenarios {
   with_tool(() => {
     process = start_command("sod")

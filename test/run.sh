@@ -38,6 +38,11 @@ expect_text out 'Reached time 0.2 '
 test "$(grep -c '^  4000 ' out)" = 3
 awk '$1 == "density" { for (i = 2; i <= NF; i++) if ($i < 0.004) good++ } END { exit good != 5 }' out
 
+if [ -w /dev/full ]; then
+  expect_exit 3 sh -c '"$0" sod > /dev/full' "$PROGRAM"
+  expect_text err 'the report is incomplete'
+fi
+
 expect_exit 2 "$PROGRAM" missing
 expect_text err 'no such file or folder'
 

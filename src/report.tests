@@ -1,0 +1,117 @@
+import ./experiment { conduct }
+import ./methods { Method }
+import ./samples { AnyState, air, setup_of, sod, state }
+
+// Returns the words of each row of the table with this title, headings first.
+fn table_in(report: Str, title: Str) -> List<List<Text>> {
+  (_, some(rest)) = report.cut_text("\n{title}") else return []
+  (section, _) = rest.cut_text("\n\n")
+  section.lines()[1..].map(line => line.words().map(word => "{word}"))
+}
+
+fn shows(word: Str, value: F64) -> Bool {
+  word.to_float() is some(printed) and printed.is_near(value, 5.1e-5 * value.abs())
+}
+
+fn expect_readings(words: [Text], snapshot: Snapshot, index: Int, pick: fn(State) -> F64) {
+  expect words.size == 1 + snapshot.methods.size
+  if snapshot.exact is some(exact) {
+    expect shows(words[0], pick(exact[index]))
+      or (words[0] == "vacuum" and exact[index].density == 0.0)
+  } else {
+    expect words[0] == "withheld"
+  }
+
+  for method, states in snapshot.methods { expect shows(words[1 + method], pick(states[index])) }
+}
+
+fn expect_tables(report: Str, results: Results, quantity: Str, pick: fn(State) -> F64) {
+  labels: List<Text> = results.setup.methods.map(method => "{method.label}")
+  for probe, title in ["Probe at 0.3, in cell 1 (x = 0.25)", "Probe at 1.1, in cell 3 (x = 1.25)"] {
+    rows = table_in(report, "{title}: {quantity}")
+    expect rows.size == 1 + results.probes.size and rows[0][2..] == labels
+    for at, snapshot in results.probes {
+      expect shows(rows[1 + at][0], snapshot.time)
+      expect_readings(rows[1 + at][1..], snapshot, probe, pick)
+    }
+  }
+
+  profile = results.profile else panic("the run started")
+  rows = table_in(report, "Profile at time {number(profile.time)}: {quantity}")
+  expect rows.size == 5 and rows[0][3..] == labels
+  for cell, row in rows[1..] {
+    expect row[0] == "{cell + 1}" and shows(row[1], 0.25 + 0.5 * F64(cell))
+    expect_readings(row[2..], profile, cell, pick)
+  }
+
+  errors = table_in(report, "Mean absolute error")
+  expect errors.is_empty() == (results.scorecard is none)
+  if results.scorecard is some(card) {
+    expect report.contains("error at time {number(card.time)}\n") and errors[0][1..] == labels
+    row = errors.first_where(row => row[0] == quantity) else panic("each quantity has a row")
+    for method, score in card.methods { expect shows(row[1 + method], pick(score.errors)) }
+  }
+}
+
+test "each number is printed at its own time, cell and method" (
+  regions: [AnyState; 2],
+  method: Method,
+  has_walls: Bool,
+  is_stable: Bool,
+) {
+  states = regions.map(one => one.state())
+  ends = if has_walls { "wall wall" } else { "open open" }
+  base = setup_of(states, "ends {ends}\ntime 1\ncells 4\nreports 4\nprobe 0.3\nprobe 1.1")
+  results = conduct(Setup {
+    ..base,
+    methods: if method is :muscl { [method] } else { [:muscl, method] },
+    duration: 3.0 / max(air.signal_speed(states[0]), air.signal_speed(states[1])),
+    courant: if is_stable { 0.8 } else { 2.0 },
+  })
+
+  report = render(results, true)
+  expect_tables(report, results, "density", cell => cell.density)
+  expect_tables(report, results, "velocity", cell => cell.velocity)
+  expect_tables(report, results, "pressure", cell => cell.pressure)
+  expect report.contains("is withheld from") == results.probes.any(row => row.exact is none)
+  expect report.contains("\nReached time") == (results.stop is none)
+  expect report.contains("\nThe run stopped") == (results.stop is not none)
+  expect not render(results, false).contains("Profile")
+}
+
+fn report_on(states: [State], lines: Str) -> Text { render(conduct(setup_of(states, lines)), true) }
+
+test "the two waves that meet are named" {
+  high = state(1.0, 0.0, 1.0)
+  expect report_on([high, state(0.125, 0.0, 0.1), high], "ends wall wall\ntime 0.1\ncells 3")
+    .contains("holds until time 0.28536, when shock 3 meets shock 4.\n")
+}
+
+test "an exact vacuum has no velocity" {
+  lines = "ends open open\ntime 0.1\ncells 40\nreports 1\nmethods hll\nprobe 1"
+  report = report_on([state(1.4, -7.0, 1.0), state(1.4, 7.0, 1.0)], lines)
+  exact = ["density", "velocity", "pressure"].map(quantity => {
+    table_in(report, "Probe at 1, in cell 21 (x = 1.025): {quantity}")[2][1]
+  })
+
+  expect exact == ["0", "vacuum", "0"]
+}
+
+test "a run that stops before it starts shows no result" {
+  expect report_on([state(1.0, 1e10, 1e-10)], "ends open open\ntime 1\nprobe 0\ncells 2") == """
+    Tube from 0 (open) to 1 (open), 2 cells, gamma 1.4, Courant number 0.8
+
+    No waves start.
+
+    No wave reaches an end or meets another, so the exact solution holds.
+
+    The run stopped at step 0, time 0: lax-friedrichs has zero pressure in cell 1 (x = 0.25).
+
+    """
+}
+
+test "a run that stalls says so" {
+  expect render(conduct(setup.parse(sod.replace("time 0.2", "time 1e30"))), false).ends_with(
+    "stopped at step 1, time 0: the steps are too short ever to reach the next reported time.\n"
+  )
+}
