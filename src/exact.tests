@@ -34,6 +34,8 @@ test "gas that starts out moving at a wall is never compared" {
 
 test "a contact at rest is compared forever" {
   expect horizon([high, state(3.0, 0.0, 1.0)], "wall wall").cause == :nothing
+  expect Pattern(setup_of([high, state(3.0, 0.0, 1.0)], "ends open open\ntime 1")).cutoff
+    == F64.infinity()
 }
 
 test "the comparison is withheld from the very moment of the event" {

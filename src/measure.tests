@@ -1,5 +1,5 @@
 import ./exact { Pattern }
-import ./samples { AnyState, is_close, setup_of, state }
+import ./samples { AnyState, Notch, is_close, setup_of, state }
 
 // Measures these densities against contacts at rest, between regions of equal length.
 fn shapes(regions: [F64], found: [F64]) -> List<Shape?> {
@@ -25,6 +25,27 @@ test "a front that is sharp but misplaced isn't called wide" {
 
 test "a smear that runs out of room is marked" {
   expect shapes([1.0, 9.0], [2.0, 3.0, 4.0, 6.0, 9.0, 9.0]) == [shape(4, 0.0, true)]
+  expect shapes([1.0, 9.0], [1.0, 1.0, 4.0, 6.0, 7.0, 8.0]) == [shape(4, 0.0, true)]
+}
+
+test "a cell at just 10% or 90% ends the smear, and isn't part of it" {
+  expect shapes([10.0, 20.0], [13.0, 11.0, 14.0, 16.0, 19.0, 17.0]) == [shape(2, 0.0)]
+}
+
+test "a cell that holds a neighboring wave isn't part of the smear" {
+  expect shapes([1.0, 5.0, 9.0], [1.0, 1.0, 4.0, 4.0, 4.0, 4.0, 9.0, 9.0])[0] == shape(3, 0.0, true)
+  expect shapes([1.0, 5.0, 9.0], [1.0, 1.0, 6.0, 6.0, 6.0, 6.0, 9.0, 9.0])[1] == shape(3, 0.0, true)
+}
+
+test "one whole cell on each side is room enough" {
+  expect shapes([1.0, 9.0], [1.0, 9.0]) == [shape(0, 0.0)]
+}
+
+// The jumps are powers of 2, so that both directions round alike.
+test "overshoot doesn't tell left from right" (cells: [Notch; 12]) {
+  found = cells.map(notch => 9.0 + F64(notch))
+  forward = shapes([5.0, 9.0, 13.0], found).map(one => one?.overshoot)
+  expect shapes([13.0, 9.0, 5.0], found.reversed()).map(one => one?.overshoot) == forward.reversed()
 }
 
 test "overshoot is the worst excursion on either side, as a share of the jump" {

@@ -139,3 +139,11 @@ test "in one step, a change in a cell is felt only next to it" (
     if (at - place).abs() > reach { expect cell == before[at] }
   }
 }
+
+test "a slope is the harmonic mean of the two differences, or none at a peak or a flat" {
+  expect half_slope(1.0, 2.0, 5.0) == 0.75
+  expect half_slope(5.0, 2.0, 1.0) == -0.75
+  expect half_slope(1.0, 2.0, 1.0) == 0.0
+  expect half_slope(2.0, 2.0, 5.0) == 0.0
+  expect half_slope(2.0, 2.0, 2.0) == 0.0
+}

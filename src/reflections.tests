@@ -46,6 +46,8 @@ test "a fast ripple isn't a reflection" {
 test "a small jump counts only where the starting waves are small too" {
   expect found_in(10.0, 1.0, time => if time < 0.5 { 1.0 } else { 1.01 }) == []
   expect found_in(1.01, 1.0, time => if time < 0.5 { 1.0 } else { 1.01 }).size == 1
+  expect found_in(1.0, 10.0, time => if time < 0.5 { 1.0 } else { 1.01 }) == []
+  expect found_in(1.0, 1.01, time => if time < 0.5 { 1.0 } else { 1.01 }).size == 1
   expect found_in(1.0, 1.0, time => if time < 0.5 { 1.0 } else { 1.0 + 1e-15 }) == []
 }
 

@@ -115,3 +115,28 @@ test "a run that stalls says so" {
     "stopped at step 1, time 0: the steps are too short ever to reach the next reported time.\n"
   )
 }
+
+test "a reflection is printed with its own method, time and pressures" {
+  results =
+    conduct(setup.parse(sod.replace("time 0.2", "time 0.4") + "cells 50\nmethods muscl hll"))
+  rows = table_in(render(results, false), "Reflections at the right wall")
+  expect rows[1..].map(row => row[..2].join(" ")) == ["muscl compression", "hll compression"]
+  for method, watch in results.walls[1].watches {
+    (row, found) = (rows[1 + method], watch.reflections()[0])
+    expect shows(row[2], found.time) and shows(row[3], found.before) and shows(row[5], found.after)
+  }
+}
+
+test "advice and footnotes come only where they apply" {
+  scored =
+    render(conduct(setup.parse(sod.replace("time 0.2", "time 0.4") + "methods muscl")), false)
+  expect not ["To get one", "(+", "(-"].any(note => scored.contains(note))
+
+  at_a_wall = report_on([state(1.0, 1.0, 1.0)], "ends wall wall\ntime 0.1\ncells 4\nmethods hll")
+  expect at_a_wall.contains("withheld from time 0 on") and not at_a_wall.contains("To get one")
+
+  coarse = render(conduct(setup.parse(sod + "cells 3\nmethods muscl")), false)
+  expect coarse.contains("(- has no jump") and not coarse.contains("(+")
+}
+
+expect number(-0.0) == "0" and place(-0.0) == "0"

@@ -78,3 +78,15 @@ test "sound runs into a shock, and spreads out with a rarefaction" (
 fn sound_in(gas: Gas, at: State, direction: F64) -> F64 {
   if at.density == 0.0 { at.velocity } else { at.velocity + direction * gas.sound_speed(at) }
 }
+
+test "waves that overflow on one side only are refused" {
+  (hot, dense) = (state(1.0, 0.0, 1e280), state(1e280, 0.0, 1e279))
+  expect kinds([hot, dense]) fails OutOfRange { .. }
+  expect kinds([dense, hot]) fails OutOfRange { .. }
+}
+
+test "a jump is named from a ten-billionth up" {
+  still = state(1.0, 0.0, 1.0)
+  expect kinds([still, state(1.0 + 2e-10, 0.0, 1.0)]) == [:contact]
+  expect kinds([still, state(1.0 + 5e-11, 0.0, 1.0)]) == []
+}
