@@ -105,14 +105,11 @@ fn Results.run_to_end(edit self) {
   @walls = watch_walls(run, @pattern)
   @record(run)
   for report in 1..=@setup.reports {
-    invariant is_all_up_to(self, run.time, run.steps) and @probes.size == report and run.time >= 0.0
+    // Nothing that's kept is ahead of the run, which a failed step leaves where it was.
+    invariant is_all_up_to(self, run.time, run.steps)
 
     target = @setup.duration * (F64(report) / F64(@setup.reports))
     while run.time < target {
-      invariant is_all_up_to(self, run.time, run.steps)
-        and @probes.size == report
-        and run.time >= 0.0
-
       run.step_toward(target)
       for edit wall in @walls { wall.observe(run) }
     }

@@ -198,9 +198,7 @@ fn first_fault(lanes: [Lane], cells: Int) -> Fault? {
       every done in 0..cell { lane.states[done].is_physical() }
     }
 
-    for index, lane in lanes {
-      invariant every earlier in lanes[..index] { earlier.states[cell].is_physical() }
-
+    for lane in lanes {
       state = lane.states[cell]
       if not state.is_physical() { return Fault { method: lane.method, cell, state } }
     }

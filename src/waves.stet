@@ -32,11 +32,7 @@ pub fn fastest_speed(waves: [Wave]) -> F64 {
   }
 
   var fastest = 0.0
-  for index, wave in waves {
-    invariant every done in waves[..index] {
-      not (fastest < -done.left_speed) and not (fastest < done.right_speed)
-    }
-
+  for wave in waves {
     fastest = max(fastest, max(-wave.left_speed, wave.right_speed))
   }
 
@@ -83,8 +79,6 @@ pub fn identify(setup: Setup) -> List<Wave> {
   }
 
   for index in 1..regions.size {
-    invariant are_rightly_named(waves)
-
     origin = regions[index].start
     solution = solve_at(setup, origin, regions[index - 1].state, regions[index].state)
     add_left_front(edit waves, origin, solution)

@@ -26,9 +26,6 @@ proof fn lands_between(now: F64, target: F64, length: F64) {
   require 1e-13 * target <= length <= 0.6 * (target - now)
 
   claim now < now + length <= target
-
-  prove 1e-13 * target <= target - now
-  prove now + length <= target - 1e-14 * target
 }
 
 proof fn shrinks(length: F64, parts: F64) {
