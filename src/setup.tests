@@ -28,6 +28,8 @@ test "comments, blank lines, tabs and a Windows editor's marks are ignored" {
   expect parse("\u{feff}# Sod\r\n\r\n" + sod + "\tcells\t200 # plenty\r\n") == parse(sod)
 }
 
+test "a comment ends at a lone CR" { expect parse(sod + "# finer\rcells 400\n").grid.cells == 400 }
+
 fn mistake_in(text: Str) -> Text {
   _ = parse(text) catch mistake { return mistake.describe() }
   "none"
