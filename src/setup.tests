@@ -148,6 +148,34 @@ test "any sound setup is accepted, and read as it was written" (any_setup: AnySe
   expect parse(lines_of(setup).join("\n")) == setup
 }
 
+// Unicode says that each of these always breaks a line.
+table Break           | mark: Str {
+  line_feed           | "\n"
+  windows             | "\r\n"
+  carriage_return     | "\r"
+  vertical_tab        | "\u{b}"
+  form_feed           | "\u{c}"
+  next_line           | "\u{85}"
+  line_separator      | "\u{2028}"
+  paragraph_separator | "\u{2029}"
+}
+
+test "every line is read and counted, however the one before it ends" (
+  any_setup: AnySetup,
+  endings: [(Bool, Break); 5],
+) {
+  setup = any_setup.setup()
+  lines = lines_of(setup)
+  var text = ""
+  for at, line in lines {
+    (has_comment, ending) = endings[at % endings.size]
+    text.add(line + (if has_comment { " # a remark" } else { "" }) + ending.mark)
+  }
+
+  expect parse(text) == setup
+  expect mistake_in(text + "oops").starts_with("line {lines.size + 1}: ")
+}
+
 type Slip = extra_word | stray_letter(u8) | no_values | said_twice
 
 test "one slip anywhere in a setup gets it refused, by that line's number" (
