@@ -27,6 +27,7 @@ SPEC.md is a brief, so these were decided without the owner.
 - All methods take the same steps, as short as the fastest signal in any of them needs, and each
   reported time ends a step. So changing `methods` or `reports` changes the others' numbers a little,
   and many reports smear Lax-Friedrichs a lot.
+- A line of the setup ends at LF, CR LF, a lone CR, or any other of Unicode's line breaks.
 - A cell that a partition cuts starts with its share of each side.
 - A probe reads the cell that it's in. On a face, that's the cell to the right.
 - The first bad cell is the leftmost one in the earliest bad step. A tie between methods goes to the

@@ -89,7 +89,7 @@ pub fn parse(text: Str) -> Setup {
   claim if succeeds { is_sound(result) }
 
   var draft = Draft {}
-  for index, line in text.trim_prefix("\u{feff}").lines() {
+  for index, line in with_line_feeds(text).lines() {
     (content, _) = line.cut('#')
     words = content.words().list()
     if words.is_empty() { continue }
@@ -99,6 +99,15 @@ pub fn parse(text: Str) -> Setup {
   }
 
   draft.finish()
+}
+
+// Whatever an editor may show as the end of a line has to end a comment too.
+fn with_line_feeds(take text: Text) -> Text {
+  for mark in ["\r\n", "\r", "\u{b}", "\u{c}", "\u{85}", "\u{2028}", "\u{2029}"] {
+    text = text.replace(mark, "\n")
+  }
+
+  text
 }
 
 fn Draft.read_line(edit self, line_number: Int, first: Str, values: [Str]) {
