@@ -75,6 +75,19 @@ test "every method sees Sod's shock reflect at the right time and strength" {
   }
 }
 
+// This is Toro's left blast, whose shock has a speed of 23.518 and reaches the wall at 0.02126.
+test "a shock that hits the wall just before the run ends is dated then" {
+  results = conduct(setup.parse("""
+    region 0 0.5 density 1 velocity 0 pressure 1000
+    region 0.5 1 density 1 velocity 0 pressure 0.01
+    ends open wall
+    time 0.022
+    methods godunov
+    """))
+  [found] = results.walls[0].watches[0].reflections()[..] else panic("one shock has arrived")
+  expect found.time.is_near(0.02126, 0.0004) and found.after > 3000.0
+}
+
 test "a wave leaves through an open end, and doesn't come back" {
   results = conduct(setup.parse(long_sod.replace("wall wall", "wall open") + "probe 0.97"))
   expect results.walls.map(wall => wall.side) == [:left]
