@@ -22,6 +22,38 @@ test "two shocks in a row are two reflections, each at its own time" {
   expect found[0].is_about(0.3, 1.0, 3.0) and found[1].is_about(0.6, 3.0, 5.0)
 }
 
+type Thousandths = Int where 1 <= it <= 990
+type Doublings = Int where 1 <= it <= 20
+
+// The colder the gas at the wall, the longer its windows last. Up to 1% of pressure on either side
+// of a jump can pass for steady.
+test "a sudden rise is listed at its own time and pressure, however soon the run ends" (
+  moment: Thousandths,
+  coldness: Doublings,
+) {
+  (at, cold) = ((F64(moment) + 0.5) / 1000.0, F64(1 - coldness).exp2())
+  [found] = found_in(10.0, 1.0, time => if time < at { cold } else { 4.0 })[..]
+    else panic("there's one jump")
+  expect found.time.is_near(at, 0.001)
+  expect found.before.is_near(cold, 0.011 * cold) and found.after.is_near(4.0, 0.011 * 4.0)
+}
+
+// The hot gas has windows of about 0.003. The blast fades over about as long, so a window averages
+// much of its peak away.
+test "a blast is dated when it arrives, however long the gas was cold" (
+  moment: Thousandths,
+  coldness: Doublings,
+) {
+  (at, cold) = ((F64(moment) + 0.5) / 1000.0, F64(1 - coldness).exp2())
+  found = found_in(
+    10.0,
+    1.0,
+    time => cold + if time < at { 0.0 } else { 300.0 * (300.0 * (at - time)).exp() },
+  )
+
+  expect found[0].time.is_near(at, 0.003) and 50.0 < found[0].after < 301.0
+}
+
 test "a reflection that overshoots is given the pressure that it settles at" {
   found =
     found_in(10.0, 1.0, time => if time < 0.3 { 1.0 } else if time < 0.35 { 3.2 } else { 3.0 })
@@ -37,6 +69,17 @@ test "a slow fall is one reflection, dated by its middle" {
 test "a change that the end of the run cuts off is marked" {
   found = found_in(10.0, 1.0, time => 4.0 - 6.0 * max(time - 0.8, 0.0))
   expect found.map(reflection => reflection.is_finished) == [false]
+}
+
+// The starting pressure sets how much of the last window the run covers.
+test "a steady change is followed up to the very end of the run" (
+  scale: Thousandths,
+  is_rising: Bool,
+) {
+  (start, rate) = (1.0 + F64(scale) / 1000.0, if is_rising { 0.45 } else { -0.45 })
+  found = found_in(10.0, 1.0, time => start * (rate * time).exp())
+  expect found.map(reflection => reflection.is_finished) == [false]
+  expect found[0].after == start * rate.exp()
 }
 
 test "a fast ripple isn't a reflection" {
