@@ -57,7 +57,9 @@ fn least_change(waves: [Wave]) -> F64 {
 pub fn Watch.observe(edit self, time: F64, state: State) {
   claim identical(@time, time)
 
-  @window.distance += @gas.signal_speed(state) * (time - @time)
+  // A shock into cold gas ends the long window that it arrives in, and so isn't averaged away.
+  speed = @gas.signal_speed(state)
+  @window.distance = max(@window.distance + speed * (time - @time), speed * (time - @window.start))
   share = (time - @time) / (time - @window.start)
   @window.mean += (0.5 * @pressure + 0.5 * state.pressure - @window.mean) * share
   @time = time
@@ -69,6 +71,15 @@ pub fn Watch.observe(edit self, time: F64, state: State) {
 pub fn Watch.reflections(self) -> List<Reflection> {
   var ended = copy self
   if ended.time > ended.window.start { ended.close_window() }
+
+  // The last average lags behind a reflection that is still arriving.
+  if ended.swing is some(swing)
+      and ended.is_big(swing.before, ended.level)
+      and (@pressure > ended.level) == swing.is_rising {
+    ended.swing = swing.moved(@time, ended.level, @pressure)
+    ended.level = @pressure
+  }
+
   ended.close_swing(false)
   ended.found
 }
@@ -76,12 +87,14 @@ pub fn Watch.reflections(self) -> List<Reflection> {
 fn Watch.close_window(edit self) {
   mean = @window.mean
   is_rising = mean > @level
-  is_moving = (mean / @level).ln().abs() > 0.1 * @least_change
+
+  // The middle of a window that was cut short is nearer to the middle of the one before it.
+  spacing = 0.5 + 0.5 * min(@window.distance / @window_length, 1.0)
+  is_moving = (mean / @level).ln().abs() > 0.1 * @least_change * spacing
   if not is_moving or @swing?.is_rising != is_rising { @close_swing(true) }
   if is_moving {
     swing = @swing else Swing { before: @level, is_rising, time: @window.start }
-    share = (mean - @level) / (mean - swing.before)
-    @swing = Swing { ..swing, time: swing.time + (@window.start - swing.time) * share }
+    @swing = swing.moved(@window.start, @level, mean)
   } else {
     @is_ringing = false
   }
@@ -92,11 +105,19 @@ fn Watch.close_window(edit self) {
 
 fn Watch.close_swing(edit self, is_finished: Bool) {
   swing = @swing.take() else return
-  if (@level / swing.before).ln().abs() >= @least_change {
+  if @is_big(swing.before, @level) {
     @found.push(Reflection { time: swing.time, before: swing.before, after: @level, is_finished })
     @is_ringing = true
   } else if @is_ringing {
     // The last reflection overshot, and this is it settling.
     @found[@found.size - 1].after = @level
   }
+}
+
+fn Watch.is_big(self, before: F64, after: F64) -> Bool {
+  (after / before).ln().abs() >= @least_change
+}
+
+fn Swing.moved(self, time: F64, from: F64, to: F64) -> Swing {
+  Swing { ..self, time: @time + (time - @time) * ((to - from) / (to - @before)) }
 }
