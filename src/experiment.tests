@@ -88,6 +88,13 @@ test "a shock that hits the wall just before the run ends is dated then" {
   expect found.time.is_near(0.02126, 0.0004) and found.after > 3000.0
 }
 
+// By then each fan is so wide that the pressure falls by less than 1% in a window.
+test "Sod's rarefactions are still listed after many round trips" {
+  results = conduct(setup.parse(sod.replace("time 0.2", "time 12") + "methods godunov"))
+  late = results.walls[1].watches[0].reflections().filter(found => 9.4 < found.time < 11.0)
+  expect late.any(found => found.before > 1.25 * found.after)
+}
+
 test "a wave leaves through an open end, and doesn't come back" {
   results = conduct(setup.parse(long_sod.replace("wall wall", "wall open") + "probe 0.97"))
   expect results.walls.map(wall => wall.side) == [:left]
