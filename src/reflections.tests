@@ -1,4 +1,4 @@
-import ./samples { air, setup_of, state }
+import ./samples { Notch, air, setup_of, state }
 
 // Watches this history of pressure for a time of 1, in a tube with these starting pressures.
 fn found_in(left: F64, right: F64, pressure_at: fn(F64) -> F64) -> List<Reflection> {
@@ -84,6 +84,47 @@ test "a steady change is followed up to the very end of the run" (
 
 test "a fast ripple isn't a reflection" {
   expect found_in(10.0, 1.0, time => 1.0 + 0.2 * (700.0 * time).sin()) == []
+}
+
+// Each quarter of the run changes the pressure by up to 50%, at once or evenly. The gas is hot, so
+// that an even change is less than 1% in a window.
+test "no change of 10% goes unlisted, however slow it is" (quarters: [(Notch, Bool); 4]) {
+  found = found_in(10.0, 1.0, time => pressure_after(quarters, time))
+  var unlisted_from = pressure_after(quarters, 0.0), last_time = 0.0
+  for reflection in found {
+    expect (reflection.before / unlisted_from).ln().abs() < 0.1 and reflection.time > last_time
+    (unlisted_from, last_time) = (reflection.after, reflection.time)
+  }
+
+  expect (pressure_after(quarters, 1.0) / unlisted_from).ln().abs() < 0.11
+
+  // A quarter that changes by that much has a row of its own kind, and no row is made up.
+  for (change, _) in quarters {
+    if change.abs() > 2 {
+      expect found.any(row => (row.after > row.before) == (change > 0))
+    }
+  }
+
+  for row in found {
+    expect quarters.any(((change, _)) => change != 0 and (row.after > row.before) == (change > 0))
+  }
+}
+
+fn pressure_after(quarters: [(Notch, Bool)], time: F64) -> F64 {
+  var exponent = 0.0
+  for quarter, (change, is_sudden) in quarters {
+    elapsed = (4.0 * time - F64(quarter)).clamp(0.0, 1.0)
+    exponent += 0.05 * F64(change) * if is_sudden { elapsed.round() } else { elapsed }
+  }
+
+  400.0 * exponent.exp()
+}
+
+test "a very slow rise and fall are each one reflection, dated by its middle" {
+  found = found_in(10.0, 1.0, time => 500.0 - 200.0 * (time - 0.5).abs())
+  expect found.map(row => (row.time.round_to(2), row.is_finished)) == [(0.25, true), (0.75, false)]
+  expect found.map(row => (row.before.round(), row.after.round()))
+    == [(400.0, 500.0), (500.0, 400.0)]
 }
 
 test "a small jump counts only where the starting waves are small too" {
