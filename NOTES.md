@@ -44,5 +44,6 @@ SPEC.md is a brief, so these were decided without the owner.
 - An exact vacuum has no velocity, and adds nothing to the error in velocity.
 - A reflection changes the wall's pressure by about 10% or more, or by a tenth of the strongest
   starting wave if they're all weak. Two that push the same way with no pause between count as one.
-  Echoes from a contact are listed when they reach a wall.
+  Echoes from a contact are listed when they reach a wall. Slow or small changes that add up to as
+  much get a row of their own, so a very wide rarefaction can be listed in parts.
 - Cells, reports and time have no upper limit. More cells than memory holds exits with 102.

@@ -2,7 +2,8 @@
 // used, so this goes on working after the comparison is withheld.
 //
 // The pressure is averaged over short windows of time, which evens out a method's ripples. A
-// reflection is a series of windows in which that average keeps moving the same way.
+// reflection is a series of windows in which that average keeps moving the same way. A rarefaction
+// can spread until no one window shows it, so the stretches between those series are searched too.
 import ./gas { Gas, State }
 import ./grid { Grid }
 import ./waves { Wave }
@@ -20,7 +21,7 @@ pub type Watch {
   least_change: F64,  // for a reflection, in the logarithm of the pressure
   pub readonly time: F64 = 0.0,  // of the last gas that it was shown
   pressure: F64,  // at that time
-  level: F64,  // the average over the last window
+  unlisted: List<Level>,  // where the last reflection left the pressure, and each window since
   window: Window = Window { start: 0.0 },
   swing: Swing? = none,
   is_ringing: Bool = false,  // the pressure hasn't been steady since the last reflection
@@ -29,9 +30,11 @@ pub type Watch {
 
 data Window { start: F64, distance: F64 = 0.0, mean: F64 = 0.0 }
 
-// A change that is under way. Its time is the mean of its windows' starts, each weighted by how far
-// that window moved the pressure.
-data Swing { before: F64, is_rising: Bool, time: F64 }
+// A window that has ended.
+data Level { start: F64, mean: F64 }
+
+// A change that is under way, from this one of the unlisted levels to the last.
+data Swing { first: Int, is_rising: Bool }
 
 pub fn Watch.new(gas: Gas, grid: Grid, waves: [Wave], start: State) -> Watch {
   Watch {
@@ -39,7 +42,7 @@ pub fn Watch.new(gas: Gas, grid: Grid, waves: [Wave], start: State) -> Watch {
     window_length: max(grid.length() / 50.0, 6.0 * grid.cell_width()),
     least_change: least_change(waves),
     pressure: start.pressure,
-    level: start.pressure,
+    unlisted: [Level { start: 0.0, mean: start.pressure }],
   }
 }
 
@@ -74,50 +77,82 @@ pub fn Watch.reflections(self) -> List<Reflection> {
 
   // The last average lags behind a reflection that is still arriving.
   if ended.swing is some(swing)
-      and ended.is_big(swing.before, ended.level)
-      and (@pressure > ended.level) == swing.is_rising {
-    ended.swing = swing.moved(@time, ended.level, @pressure)
-    ended.level = @pressure
+      and change(ended.unlisted[swing.first], ended.level()) >= @least_change
+      and (@pressure > ended.level().mean) == swing.is_rising {
+    ended.unlisted.push(Level { start: @time, mean: @pressure })
   }
 
   ended.close_swing(false)
-  ended.found
+  ended.found + slow_reflections(ended.unlisted, @least_change, false)
 }
 
+fn Watch.level(self) -> Level { @unlisted[@unlisted.size - 1] }
+
 fn Watch.close_window(edit self) {
-  mean = @window.mean
-  is_rising = mean > @level
+  level = Level { start: @window.start, mean: @window.mean }
+  is_rising = level.mean > @level().mean
 
   // The middle of a window that was cut short is nearer to the middle of the one before it.
   spacing = 0.5 + 0.5 * min(@window.distance / @window_length, 1.0)
-  is_moving = (mean / @level).ln().abs() > 0.1 * @least_change * spacing
+  is_moving = change(@level(), level) > 0.1 * @least_change * spacing
   if not is_moving or @swing?.is_rising != is_rising { @close_swing(true) }
   if is_moving {
-    swing = @swing else Swing { before: @level, is_rising, time: @window.start }
-    @swing = swing.moved(@window.start, @level, mean)
+    @swing = @swing else Swing { first: @unlisted.size - 1, is_rising }
   } else {
     @is_ringing = false
   }
 
-  @level = mean
+  @unlisted.push(level)
   @window = Window { start: @time }
 }
 
 fn Watch.close_swing(edit self, is_finished: Bool) {
   swing = @swing.take() else return
-  if @is_big(swing.before, @level) {
-    @found.push(Reflection { time: swing.time, before: swing.before, after: @level, is_finished })
+  level = @level()
+  if change(@unlisted[swing.first], level) >= @least_change {
+    @found.append(slow_reflections(@unlisted[..swing.first + 1], @least_change, true))
+    @found.push(reflection_over(@unlisted[swing.first..], is_finished))
     @is_ringing = true
   } else if @is_ringing {
     // The last reflection overshot, and this is it settling.
-    @found[@found.size - 1].after = @level
+    @found[@found.size - 1].after = level.mean
+  } else {
+    return
   }
+
+  @unlisted = [level]
 }
 
-fn Watch.is_big(self, before: F64, after: F64) -> Bool {
-  (after / before).ln().abs() >= @least_change
+// Finds each large enough change from a low to a high, or back. It only ends where the pressure
+// turns back by as much. `is_finished` says whether one that lasts to the end of the levels is.
+fn slow_reflections(levels: [Level], least: F64, is_finished: Bool) -> List<Reflection> {
+  var found = List<Reflection>(), from = 0, to = 0
+  for at, level in levels {
+    size = change(levels[from], levels[to])
+    if (level.mean > levels[to].mean) == (levels[to].mean > levels[from].mean) {
+      if level.mean != levels[to].mean { to = at }
+    } else if change(levels[to], level) >= min(size, least) {
+      if size >= least { found.push(reflection_over(levels[from..to + 1], true)) }
+      (from, to) = (to, at)
+    }
+  }
+
+  if change(levels[from], levels[to]) >= least {
+    found.push(reflection_over(levels[from..to + 1], is_finished or to < levels.size - 1))
+  }
+
+  found
 }
 
-fn Swing.moved(self, time: F64, from: F64, to: F64) -> Swing {
-  Swing { ..self, time: @time + (time - @time) * ((to - from) / (to - @before)) }
+// Its time is the mean of the windows' starts, each weighted by how far it moved the pressure.
+fn reflection_over(levels: [Level], is_finished: Bool) -> Reflection {
+  (before, after) = (levels[0].mean, levels[levels.size - 1].mean)
+  var time = 0.0
+  for at in 1..levels.size {
+    time += levels[at].start * ((levels[at].mean - levels[at - 1].mean) / (after - before))
+  }
+
+  Reflection { time, before, after, is_finished }
 }
+
+fn change(from: Level, to: Level) -> F64 { (to.mean / from.mean).ln().abs() }
