@@ -64,6 +64,16 @@ test "a report at the very time that a wave arrives is withheld" with scenarios 
   })
 }
 
+// The shock arrives at 0.2853628.
+test "a time that is scored doesn't print as the time of the arrival" with scenarios {
+  input = sod.replace("time 0.2", "time 0.28536") + "cells 10\nreports 1"
+  with_tool(() => {
+    output = run_command("", input: input).stdout
+    expect output.contains("error at time 0.28536\n")
+    expect output.contains("holds until time 0.285363, when shock 3 reaches the right end.")
+  })
+}
+
 test "a run with no reported time before the horizon has no scores" with scenarios {
   with_tool(() => {
     output = run_command("", input: sod.replace("time 0.2", "time 0.3") + "reports 1").stdout
