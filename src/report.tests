@@ -79,6 +79,36 @@ test "each number is printed at its own time, cell and method" (
   expect not render(results, false).contains("Profile")
 }
 
+fn number_after(report: Str, phrase: Str) -> F64 {
+  (_, some(rest)) = report.cut_text(phrase) else panic("the report should have that phrase")
+  (rest.words().first() else "").trim_suffix(",").to_float() else panic("a number should follow")
+}
+
+type Closeness = Int where 1 <= it <= 15
+
+test "as printed, each exact value is dated before the event, and each withheld one isn't" (
+  regions: [AnyState; 2],
+  closeness: Closeness,
+  is_early: Bool,
+) {
+  lines = "ends open open\ntime 1\ncells 2\nreports 2\nprobe 0\nmethods hll"
+  base = setup_of(regions.map(one => one.state()), lines)
+  event = Pattern(base).horizon.time
+  if event > 100.0 { return }
+  duration = event * (1.0 + F64.from_decimal(if is_early { -1 } else { 1 }, -closeness))
+  report = render(conduct(Setup { ..base, duration }), false)
+  for row in table_in(report, "Probe")[1..] {
+    time = row[0].to_float() else panic("a row starts with its time")
+    if row[1] == "withheld" {
+      expect time >= number_after(report, "withheld from time")
+    } else {
+      expect time < number_after(report, "holds until time")
+    }
+  }
+
+  expect number_after(report, "error at time") < number_after(report, "holds until time")
+}
+
 fn report_on(states: [State], lines: Str) -> Text { render(conduct(setup_of(states, lines)), true) }
 
 test "the two waves that meet are named" {

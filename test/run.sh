@@ -38,6 +38,11 @@ expect_text out 'Reached time 0.2 '
 test "$(grep -c '^  4000 ' out)" = 3
 awk '$1 == "density" { for (i = 2; i <= NF; i++) if ($i < 0.004) good++ } END { exit good != 5 }' out
 
+# However many times are reported, no two print alike.
+{ cat sod; printf 'cells 2\nreports 50000\nprobe 0\nmethods hll\n'; } > many
+expect_exit 0 "$PROGRAM" many
+test "$(awk '/^Mean/ { exit } $1 ~ /^[0-9]/ { print $1 }' out | sort -u | wc -l)" -eq 50001
+
 if [ -w /dev/full ]; then
   expect_exit 3 sh -c '"$0" sod > /dev/full' "$PROGRAM"
   expect_text err 'the report is incomplete'
