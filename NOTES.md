@@ -39,7 +39,9 @@ SPEC.md is a brief, so these were decided without the owner.
 - A setup whose exact waves overflow 64-bit numbers is refused.
 - The comparison is withheld a hair early, so that rounding can't let a report at the very time of
   an arrival through. Each wave is taken to be nearer by the rounding of a position, and faster by
-  1e-12 of the fastest speed in the tube. Times are compared in full, and not as they're printed.
+  1e-12 of the fastest speed in the tube.
+- Numbers are printed to 5 digits. Times get more if a reported one would otherwise look like the
+  next, or like a later cutoff or stop.
 - A wave whose relative jump is below 1e-10 isn't named, and doesn't end the exact comparison.
 - An exact vacuum has no velocity, and adds nothing to the error in velocity.
 - A reflection changes the wall's pressure by about 10% or more, or by a tenth of the strongest

@@ -41,6 +41,9 @@ fn main() -> u8 {
     return complain(lost_output, "the report is incomplete: {e}")
   }
 
-  if results.stop is some(stop) { return complain(stopped, report.describe_stop(tube, stop)) }
+  if results.stop is some(stop) {
+    return complain(stopped, report.describe_stop(results, stop))
+  }
+
   0
 }

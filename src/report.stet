@@ -9,35 +9,42 @@ import ./measure { Shape }
 import ./setup { Setup }
 import ./waves { Wave }
 
+const usual_digits = 5
+
 pub fn render(results: Results, shows_profile: Bool) -> Text {
-  setup = results.setup
+  (setup, digits) = (results.setup, time_digits(results))
   var sections: List<Text> = [
     tube_section(setup),
     waves_section(results.pattern.waves),
-    horizon_section(results.pattern),
+    horizon_section(results.pattern, digits),
   ]
 
   if results.profile is some(profile) {
     for probe in 0..setup.probes.size {
-      for quantity in Quantity.all { sections.push(probe_section(results, probe, quantity)) }
+      for quantity in Quantity.all {
+        sections.push(probe_section(results, probe, quantity, digits))
+      }
     }
 
-    sections.append(comparison_sections(results, profile.time))
+    sections.append(comparison_sections(results, profile.time, digits))
     for wall in results.walls { sections.push(reflections_section(setup, wall)) }
     if shows_profile {
-      for quantity in Quantity.all { sections.push(profile_section(setup, profile, quantity)) }
+      for quantity in Quantity.all {
+        sections.push(profile_section(setup, profile, quantity, digits))
+      }
     }
 
     if results.stop is none {
-      sections.push("Reached time {number(profile.time)} at step {profile.step}.\n")
+      sections.push("Reached time {number(profile.time, digits)} at step {profile.step}.\n")
     }
   }
 
-  if results.stop is some(stop) { sections.push("The run {describe_stop(setup, stop)}.\n") }
+  if results.stop is some(stop) { sections.push("The run {describe_stop(results, stop)}.\n") }
   sections.join("\n")
 }
 
-pub fn describe_stop(setup: Setup, stop: Stop) -> Text {
+pub fn describe_stop(results: Results, stop: Stop) -> Text {
+  (setup, digits) = (results.setup, time_digits(results))
   reason = match stop.reason {
     :stalled => "the steps are too short ever to reach the next reported time"
     :unphysical(fault) => {
@@ -45,7 +52,7 @@ pub fn describe_stop(setup: Setup, stop: Stop) -> Text {
     }
   }
 
-  "stopped at step {stop.step}, time {number(stop.time)}: {reason}"
+  "stopped at step {stop.step}, time {number(stop.time, digits)}: {reason}"
 }
 
 fn describe_flaw(state: State) -> Text {
@@ -86,7 +93,7 @@ fn waves_section(waves: [Wave]) -> Text {
   section("Waves, from left to right. A range runs from a wave's left side to its right.", rows)
 }
 
-fn horizon_section(pattern: Pattern) -> Text {
+fn horizon_section(pattern: Pattern, digits: Int) -> Text {
   event = match pattern.horizon.cause {
     :nothing => return "No wave reaches an end or meets another, so the exact solution holds.\n"
     :reaches_end(index, side) => "{wave_name(pattern.waves, index)} reaches the {side.name} end"
@@ -94,14 +101,14 @@ fn horizon_section(pattern: Pattern) -> Text {
       "{wave_name(pattern.waves, index)} meets {wave_name(pattern.waves, index + 1)}"
   }
 
-  "The exact solution holds until time {number(pattern.horizon.time)}, when {event}.\n"
+  "The exact solution holds until time {number(pattern.horizon.time, digits)}, when {event}.\n"
 }
 
-fn probe_section(results: Results, probe: Int, quantity: Quantity) -> Text {
+fn probe_section(results: Results, probe: Int, quantity: Quantity, digits: Int) -> Text {
   setup = results.setup
   var rows: List<List<Text>> = [headings(["time", "exact"], setup)]
   for snapshot in results.probes {
-    rows.push([number(snapshot.time)] + readings(snapshot, probe, quantity))
+    rows.push([number(snapshot.time, digits)] + readings(snapshot, probe, quantity))
   }
 
   position = setup.probes[probe]
@@ -109,19 +116,20 @@ fn probe_section(results: Results, probe: Int, quantity: Quantity) -> Text {
   section("Probe at {position}, in {cell}: {quantity.name}", rows)
 }
 
-fn comparison_sections(results: Results, last_time: F64) -> List<Text> {
+fn comparison_sections(results: Results, last_time: F64, digits: Int) -> List<Text> {
   var sections = List<Text>()
   if results.scorecard is some(card) {
-    sections.push(errors_section(results.setup, card))
+    time = number(card.time, digits)
+    sections.push(errors_section(results.setup, card, time))
     if not results.pattern.waves.is_empty() {
-      sections.push(smearing_section(results, card))
-      sections.push(overshoot_section(results, card))
+      sections.push(smearing_section(results, card, time))
+      sections.push(overshoot_section(results, card, time))
     }
   }
 
   cutoff = results.pattern.cutoff
   if last_time >= cutoff {
-    var notice = "The exact comparison is withheld from time {number(cutoff)} on.\n"
+    var notice = "The exact comparison is withheld from time {number(cutoff, digits)} on.\n"
     if results.scorecard is none and cutoff > 0.0 {
       notice.add("To get one, ask for a shorter time or more reports.\n")
     }
@@ -132,18 +140,18 @@ fn comparison_sections(results: Results, last_time: F64) -> List<Text> {
   sections
 }
 
-fn errors_section(setup: Setup, card: Scorecard) -> Text {
+fn errors_section(setup: Setup, card: Scorecard, time: Str) -> Text {
   var rows: List<List<Text>> = [headings(["quantity"], setup)]
   for quantity in Quantity.all {
     label: Text = quantity.name
     rows.push([label] + card.methods.map(score => number(quantity.of(score.errors))))
   }
 
-  section("Mean absolute error at time {number(card.time)}", rows)
+  section("Mean absolute error at time {time}", rows)
 }
 
-fn smearing_section(results: Results, card: Scorecard) -> Text {
-  title = "Smearing at time {number(card.time)}: cells between 10% and 90% of the jump in density"
+fn smearing_section(results: Results, card: Scorecard, time: Str) -> Text {
+  title = "Smearing at time {time}: cells between 10% and 90% of the jump in density"
   var text = section(title, shape_rows(results, card, shape => {
     if shape.is_cut_short { "{shape.width}+" } else { "{shape.width}" }
   }))
@@ -159,8 +167,8 @@ fn smearing_section(results: Results, card: Scorecard) -> Text {
   text
 }
 
-fn overshoot_section(results: Results, card: Scorecard) -> Text {
-  title = "Overshoot at time {number(card.time)}: percent of the jump in density"
+fn overshoot_section(results: Results, card: Scorecard, time: Str) -> Text {
+  title = "Overshoot at time {time}: percent of the jump in density"
   section(title, shape_rows(results, card, shape => (100.0 * shape.overshoot).to_fixed(1)))
 }
 
@@ -198,13 +206,13 @@ fn reflections_section(setup: Setup, wall: Wall) -> Text {
   section("Reflections at the {wall.side.name} wall", rows)
 }
 
-fn profile_section(setup: Setup, profile: Snapshot, quantity: Quantity) -> Text {
+fn profile_section(setup: Setup, profile: Snapshot, quantity: Quantity, digits: Int) -> Text {
   var rows: List<List<Text>> = [headings(["cell", "x", "exact"], setup)]
   for cell in 0..setup.grid.cells {
     rows.push(["{cell + 1}", place(setup.grid.center(cell))] + readings(profile, cell, quantity))
   }
 
-  section("Profile at time {number(profile.time)}: {quantity.name}", rows)
+  section("Profile at time {number(profile.time, digits)}: {quantity.name}", rows)
 }
 
 fn headings(take first: List<Text>, setup: Setup) -> List<Text> {
@@ -253,7 +261,26 @@ fn span(left: F64, right: F64) -> Text {
 }
 
 // A position needs more digits than a reading, to tell small cells apart.
-fn place(position: F64) -> Text { printf.format_double(position + 0.0, 'g', 8) }
+fn place(position: F64) -> Text { number(position, 8) }
+
+// Returns how many digits it takes for no reported time to look like the next one, or like a cutoff
+// or a stop that comes after it. Any two numbers differ within 17.
+fn time_digits(results: Results) -> Int {
+  var times = results.probes.map(snapshot => snapshot.time)
+  if results.stop is some(stop) { times.push(stop.time) }
+  var pairs = List<(F64, F64)>()
+  for at in 1..times.size { pairs.push((times[at - 1], times[at])) }
+  if results.scorecard is some(card) { pairs.push((card.time, results.pattern.cutoff)) }
+
+  var digits = usual_digits
+  while pairs.any(((one, next)) => one < next and number(one, digits) == number(next, digits)) {
+    digits += 1
+  }
+
+  digits
+}
 
 // Adding 0 turns a negative zero into a plain one.
-fn number(value: F64) -> Text { printf.format_double(value + 0.0, 'g', 5) }
+fn number(value: F64, digits: Int = usual_digits) -> Text {
+  printf.format_double(value + 0.0, 'g', digits)
+}
