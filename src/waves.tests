@@ -90,3 +90,21 @@ test "a jump is named from a ten-billionth up" {
   expect kinds([still, state(1.0 + 2e-10, 0.0, 1.0)]) == [:contact]
   expect kinds([still, state(1.0 + 5e-11, 0.0, 1.0)]) == []
 }
+
+// Its speeds should be about 1e-200, but their squares underflow.
+test "waves that underflow are refused" {
+  expect kinds([state(1e200, 0.0, 1e-200), state(1.25e199, 0.0, 1e-201)]) fails OutOfRange { .. }
+}
+
+// The solver made the left shock a billion times too fast.
+test "pressures whose ratio underflows are refused" {
+  expect kinds([
+    state(2.48e-144, 2.22e106, 7.2e67),
+    state(7.68e241, 0.0, 4.84e-281),
+  ]) fails OutOfRange { .. }
+}
+
+// A rarefaction takes the thin gas from 0 to 0.62, and lowers its pressure by only 5e-12 of itself.
+test "a wave that sets gas moving isn't dropped for being weak" {
+  expect kinds([state(1e-22, 0.0, 2.0), state(1.0, 0.0, 1.0)]) fails OutOfRange { .. }
+}
