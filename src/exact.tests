@@ -214,3 +214,24 @@ test "the exact cells don't depend on the units" {
     expect is_close_state(cell, expected, 1e-11)
   }
 }
+
+type Power = Int where -300 <= it <= 300
+
+test "in any units of density and pressure, Sod's tube is refused or has the same cells" (
+  density: Power,
+  pressure: Power,
+) {
+  (mass, push) = (F64.from_decimal(1, density), F64.from_decimal(1, pressure))
+  speed = push.sqrt() / mass.sqrt()
+  states = [state(mass, 0.0, push), state(0.125 * mass, 0.0, 0.1 * push)]
+  scaled = Pattern(setup_of(states, "ends wall wall\ntime 1")) catch _ {
+    expect density.abs() > 150 or pressure.abs() > 150
+    return
+  }
+
+  found = scaled.cells_at(0.4 / speed) else panic("the shock is still inside")
+  for at, expected in Pattern(setup.parse(sod)).cells_at(0.2) else panic("so is Sod's") {
+    cell = state(found[at].density / mass, found[at].velocity / speed, found[at].pressure / push)
+    expect is_close_state(cell, expected, 1e-9)
+  }
+}

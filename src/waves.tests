@@ -1,4 +1,4 @@
-import ./samples { AnyGas, AnyState, air, is_close, is_close_state, setup_of, state }
+import ./samples { AnyGas, AnyState, Notch, air, is_close, is_close_state, setup_of, state }
 
 fn kinds(states: [State], ends: Str = "open open") -> List<Kind> {
   identify(setup_of(states, "ends {ends}\ntime 1")).map(wave => wave.kind)
@@ -107,4 +107,63 @@ test "pressures whose ratio underflows are refused" {
 // A rarefaction takes the thin gas from 0 to 0.62, and lowers its pressure by only 5e-12 of itself.
 test "a wave that sets gas moving isn't dropped for being weak" {
   expect kinds([state(1e-22, 0.0, 2.0), state(1.0, 0.0, 1.0)]) fails OutOfRange { .. }
+}
+
+type Exponent = Int where -1070 <= it <= 1020
+
+// Density and pressure each span all of the 64-bit numbers.
+data ExtremeState { density: Exponent, pressure: Exponent, mach: Notch }
+
+// The roots are taken first, which keeps this in range where the program's own formula isn't.
+fn safe_sound(gas: Gas, at: State) -> F64 {
+  gas.gamma.sqrt() * at.pressure.sqrt() / at.density.sqrt()
+}
+
+fn ExtremeState.state(self, gas: Gas) -> State {
+  still = state(F64(@density).exp2(), 0.0, F64(@pressure).exp2())
+  State { ..still, velocity: 0.25 * F64(@mach) * min(safe_sound(gas, still), 1e300) }
+}
+
+// Returns how much a front with these two sides has to change the gas's velocity.
+fn velocity_jump(gas: Gas, wave: Wave) -> F64 {
+  (low, high) = if wave.left.pressure < wave.right.pressure {
+    (wave.left, wave.right)
+  } else {
+    (wave.right, wave.left)
+  }
+
+  if wave.kind is :shock {
+    squeeze = 1.0 - low.density / high.density
+    return -(high.pressure - low.pressure).sqrt() / low.density.sqrt() * squeeze.sqrt()
+  }
+
+  kept = ((0.5 - 0.5 / gas.gamma) * (low.pressure.ln() - high.pressure.ln())).exp()
+  2.0 / (gas.gamma - 1.0) * safe_sound(gas, high) * (1.0 - kept)
+}
+
+test "any two regions are refused, or joined by waves that obey the laws" (
+  kind: AnyGas,
+  regions: [ExtremeState; 2],
+) {
+  gas = kind.gas
+  states = regions.map(one => one.state(gas))
+  found = identify(setup_of(states, "ends open open\ntime 1\ngamma {gas.gamma}")) catch _ {
+    expect regions.any(one => one.density.abs() > 5 or one.pressure.abs() > 5)
+    return
+  }
+
+  var reached = states[0].velocity
+  slack = 1e-5 * fastest_speed(found)
+  for wave in found {
+    expect wave.left.velocity.is_near(reached, slack)
+    reached = wave.right.velocity
+    if wave.kind is :shock | :rarefaction {
+      expect (reached - wave.left.velocity).is_near(
+        velocity_jump(gas, wave),
+        1e-6 * fastest_speed([wave]),
+      )
+    }
+  }
+
+  expect reached.is_near(states[1].velocity, slack)
 }
