@@ -36,13 +36,14 @@ SPEC.md is a brief, so these were decided without the owner.
   the clock ever to reach the next reported time. Only cells are checked, and not the values that a
   method predicts at a face.
 - MUSCL drops a cell's slope for a step if it would give a face no density or pressure.
-- A setup whose exact waves overflow 64-bit numbers is refused.
+- A setup whose exact waves overflow or underflow 64-bit numbers is refused.
 - The comparison is withheld a hair early, so that rounding can't let a report at the very time of
   an arrival through. Each wave is taken to be nearer by the rounding of a position, and faster by
   1e-12 of the fastest speed in the tube.
 - Numbers are printed to 5 digits. Times get more if a reported one would otherwise look like the
   next, or like a later cutoff or stop.
-- A wave whose relative jump is below 1e-10 isn't named, and doesn't end the exact comparison.
+- A wave whose relative jump is below 1e-10 isn't named, and doesn't end the exact comparison. If
+  it still changes the velocity by a millionth of the opposite wave's speeds, the setup is refused.
 - An exact vacuum has no velocity, and adds nothing to the error in velocity.
 - A reflection changes the wall's pressure by about 10% or more, or by a tenth of the strongest
   starting wave if they're all weak. Two that push the same way with no pause between count as one.

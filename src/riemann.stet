@@ -69,8 +69,8 @@ fn find_middle(gas: Gas, left: State, right: State) -> Middle {
   // method climbs to it without passing it.
   loop {
     rise = -(on_left.amount + on_right.amount + parting) / (on_left.slope + on_right.slope)
-    if not (rise > 1e-14 * pressure) { break }
-    pressure += rise
+    if not (rise > 1e-14) { break }
+    pressure += rise * pressure
     on_left = slowing(gas, left, pressure)
     on_right = slowing(gas, right, pressure)
   }
@@ -92,7 +92,8 @@ fn middle_velocity(gas: Gas, left: State, on_left: F64, right: State, on_right: 
   by_left * (right_scale / total) + by_right * (left_scale / total)
 }
 
-// How much a front slows the gas that it passes, and the derivative of that by the pressure behind.
+// How much a front slows the gas that it passes, and the derivative of that by the logarithm of the
+// pressure behind. That's a speed too, so a tiny pressure can't make it overflow.
 data Slowing { amount: F64, slope: F64 }
 
 fn slowing(gas: Gas, ahead: State, pressure: F64) -> Slowing {
@@ -101,7 +102,7 @@ fn slowing(gas: Gas, ahead: State, pressure: F64) -> Slowing {
     weighted = (gamma + 1.0) * pressure + (gamma - 1.0) * ahead.pressure
     mass_flow = (0.5 * weighted).sqrt() * ahead.density.sqrt()
     jump = pressure - ahead.pressure
-    slope = (1.0 - 0.5 * (gamma + 1.0) * jump / weighted) / mass_flow
+    slope = (1.0 - 0.5 * (gamma + 1.0) * jump / weighted) * (pressure / mass_flow)
     return Slowing { amount: jump / mass_flow, slope }
   }
 
@@ -116,7 +117,7 @@ fn slowing(gas: Gas, ahead: State, pressure: F64) -> Slowing {
     (pressure / ahead.pressure).pow((gamma - 1.0) / (2.0 * gamma))
   }
 
-  Slowing { amount: 2.0 * sound / (gamma - 1.0) * change, slope: sound * kept / (gamma * pressure) }
+  Slowing { amount: 2.0 * sound / (gamma - 1.0) * change, slope: sound * kept / gamma }
 }
 
 // Returns the relative change in the speed of sound, when pressure changes smoothly by this ratio.

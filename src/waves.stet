@@ -16,7 +16,7 @@ pub data Wave {
   solution: Solution,  // the two-region solution that it's part of
 }
 
-// The numbers are too large or too far apart for the waves to be worked out.
+// The numbers are too large, too small or too far apart for the waves to be worked out.
 pub data OutOfRange { origin: F64 }
 
 // A relative jump that is smaller than this can't be told from the solver's rounding.
@@ -98,12 +98,37 @@ pub fn identify(setup: Setup) -> List<Wave> {
 fn solve_at(setup: Setup, origin: F64, left: State, right: State) -> Solution {
   claim if succeeds { is_usable(result) }
 
-  solution = riemann.solve(setup.gas, left, right)
-  if not (fits(setup.gas, solution.left) and fits(setup.gas, solution.right)) {
+  gas = setup.gas
+  if underflows(gas, left, right) or underflows(gas, right, left) { fail OutOfRange { origin } }
+  solution = riemann.solve(gas, left, right)
+  if not (fits(gas, solution.left) and fits(gas, solution.right)) { fail OutOfRange { origin } }
+  if is_lost(solution.left, solution.right) or is_lost(solution.right, solution.left) {
     fail OutOfRange { origin }
   }
 
   solution
+}
+
+// These are the small numbers that the solver and the fluxes need all of the digits of.
+fn underflows(gas: Gas, state: State, other: State) -> Bool {
+  [
+    state.density,
+    state.pressure,
+    state.pressure / state.density,
+    state.pressure / other.pressure,
+    state.pressure * gas.sound_speed(state),
+  ].any(value => value < F64.smallest_normal())
+}
+
+// In a gas that is far thinner than its neighbor, a front can be too weak to name, and yet change
+// the velocity by enough to show.
+fn is_lost(front: Front, other: Front) -> Bool {
+  not is_jump(front.ahead.pressure, front.behind.pressure)
+    and (front.behind.velocity - front.ahead.velocity).abs() > 1e-6 * speed_bound(other)
+}
+
+fn speed_bound(front: Front) -> F64 {
+  front.head.abs() + front.tail.abs() + front.behind.velocity.abs()
 }
 
 spec fn is_usable(solution: Solution) -> Bool {
@@ -116,7 +141,7 @@ spec fn is_usable(solution: Solution) -> Bool {
 fn fits(gas: Gas, front: Front) -> Bool {
   claim if result { not front.behind.velocity.is_nan() }
 
-  speed = front.head.abs() + front.tail.abs() + front.behind.velocity.abs()
+  speed = speed_bound(front)
   [front.ahead, front.behind].all(state => {
     ((gas.conserved(state).energy + state.pressure) * speed).is_finite()
   })

@@ -109,6 +109,10 @@ test "a wave that sets gas moving isn't dropped for being weak" {
   expect kinds([state(1e-22, 0.0, 2.0), state(1.0, 0.0, 1.0)]) fails OutOfRange { .. }
 }
 
+test "a fast, thin stream drives a shock into gas with next to no pressure" {
+  expect kinds([state(1.0, 0.0, 1e-200), state(1e-260, -1e130, 1.0)]) == [:shock, :contact, :shock]
+}
+
 type Exponent = Int where -1070 <= it <= 1020
 
 // Density and pressure each span all of the 64-bit numbers.
@@ -158,10 +162,9 @@ test "any two regions are refused, or joined by waves that obey the laws" (
     expect wave.left.velocity.is_near(reached, slack)
     reached = wave.right.velocity
     if wave.kind is :shock | :rarefaction {
-      expect (reached - wave.left.velocity).is_near(
-        velocity_jump(gas, wave),
-        1e-6 * fastest_speed([wave]),
-      )
+      high = if wave.left.pressure < wave.right.pressure { wave.right } else { wave.left }
+      scale = safe_sound(gas, high) + wave.left.velocity.abs() + reached.abs()
+      expect (reached - wave.left.velocity).is_near(velocity_jump(gas, wave), 1e-9 * scale)
     }
   }
 
