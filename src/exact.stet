@@ -73,7 +73,16 @@ spec fn is_clear_at(time: F64, grid: Grid, waves: [Wave], margin: Margin) -> Boo
     })
 }
 
+// The cutoff is worked out from this setup's own tube, and from every wave that's found in it.
+pub spec fn is_pattern_of(pattern: Pattern, setup: Setup) -> Bool {
+  identical(pattern.grid, setup.grid)
+    and waves.identify(setup) returns found
+    and identical(pattern.waves, found)
+}
+
 pub fn Pattern.new(setup: Setup) -> Pattern {
+  claim if succeeds { is_pattern_of(result, setup) }
+
   found = waves.identify(setup)
   margin = margin_for(setup, found)
   Pattern {

@@ -73,10 +73,19 @@ spec fn is_all_up_to(results: Results, time: F64, step: Int) -> Bool {
     }
 }
 
+spec fn has_lasted(results: Results, duration: F64) -> Bool {
+  results.profile is some(snapshot) and not (snapshot.time < duration)
+}
+
 // A run that stops still has results, for the reported times that it reached.
 pub fn conduct(setup: Setup) -> Results {
+  claim if succeeds {
+    identical(result.setup, setup) and exact.is_pattern_of(result.pattern, setup)
+  }
+
   claim if succeeds and result.stop is some(stop) { is_all_before(result, stop) }
   claim if succeeds and result.stop is none { result.probes.size == setup.reports + 1 }
+  claim if succeeds and result.stop is none { has_lasted(result, setup.duration) }
 
   var results = Results { setup, pattern: Pattern(setup) }
   results.run_to_end() catch stop { results.stop = stop }
@@ -90,6 +99,7 @@ fn Results.run_to_end(edit self) {
     and @walls.is_empty()
 
   claim identical(@setup, old @setup) and identical(@stop, old @stop)
+  claim identical(@pattern, old @pattern)
 
   // The first step that fails is the last that's tried, and its stop is the one that's kept.
   claim before Run.step_toward(_, _) { not Run.step_toward failed _ }
@@ -99,7 +109,9 @@ fn Results.run_to_end(edit self) {
   }
 
   claim if fails stop { is_all_before(self, stop) }
-  claim if succeeds { @probes.size == @setup.reports + 1 }
+  claim if succeeds {
+    @probes.size == @setup.reports + 1 and has_lasted(self, @setup.duration)
+  }
 
   var run = Run(@setup, @pattern.waves)
   @walls = watch_walls(run, @pattern)
@@ -107,8 +119,9 @@ fn Results.run_to_end(edit self) {
   for report in 1..=@setup.reports {
     // Nothing that's kept is ahead of the run, which a failed step leaves where it was.
     invariant is_all_up_to(self, run.time, run.steps)
+    invariant if report > @setup.reports { has_lasted(self, @setup.duration) }
 
-    target = @setup.duration * (F64(report) / F64(@setup.reports))
+    target = report_time(@setup, report)
     while run.time < target {
       run.step_toward(target)
       for edit wall in @walls { wall.observe(run) }
@@ -116,6 +129,12 @@ fn Results.run_to_end(edit self) {
 
     @record(run)
   }
+}
+
+fn report_time(setup: Setup, report: Int) -> F64 {
+  claim if report == setup.reports { result == setup.duration or setup.duration.is_nan() }
+
+  setup.duration * (F64(report) / F64(setup.reports))
 }
 
 fn watch_walls(run: Run, pattern: Pattern) -> List<Wall> {
@@ -143,6 +162,7 @@ fn Results.record(edit self, run: Run) {
   proved require is_all_up_to(self, run.time, run.steps) and run.time >= 0.0
 
   claim identical(@setup, old @setup) and identical(@stop, old @stop)
+  claim identical(@pattern, old @pattern)
   claim @probes.size == old @probes.size + 1
   claim is_all_up_to(self, run.time, run.steps)
   claim @profile is some(snapshot) and is_picture_of(snapshot, run)
