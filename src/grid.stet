@@ -63,3 +63,10 @@ test "each cell holds its own center" {
   grid = Grid { start: -3.0, finish: 4.1, cells: each(1, 2, 37) }
   for cell in 0..grid.cells { expect grid.cell_at(grid.center(cell)) == cell }
 }
+
+test "faces are found in a tube that ends at 0" {
+  grid = Grid { start: -1.0, finish: 0.0, cells: 100 }
+  for face in 0..100 {
+    expect grid.cell_at(F64.from_decimal(face - 100, -2)) == face
+  }
+}

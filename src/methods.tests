@@ -100,6 +100,14 @@ test "MUSCL leaves a cell flat if its slope would empty an edge" {
   expect edges == Edges { left: middle, right: middle }
 }
 
+test "MUSCL checks both edges of a cell" {
+  step = Step { ..step_between(:open, :open), ratio: 0.1 }
+  (dense, middle, thin) = (state(100.0, -5.0, 1.0), state(1.0, 0.0, 1.0), state(0.01, 5.0, 1.0))
+  flat = Edges { left: middle, right: middle }
+  expect sloped_edges(step, dense, middle, thin) == flat
+  expect sloped_edges(step, thin.mirrored(), middle, dense.mirrored()) == flat
+}
+
 // Gas that is cold and hardly heats leaves a shock that all but stands on the wall.
 test "not a trace of mass or energy passes a wall, however hard the gas hits it" {
   method = each(Method.all)

@@ -141,3 +141,14 @@ test "a huge pressure for a long time doesn't overflow" {
   for step in 1..=3 { watch.observe(F64(step) * 1e200, state(1.0, 0.0, 3e200)) }
   expect watch.reflections().map(found => (found.time, found.after)) == [(0.5e200, 3e200)]
 }
+
+test "how weak the starting waves are doesn't depend on the unit of pressure" {
+  expect found_in(101.0, 100.0, time => if time < 0.5 { 100.0 } else { 101.0 }).size == 1
+}
+
+test "a slow change is finished once the pressure levels off, or a jump follows it" {
+  levels_off = found_in(10.0, 1.0, time => 400.0 + 200.0 * min(time, 0.5))
+  expect levels_off.map(row => row.is_finished) == [true]
+  then_jumps = found_in(10.0, 1.0, time => if time < 0.5 { 500.0 - 200.0 * time } else { 900.0 })
+  expect then_jumps.map(row => row.is_finished) == [true, true]
+}

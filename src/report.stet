@@ -12,7 +12,7 @@ import ./waves { Wave }
 const usual_digits = 5
 
 pub fn render(results: Results, shows_profile: Bool) -> Text {
-  (setup, digits) = (results.setup, time_digits(results))
+  (setup, digits) = (results.setup, time_digits(results, results.stop))
   var sections: List<Text> = [
     tube_section(setup),
     waves_section(results.pattern.waves),
@@ -44,7 +44,7 @@ pub fn render(results: Results, shows_profile: Bool) -> Text {
 }
 
 pub fn describe_stop(results: Results, stop: Stop) -> Text {
-  (setup, digits) = (results.setup, time_digits(results))
+  (setup, digits) = (results.setup, time_digits(results, stop))
   reason = match stop.reason {
     :stalled => "the steps are too short ever to reach the next reported time"
     :unphysical(fault) => {
@@ -265,9 +265,9 @@ fn place(position: F64) -> Text { number(position, 8) }
 
 // Returns how many digits it takes for no reported time to look like the next one, or like a cutoff
 // or a stop that comes after it. Any two numbers differ within 17.
-fn time_digits(results: Results) -> Int {
+fn time_digits(results: Results, stop: Stop?) -> Int {
   var times = results.probes.map(snapshot => snapshot.time)
-  if results.stop is some(stop) { times.push(stop.time) }
+  if stop is some(last) { times.push(last.time) }
   var pairs = List<(F64, F64)>()
   for at in 1..times.size { pairs.push((times[at - 1], times[at])) }
   if results.scorecard is some(card) { pairs.push((card.time, results.pattern.cutoff)) }

@@ -170,3 +170,20 @@ test "advice and footnotes come only where they apply" {
 }
 
 expect number(-0.0) == "0" and place(-0.0) == "0"
+
+test "every time in a report has the digits that the closest two need" {
+  tube = setup.parse(sod.replace("time 0.2", "time 0.2853627") + "cells 2\nreports 1\nprobe 0")
+  report = render(conduct(tube), true)
+  for phrase in ["Profile at time", "Reached time", "Smearing at time", "Overshoot at time"] {
+    expect report.contains("{phrase} 0.2853627")
+  }
+
+  longer = render(conduct(Setup { ..tube, duration: 2.0 * tube.duration, reports: 2 }), false)
+  expect longer.contains("is withheld from time 0.2853628 on")
+}
+
+test "a stop doesn't print as the time of the report before it" {
+  results = conduct(setup.parse(sod + "cells 2"))
+  stop = Stop { step: 99, time: 0.2000001, reason: :stalled }
+  expect describe_stop(results, stop).contains("time 0.2000001:")
+}

@@ -170,3 +170,30 @@ test "any two regions are refused, or joined by waves that obey the laws" (
 
   expect reached.is_near(states[1].velocity, slack)
 }
+
+test "a wall's wave runs into the tube, from gas that the wall has stopped" {
+  wind = state(1.0, each(-0.5, 0.5), 1.0)
+  [left, right] =
+    identify(setup_of([wind], "ends wall wall\ntime 1"))[..] else panic("each wall makes a wave")
+  expect left.left.velocity == 0.0 and left.right == wind and left.left_speed > 0.0
+  expect right.right.velocity == 0.0 and right.left == wind and right.right_speed < 0.0
+}
+
+// Each of these is out of range in just one way.
+table Unsolvable | left: State               | right: State {
+  overflow       | state(1e-10, 0.0, 1e210)  | state(1e100, 0.0, 1e208)
+  slow_sound     | state(1e200, 0.0, 1e-120) | state(1e200, 0.0, 1e-100)
+  pressure_ratio | state(1e100, 0.0, 1e200)  | state(1e-100, 0.0, 1e-120)
+  lost_push      | state(1e-22, 0.0, 2.0)    | state(1.0, 0.0, 1.0)
+  lost_pull      | state(1e-22, 0.0, 1.0)    | state(1.0, 0.0, 2.0)
+}
+
+test "a setup that is out of range is refused from either side" {
+  pair = each(Unsolvable.all)
+  expect kinds([pair.left, pair.right]) fails OutOfRange { .. }
+  expect kinds([pair.right, pair.left]) fails OutOfRange { .. }
+}
+
+test "a lone shock into very cold gas isn't refused for the traces beside it" {
+  expect kinds([state(6.0, 5.0, 30.0), state(1.0, 0.0, 1e-12)]) == [:shock]
+}
