@@ -181,7 +181,7 @@ test "a wall's wave runs into the tube, from gas that the wall has stopped" {
 
 // Each of these is out of range in just one way.
 table Unsolvable | left: State               | right: State {
-  overflow       | state(1e-10, 0.0, 1e210)  | state(1e100, 0.0, 1e208)
+  overflow       | state(1.0, 0.0, 1e206)    | state(1e8, 0.0, 1e205)
   slow_sound     | state(1e200, 0.0, 1e-120) | state(1e200, 0.0, 1e-100)
   pressure_ratio | state(1e100, 0.0, 1e200)  | state(1e-100, 0.0, 1e-120)
   lost_push      | state(1e-22, 0.0, 2.0)    | state(1.0, 0.0, 1.0)
