@@ -11,6 +11,13 @@ SPEC.md is a brief, so these were decided without the owner.
   exact comparison is withheld for the whole run.
 - **What is an open end?** A place where the tube seems to go on, so that waves leave. It isn't a
   mouth onto a room at fixed pressure.
+- **Are 5 digits enough?** They're what is printed. A wave of 1 in a pressure of 101,325 is solved
+  and scored, but its two sides print alike. The alternative is a setting for the digits.
+- **Is a method's own ringing a reflection?** It's listed as one if it's large enough, as happens to
+  Lax-Wendroff when all the waves are weak. The alternative is a higher threshold, which would also
+  hide real echoes.
+- **Should a vacuum at a wall have a row among the waves?** It has none, though one at a partition
+  does. Only the rarefaction beside it is listed, with a density of 0 on that side.
 
 ## Rules that must always hold
 1. Every method is compared on identical cells at identical times.
