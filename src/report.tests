@@ -37,7 +37,8 @@ fn expect_tables(report: Str, results: Results, quantity: Str, pick: fn(State) -
   }
 
   profile = results.profile else panic("the run started")
-  rows = table_in(report, "Profile at time {number(profile.time)}: {quantity}")
+  digits = time_digits(results, results.stop)
+  rows = table_in(report, "Profile at time {number(profile.time, digits)}: {quantity}")
   expect rows.size == 5 and rows[0][3..] == labels
   for cell, row in rows[1..] {
     expect row[0] == "{cell + 1}" and shows(row[1], 0.25 + 0.5 * F64(cell))
@@ -47,7 +48,8 @@ fn expect_tables(report: Str, results: Results, quantity: Str, pick: fn(State) -
   errors = table_in(report, "Mean absolute error")
   expect errors.is_empty() == (results.scorecard is none)
   if results.scorecard is some(card) {
-    expect report.contains("error at time {number(card.time)}\n") and errors[0][1..] == labels
+    expect report.contains("error at time {number(card.time, digits)}\n")
+      and errors[0][1..] == labels
     row = errors.first_where(row => row[0] == quantity) else panic("each quantity has a row")
     for method, score in card.methods { expect shows(row[1 + method], pick(score.errors)) }
   }
