@@ -1,23 +1,7 @@
 # Notes
 
 ## Open questions
-SPEC.md is a brief, so these were decided without the owner.
-
-- **Does one method's negative pressure stop the others?** Yes. "Stops the run" is read as the whole
-  run, which keeps every method at the same time. The instructor can leave that method out.
-- **What is exact with more than two regions?** Each partition has its own two-region solution, and
-  together they are exact until two of their waves meet.
-- **What if gas starts out moving at a wall?** Then a wave is at that end from the start, so the
-  exact comparison is withheld for the whole run.
-- **What is an open end?** A place where the tube seems to go on, so that waves leave. It isn't a
-  mouth onto a room at fixed pressure.
-- **Are 5 digits enough?** They're what is printed. A wave of 1 in a pressure of 101,325 is solved
-  and scored, but its two sides print alike. The alternative is a setting for the digits.
-- **Is a method's own ringing a reflection?** It's listed as one if it's large enough, as happens to
-  Lax-Wendroff when all the waves are weak. The alternative is a higher threshold, which would also
-  hide real echoes.
-- **Should a vacuum at a wall have a row among the waves?** It has none, though one at a partition
-  does. Only the rarefaction beside it is listed, with a density of 0 on that side.
+None.
 
 ## Rules that must always hold
 1. Every method is compared on identical cells at identical times.
@@ -29,8 +13,18 @@ SPEC.md is a brief, so these were decided without the owner.
    or energy passes a wall.
 5. What is called exact is the true solution, and each wave has its right name.
 6. A setup with a mistake in it is refused, and never run with a guess.
+7. No smearing or overshoot figure is shown for a weak wave.
+8. `digits` changes only how numbers are printed, and never what is computed, withheld or stopped.
 
 ## Other rules that a user would notice
+- One method's fault stops them all, which keeps every method at the same time.
+- With more than two regions, each partition has its own two-region solution, and together they are
+  exact until two of their waves meet.
+- Gas that starts out moving at a wall is never compared, since a wave is at that end from the
+  start. The report names the first wave in its table that starts at a wall.
+- Gas that leaves a wall bare has a vacuum listed there, from the wall to the gas's edge.
+- An open end is a place where the tube seems to go on, so that waves leave. It isn't a mouth onto a
+  room at fixed pressure.
 - All methods take the same steps, as short as the fastest signal in any of them needs, and each
   reported time ends a step. So changing `methods` or `reports` changes the others' numbers a little,
   and many reports smear Lax-Friedrichs a lot.
@@ -47,13 +41,17 @@ SPEC.md is a brief, so these were decided without the owner.
 - The comparison is withheld a hair early, so that rounding can't let a report at the very time of
   an arrival through. Each wave is taken to be nearer by the rounding of a position, and faster by
   1e-12 of the fastest speed in the tube.
-- Numbers are printed to 5 digits. Times get more if a reported one would otherwise look like the
-  next, or like a later cutoff or stop.
+- Times get more digits than `digits` asks for if a reported one would otherwise look like the next,
+  or like a later cutoff or stop. Positions get at least 8. Smearing, overshoot and numbers that are
+  repeated from the setup don't depend on `digits`.
 - A wave whose relative jump is below 1e-10 isn't named, and doesn't end the exact comparison. If
   it still changes the velocity by a millionth of the opposite wave's speeds, the setup is refused.
+- A weak wave still ends the exact comparison, and still limits the room in which its neighbors are
+  measured. If it can't be measured itself, it reads `-` and not `weak`.
 - An exact vacuum has no velocity, and adds nothing to the error in velocity.
 - A reflection changes the wall's pressure by about 10% or more, or by a tenth of the strongest
   starting wave if they're all weak. Two that push the same way with no pause between count as one.
   Echoes from a contact are listed when they reach a wall. Slow or small changes that add up to as
-  much get a row of their own, so a very wide rarefaction can be listed in parts.
+  much get a row of their own, so a very wide rarefaction can be listed in parts. A method's own
+  ringing is listed too, if it's large enough.
 - Cells, reports and time have no upper limit. More cells than memory holds exits with 102.
