@@ -243,3 +243,96 @@ test "a reader that goes away ends the tool with 141" with scenarios {
     expect process.wait_for_exit(1m) == 141
   })
 }
+
+// A table's rounding makes a tiny rarefaction and contact beside the shock.
+test "the traces beside a lone shock read weak" with scenarios {
+  input = """
+    region 0 0.3 density 2.6667 velocity 1.479 pressure 4.5
+    region 0.3 1 density 1 velocity 0 pressure 1
+    ends open open
+    time 0.25
+    reports 1
+    """
+  with_tool(() => {
+    output = run_command("", input: input).stdout
+    expect output.contains("\n  rarefaction 1        0.3  -0.058033 to -0.058022  2.6667 to 2.6667")
+    expect output.ends_with("""
+      Smearing at time 0.25: cells between 10% and 90% of the jump in density
+        wave           exact  lax-friedrichs   hll  godunov  lax-wendroff  muscl
+        rarefaction 1   weak            weak  weak     weak          weak   weak
+        contact 2       weak            weak  weak     weak          weak   weak
+        shock 3            1               8     3        3             1      1
+        (weak has under 1% of the strength of the strongest wave from its partition)
+
+      Overshoot at time 0.25: percent of the jump in density
+        wave           exact  lax-friedrichs   hll  godunov  lax-wendroff  muscl
+        rarefaction 1   weak            weak  weak     weak          weak   weak
+        contact 2       weak            weak  weak     weak          weak   weak
+        shock 3          0.0             0.0   0.0      0.0          22.2    0.0
+
+      Reached time 0.25 at step 204.
+
+      """)
+  })
+}
+
+test "a wave is weak only beside those from its own partition" with scenarios {
+  input = """
+    region 0 0.2 density 2.67 velocity 1.48 pressure 4.5
+    region 0.2 0.75 density 1 velocity 0 pressure 1
+    region 0.75 1 density 0.999 velocity 0 pressure 0.999
+    ends open open
+    time 0.12
+    reports 1
+    methods hll muscl
+    """
+  with_tool(() => {
+    expect run_command("", input: input).stdout.contains("""
+        wave           exact   hll  muscl
+        shock 1         weak  weak   weak
+        contact 2       weak  weak   weak
+        shock 3            1     2      2
+        rarefaction 4      1    11      4
+        contact 5          0    14      0
+        shock 6            1    11      4
+        (weak has under 1% of the strength of the strongest wave from its partition)
+
+      Overshoot
+      """)
+  })
+}
+
+test "a contact just under the limit is weak, and one just over it is scored" with scenarios {
+  input = """
+    region 0 1 density 2.683 velocity 1.479 pressure 4.5
+    region 1 2 density 1 velocity 0 pressure 1
+    region 2 3 density 2.685 velocity -1.479 pressure 4.5
+    ends open open
+    time 0.15
+    reports 1
+    cells 150
+    methods godunov
+    """
+  with_tool(() => {
+    expect run_command("", input: input).stdout.contains("""
+        wave           exact  godunov
+        rarefaction 1   weak     weak
+        contact 2       weak     weak
+        shock 3            1        2
+        shock 4            1        2
+        contact 5          0       4+
+        rarefaction 6   weak     weak
+        (+ doesn't level off before it runs into another wave or an end)
+        (weak has under 1% of the strength of the strongest wave from its partition)
+
+      Overshoot at time 0.15: percent of the jump in density
+        wave           exact  godunov
+        rarefaction 1   weak     weak
+        contact 2       weak     weak
+        shock 3          0.0      0.0
+        shock 4          0.0      0.0
+        contact 5        0.0     63.4
+        rarefaction 6   weak     weak
+      """)
+  })
+}
