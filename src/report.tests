@@ -1,6 +1,7 @@
 import ./experiment { conduct }
 import ./methods { Method }
-import ./samples { AnyState, air, setup_of, sod, state }
+import ./samples { AnyState, Notch, air, setup_of, sod, state }
+import ./riemann
 
 // Returns the words of each row of the table with this title, headings first.
 fn table_in(report: Str, title: Str) -> List<List<Text>> {
@@ -188,4 +189,55 @@ test "a stop doesn't print as the time of the report before it" {
   results = conduct(setup.parse(sod + "cells 2"))
   stop = Stop { step: 99, time: 0.2000001, reason: :stalled }
   expect describe_stop(results, stop).contains("time 0.2000001:")
+}
+
+fn strength_of(wave: Wave) -> F64 {
+  (left, right) = (wave.left.density, wave.right.density)
+  if wave.kind is :vacuum { 0.0 } else { 1.0 - min(left, right) / max(left, right) }
+}
+
+// Returns gas that sends a lone front into `ahead`, but for a slip in its density of 2^-16 to 1.
+fn behind_a_front(driver: State, ahead: State, slip: Notch) -> State {
+  behind = riemann.solve(air, driver, ahead).right.behind
+  if behind.density == 0.0 { return driver }
+  State { ..behind, density: behind.density * (1.0 + F64(slip - 8).exp2()) }
+}
+
+test "a wave has figures just if it has room and isn't weak, and each mark has its note" (
+  regions: [AnyState; 3],
+  slip: Notch,
+  is_mirrored: Bool,
+) {
+  var states: List<State> = regions[..].map(one => one.state())
+  states[0] = behind_a_front(states[0], states[1], slip)
+  if is_mirrored { states = states.reversed().map(one => one.mirrored()) }
+  base = setup_of(states, "ends open open\ntime 1\ncells 90\nreports 1\nmethods hll godunov")
+  pattern = Pattern(base)
+  duration = min(0.9 * pattern.cutoff, 1.0)
+  results = conduct(Setup { ..base, duration })
+  if results.scorecard is none or pattern.waves.is_empty() { return }
+
+  report = render(results, false)
+  (smearing, overshoot) = (table_in(report, "Smearing")[1..], table_in(report, "Overshoot")[1..])
+  sites = measure.find_sites(base.grid, pattern.waves, duration)
+  for at, wave in pattern.waves {
+    is_dwarfed = pattern.waves.any(other => {
+      other.origin == wave.origin and 100.0 * strength_of(wave) < strength_of(other)
+    })
+
+    expect smearing[at].size == 5 and overshoot[at].size == 5
+    for entry in smearing[at][2..] + overshoot[at][2..] {
+      if sites[at] is none {
+        expect entry == "-"
+      } else if is_dwarfed {
+        expect entry == "weak"
+      } else {
+        expect entry.trim_suffix("+").to_float() is not none
+      }
+    }
+  }
+
+  entries = smearing[..pattern.waves.size].flat_map(row => row[2..])
+  marks = ["+", "-", "weak"].filter(mark => entries.any(entry => entry.ends_with(mark)))
+  expect smearing[pattern.waves.size..].map(note => note[0]) == marks.map(mark => "({mark}")
 }
