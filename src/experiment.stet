@@ -3,7 +3,7 @@ import ./exact { Pattern }
 import ./gas { State }
 import ./grid { Side }
 import ./lockstep { Run, Stop }
-import ./measure { Shape, Site }
+import ./measure { Rating, Site }
 import ./reflections { Watch }
 import ./setup { Setup }
 
@@ -15,11 +15,11 @@ pub data Snapshot {
   exact: List<State>?,         // none once the comparison is withheld
 }
 
-// How the methods compare with the exact solution at one time. Shapes are in the order of the
+// How the methods compare with the exact solution at one time. Ratings are in the order of the
 // waves.
-pub data Scorecard { time: F64, exact_shapes: List<Shape?>, methods: List<Score> }
+pub data Scorecard { time: F64, exact_ratings: List<Rating>, methods: List<Score> }
 
-pub data Score { errors: State, shapes: List<Shape?> }
+pub data Score { errors: State, ratings: List<Rating> }
 
 // The watches on one wall, in the setup's order of methods.
 pub data Wall { side: Side, cell: Int, watches: List<Watch> }
@@ -204,17 +204,18 @@ spec fn reads_cell(probes: Snapshot, probe: Int, profile: Snapshot, cell: Int) -
 
 fn score(pattern: Pattern, profile: Snapshot, exact: [State]) -> Scorecard {
   sites = measure.find_sites(pattern.grid, pattern.waves, profile.time)
+  weak = measure.find_weak(pattern.waves)
   Scorecard {
     time: profile.time,
-    exact_shapes: shapes(sites, exact),
+    exact_ratings: ratings(sites, weak, exact),
     methods: profile.methods.map(cells => {
-      Score { errors: measure.mean_errors(cells, exact), shapes: shapes(sites, cells) }
+      Score { errors: measure.mean_errors(cells, exact), ratings: ratings(sites, weak, cells) }
     }),
   }
 }
 
-fn shapes(sites: [Site?], cells: [State]) -> List<Shape?> {
-  sites.map(site => site.map(place => place.shape(cells)))
+fn ratings(sites: [Site?], weak: [Bool], cells: [State]) -> List<Rating> {
+  List.filled_by(sites.size, wave => measure.rate(sites[wave], weak[wave], cells))
 }
 
 fn Snapshot.only(self, cells: [Int]) -> Snapshot {

@@ -1,3 +1,4 @@
+import ./measure { Shape }
 import ./methods { Method }
 import ./samples { AnyState, air, is_close_state, setup_of, sod, state }
 
@@ -34,7 +35,10 @@ fn scorecard(text: Str) -> Scorecard {
   conduct(setup.parse(text)).scorecard else panic("there should be a comparison")
 }
 
-fn Score.shape(self, wave: Int) -> Shape { @shapes[wave] else panic("it should be measured") }
+fn Score.shape(self, wave: Int) -> Shape {
+  :measured(shape) = @ratings[wave] else panic("it should be measured")
+  shape
+}
 
 test "the methods are scored at the last reported time before the horizon" {
   expect scorecard(long_sod + "cells 50\nreports 4").time == 0.2

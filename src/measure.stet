@@ -39,6 +39,32 @@ pub data Shape {
   overshoot: F64,  // as a fraction of the jump
 }
 
+// What can be said of one wave in one method's cells.
+pub type Rating = unmeasurable | weak | measured(Shape)
+
+// A shape is measured against the wave's own jump. For a weak wave, that would only magnify the
+// errors of the strong one beside it.
+pub fn rate(site: Site?, is_weak: Bool, cells: [State]) -> Rating {
+  place = site else return :unmeasurable
+  if is_weak { :weak } else { :measured(place.shape(cells)) }
+}
+
+// Returns whether each wave has under 1% of the strength of the strongest from its partition.
+pub fn find_weak(waves: [Wave]) -> List<Bool> {
+  var strongest = Map<u64, F64>()  // by the bits of the partition's position
+  for wave in waves {
+    edit most = strongest.get_or_insert(wave.origin.bits(), 0.0)
+    most = max(most, strength(wave))
+  }
+
+  waves.map(wave => strength(wave) < 0.01 * strongest[wave.origin.bits()])
+}
+
+fn strength(wave: Wave) -> F64 {
+  if wave.kind is :vacuum { return 0.0 }
+  (wave.left.density - wave.right.density).abs() / max(wave.left.density, wave.right.density)
+}
+
 // Returns a site for each wave, or none for one that can't be measured: a vacuum, or a wave that
 // isn't yet a whole cell away from its neighbors.
 pub fn find_sites(grid: Grid, waves: [Wave], time: F64) -> List<Site?> {

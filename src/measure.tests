@@ -1,5 +1,6 @@
 import ./exact { Pattern }
-import ./samples { AnyState, Notch, is_close, setup_of, state }
+import ./samples { AnyState, Notch, is_close, setup_of, sod, state }
+import ./setup
 
 // Measures these densities against contacts at rest, between regions of equal length.
 fn shapes(regions: [F64], found: [F64]) -> List<Shape?> {
@@ -87,4 +88,23 @@ test "errors are means of absolute differences" {
   found = [state(1.0, 1.0, 4.0), state(2.0, -1.0, 1.0), state(1.0, 9.0, 1.0), state(1.0, 0.0, 1.0)]
   exact = [state(2.0, 0.0, 1.0), state(1.0, 0.0, 1.0), state(0.0, 0.0, 0.0), state(1.0, 0.0, 1.0)]
   expect mean_errors(found, exact) == state(0.75, 0.5, 1.0)
+}
+
+// Returns which of some waves from one partition are weak, given the densities on their sides.
+fn weak_among(densities: [F64]) -> List<Bool> {
+  model = waves.identify(setup.parse(sod))[0]
+  find_weak(List.filled_by(densities.size - 1, at => {
+    Wave {
+      ..model,
+      left: state(densities[at], 0.0, 1.0),
+      right: state(densities[at + 1], 0.0, 1.0),
+    }
+  }))
+}
+
+test "a wave with just 1% of the strongest's strength isn't weak" {
+  expect weak_among([0.0, 100.0, 99.0]) == [false, false]
+  expect weak_among([0.0, 100.0, 99.001]) == [false, true]
+  expect weak_among([199.0, 200.0, 100.0]) == [false, false]
+  expect weak_among([199.001, 200.0, 100.0]) == [true, false]
 }

@@ -156,12 +156,17 @@ fn smearing_section(results: Results, card: Scorecard, time: Str) -> Text {
     if shape.is_cut_short { "{shape.width}+" } else { "{shape.width}" }
   }))
 
-  if card.methods.any(score => score.shapes.any(shape => shape?.is_cut_short else false)) {
+  shown = card.exact_ratings + card.methods.flat_map(score => score.ratings)
+  if shown.any(rating => rating is :measured(shape) and shape.is_cut_short) {
     text.add("  (+ doesn't level off before it runs into another wave or an end)\n")
   }
 
-  if card.exact_shapes.has(none) {
+  if shown.has(:unmeasurable) {
     text.add("  (- has no jump in density, or no whole cell of uniform gas on each side)\n")
+  }
+
+  if shown.has(:weak) {
+    text.add("  (weak has under 1% of the strength of the strongest wave from its partition)\n")
   }
 
   text
@@ -174,10 +179,14 @@ fn overshoot_section(results: Results, card: Scorecard, time: Str) -> Text {
 
 fn shape_rows(results: Results, card: Scorecard, show: fn(Shape) -> Text) -> List<List<Text>> {
   var rows: List<List<Text>> = [headings(["wave", "exact"], results.setup)]
-  for wave, exact in card.exact_shapes {
+  for wave, exact in card.exact_ratings {
     var row: List<Text> = [wave_name(results.pattern.waves, wave)]
-    for shape in [exact] + card.methods.map(score => score.shapes[wave]) {
-      row.push(if shape is some(measured) { show(measured) } else { "-" })
+    for rating in [exact] + card.methods.map(score => score.ratings[wave]) {
+      row.push(match rating {
+        :unmeasurable => "-"
+        :weak => "weak"
+        :measured(shape) => show(shape)
+      })
     }
 
     rows.push(row)

@@ -241,3 +241,16 @@ test "a wave has figures just if it has room and isn't weak, and each mark has i
   marks = ["+", "-", "weak"].filter(mark => entries.any(entry => entry.ends_with(mark)))
   expect smearing[pattern.waves.size..].map(note => note[0]) == marks.map(mark => "({mark}")
 }
+
+// The contact is nearer to the shock than to the rarefaction, and so runs out of room there first.
+test "a weak wave with no room reads -, and a wave with no room still makes others weak" {
+  states = [state(2.6667, 1.479, 4.5), state(1.0, 0.0, 1.0)]
+  lines = "ends open open\ntime 0.1\nreports 1\nmethods hll\ncells "
+  crowded = report_on(states, lines + "4")
+  expect table_in(crowded, "Overshoot")[1..].map(row => row[3]) == ["-", "-", "-"]
+  expect not crowded.contains("weak")
+
+  coarse = report_on(states, lines + "30")
+  expect table_in(coarse, "Overshoot")[1..].map(row => row[3]) == ["weak", "-", "-"]
+  expect coarse.contains("on each side)\n  (weak has under 1%")
+}
