@@ -336,3 +336,37 @@ test "a contact just under the limit is weak, and one just over it is scored" wi
       """)
   })
 }
+
+test "a wave that starts at a wall isn't said to reach it" with scenarios {
+  input = "region 0 1 density 1 velocity 1 pressure 1\nends wall wall\ntime 0.1"
+  with_tool(() => {
+    expect run_command("", input: input).stdout.contains("""
+
+      There is no exact comparison, since rarefaction 1 starts at the left wall.
+
+      The exact comparison is withheld from time 0 on.
+
+      """)
+  })
+}
+
+test "a wave that starts at the right wall is named after a partition's" with scenarios {
+  input = """
+    region 0 0.5 density 1 velocity 0 pressure 1
+    region 0.5 1 density 1 velocity 1 pressure 1
+    ends wall wall
+    time 0.1
+    reports 1
+    cells 50
+    methods godunov
+    """
+  with_tool(() => {
+    expect run_command("", input: input).stdout.contains("""
+        shock 3                1             -0.92665   1 to 2.0792    1 to 0   1 to 2.9266
+
+      There is no exact comparison, since shock 3 starts at the right wall.
+
+      The exact comparison is withheld from time 0 on.
+      """)
+  })
+}
