@@ -1,4 +1,5 @@
 import ./experiment { conduct }
+import ./grid { End }
 import ./methods { Method }
 import ./samples { AnyState, Notch, air, setup_of, sod, state }
 import ./riemann
@@ -253,4 +254,42 @@ test "a weak wave with no room reads -, and a wave with no room still makes othe
   coarse = report_on(states, lines + "30")
   expect table_in(coarse, "Overshoot")[1..].map(row => row[3]) == ["weak", "-", "-"]
   expect coarse.contains("on each side)\n  (weak has under 1%")
+}
+
+// In the tiny tube, the time for a partition's wave to reach an end rounds to 0, and the run
+// stalls.
+test "the report names the first wave at a wall, or else an event that its waves are headed for" (
+  regions: [AnyState; 3],
+  ends: (End, End),
+  is_tiny: Bool,
+) {
+  (length, speed) = if is_tiny { (1e-300, 1e50) } else { (1.0, 1.0) }
+  var text = "ends {ends.0.name} {ends.1.name}\ntime 1e-3\ncells 1\nreports 1\nmethods hll\n"
+  for at, region in regions {
+    gas = region.state()
+    text.add("region {F64(at) * length} {F64(at + 1) * length} density {gas.density}")
+    text.add(" velocity {gas.velocity * speed} pressure {gas.pressure * speed * speed}\n")
+  }
+
+  tube = setup.parse(text)
+  results = conduct(tube)
+  (report, waves) = (render(results, false), results.pattern.waves)
+  at_left = ends.0 is :wall and regions[0].velocity != 0
+  at_right = ends.1 is :wall and regions[2].velocity != 0
+  expect report.contains("exact solution holds") == not (at_left or at_right)
+  if at_left or at_right {
+    first = if at_left { 0 } else { waves.count(wave => wave.origin < tube.grid.finish) }
+    side = if at_left { "left" } else { "right" }
+    expect report.contains(
+      "\nThere is no exact comparison, since {wave_name(waves, first)} starts at the {side} wall.\n"
+    )
+    expect report.contains("\nThe exact comparison is withheld from time 0 on.\n")
+  }
+
+  for at, wave in waves {
+    event = "when {wave_name(waves, at)}"
+    if report.contains("{event} reaches the left") { expect wave.left_speed < 0.0 }
+    if report.contains("{event} reaches the right") { expect wave.right_speed > 0.0 }
+    if report.contains("{event} meets") { expect wave.right_speed > waves[at + 1].left_speed }
+  }
 }
