@@ -8,7 +8,7 @@ import ./waves { Wave }
 part proofs/exact
 
 // Waves are given by their index.
-pub type Cause = nothing | reaches_end(Int, Side) | meets_next(Int)
+pub type Cause = nothing | starts_at_wall(Int, Side) | reaches_end(Int, Side) | meets_next(Int)
 
 // The moment when the exact solution stops being known. Its time is infinite if nothing ends it.
 pub data Horizon { time: F64, cause: Cause }
@@ -44,6 +44,7 @@ spec fn covers(margin: Margin, grid: Grid, wave: Wave) -> Bool {
 spec fn is_first_event(horizon: Horizon, grid: Grid, waves: [Wave], margin: Margin) -> Bool {
   is_before_every_event(horizon.time, grid, waves, margin) and match horizon.cause {
     :nothing => horizon.time == F64.infinity()
+    :starts_at_wall(_, _) => horizon.time == 0.0
     :reaches_end(index, :left) =>
       0 <= index < waves.size and horizon.time == left_arrival(grid, waves[index], margin)
     :reaches_end(index, :right) =>
@@ -91,7 +92,7 @@ pub fn Pattern.new(setup: Setup) -> Pattern {
     waves: found,
     rightmost: setup.regions[setup.regions.size - 1].state,
     margin,
-    horizon: find_horizon(setup.grid, found, Margin {}),
+    horizon: find_wall_start(setup.grid, found) else find_horizon(setup.grid, found, Margin {}),
     cutoff: find_horizon(setup.grid, found, margin).time,
   }
 }
@@ -110,6 +111,13 @@ fn margin_for(setup: Setup, found: [Wave]) -> Margin {
   }
 
   Margin { gap: setup.grid.rounding(), speed: speed_rounding * fastest }
+}
+
+// Only a wall makes a wave at an end of the tube.
+fn find_wall_start(grid: Grid, waves: [Wave]) -> Horizon? {
+  index = try waves.find_where(wave => wave.origin == grid.start or wave.origin == grid.finish)
+  side: Side = if waves[index].origin == grid.start { :left } else { :right }
+  Horizon { time: 0.0, cause: :starts_at_wall(index, side) }
 }
 
 fn find_horizon(grid: Grid, waves: [Wave], margin: Margin) -> Horizon {

@@ -28,8 +28,8 @@ test "two waves that meet stop the comparison" {
 
 test "gas that starts out moving at a wall is never compared" {
   wind = state(1.0, each(1.0, -1.0), 1.0)
-  expect horizon([wind], "wall open") == Horizon { time: 0.0, cause: :reaches_end(0, :left) }
-  expect horizon([wind], "open wall") == Horizon { time: 0.0, cause: :reaches_end(0, :right) }
+  expect horizon([wind], "wall open") == Horizon { time: 0.0, cause: :starts_at_wall(0, :left) }
+  expect horizon([wind], "open wall") == Horizon { time: 0.0, cause: :starts_at_wall(0, :right) }
 }
 
 test "a contact at rest is compared forever" {

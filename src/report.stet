@@ -96,6 +96,10 @@ fn waves_section(waves: [Wave]) -> Text {
 fn horizon_section(pattern: Pattern, digits: Int) -> Text {
   event = match pattern.horizon.cause {
     :nothing => return "No wave reaches an end or meets another, so the exact solution holds.\n"
+    :starts_at_wall(index, side) => {
+      wave = wave_name(pattern.waves, index)
+      return "There is no exact comparison, since {wave} starts at the {side.name} wall.\n"
+    }
     :reaches_end(index, side) => "{wave_name(pattern.waves, index)} reaches the {side.name} end"
     :meets_next(index) =>
       "{wave_name(pattern.waves, index)} meets {wave_name(pattern.waves, index + 1)}"
