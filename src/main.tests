@@ -370,3 +370,28 @@ test "a wave that starts at the right wall is named after a partition's" with sc
       """)
   })
 }
+
+test "a vacuum at a wall has a row among the waves" with scenarios {
+  input = """
+    region 0 1 density 1 velocity 7 pressure 1
+    region 1 2 density 1 velocity -7 pressure 1
+    ends wall wall
+    time 0.05
+    reports 1
+    cells 40
+    methods hll
+    """
+  with_tool(() => {
+    expect run_command("", input: input).stdout.contains("""
+        wave           starts at               speed      density       velocity     pressure
+        vacuum 1               0         0 to 1.0839            0    0 to 1.0839            0
+        rarefaction 2          0    1.0839 to 8.1832       0 to 1    1.0839 to 7       0 to 1
+        shock 3                1             -1.5635  1 to 5.4772         7 to 0  1 to 60.944
+        shock 4                1              1.5635  5.4772 to 1        0 to -7  60.944 to 1
+        rarefaction 5          2  -8.1832 to -1.0839       1 to 0  -7 to -1.0839       1 to 0
+        vacuum 6               2        -1.0839 to 0            0   -1.0839 to 0            0
+
+      There is no exact comparison, since vacuum 1 starts at the left wall.
+      """)
+  })
+}

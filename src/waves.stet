@@ -1,5 +1,6 @@
 // Names the waves that start when the partitions are removed.
 import ./gas { Gas, State }
+import ./grid { Side }
 import ./riemann { Front, Solution }
 import ./setup { Setup }
 
@@ -75,6 +76,7 @@ pub fn identify(setup: Setup) -> List<Wave> {
   if setup.left_end is :wall {
     state = regions[0].state
     solution = solve_at(setup, setup.grid.start, state.mirrored(), state)
+    add_wall_vacuum(edit waves, setup.grid.start, solution, :left)
     add_right_front(edit waves, setup.grid.start, solution)
   }
 
@@ -90,6 +92,7 @@ pub fn identify(setup: Setup) -> List<Wave> {
     state = regions[regions.size - 1].state
     solution = solve_at(setup, setup.grid.finish, state, state.mirrored())
     add_left_front(edit waves, setup.grid.finish, solution)
+    add_wall_vacuum(edit waves, setup.grid.finish, solution, :right)
   }
 
   waves
@@ -175,6 +178,27 @@ fn add_middle(edit waves: List<Wave>, origin: F64, solution: Solution) {
   if not solution.has_vacuum() and not is_jump(left.density, right.density) { return }
   waves.push(Wave {
     kind: if solution.has_vacuum() { :vacuum } else { :contact },
+    origin,
+    left_speed: left.velocity,
+    right_speed: right.velocity,
+    left,
+    right,
+    solution,
+  })
+}
+
+// A wall's solution is for the gas and its mirror image, so only half of its vacuum is in the tube.
+fn add_wall_vacuum(edit waves: List<Wave>, origin: F64, solution: Solution, wall: Side) {
+  proved require is_usable(solution) and are_rightly_named(waves)
+
+  claim are_rightly_named(waves)
+
+  bare = State { density: 0.0, velocity: 0.0, pressure: 0.0 }
+  left = if wall is :left { bare } else { solution.left.behind }
+  right = if wall is :right { bare } else { solution.right.behind }
+  if not (solution.has_vacuum() and left.velocity < right.velocity) { return }
+  waves.push(Wave {
+    kind: :vacuum,
     origin,
     left_speed: left.velocity,
     right_speed: right.velocity,

@@ -197,3 +197,36 @@ test "a setup that is out of range is refused from either side" {
 test "a lone shock into very cold gas isn't refused for the traces beside it" {
   expect kinds([state(6.0, 5.0, 30.0), state(1.0, 0.0, 1e-12)]) == [:shock]
 }
+
+// Gas expands into nothing at no more than 2 / (gamma - 1) times its speed of sound.
+test "a wall has a vacuum just if the gas leaves it faster than it can expand" (
+  kind: AnyGas,
+  region: AnyState,
+) {
+  (gas, wind) = (kind.gas, region.state())
+  found = identify(setup_of([wind], "ends wall wall\ntime 1\ngamma {gas.gamma}"))
+  edge = wind.velocity.abs() - 2.0 / (gas.gamma - 1.0) * gas.sound_speed(wind)
+  expect found.count(wave => wave.kind is :vacuum) == if edge > 0.0 { 1 } else { 0 }
+  if edge <= 0.0 { return }
+
+  (expected, at, origin, from, to): (List<Kind>, Int, F64, F64, F64) = if wind.velocity > 0.0 {
+    ([:vacuum, :rarefaction, :shock], 0, 0.0, 0.0, edge)
+  } else {
+    ([:shock, :rarefaction, :vacuum], 2, 1.0, -edge, 0.0)
+  }
+
+  expect found.map(wave => wave.kind) == expected
+  vacuum = found[at]
+  expect (vacuum.origin, vacuum.left_speed, vacuum.right_speed) == (origin, from, to)
+  expect (vacuum.left, vacuum.right) == (state(0.0, from, 0.0), state(0.0, to, 0.0))
+}
+
+// With a gamma of 3, this gas can expand at just 1.
+test "gas that only just keeps up with a wall leaves no vacuum" {
+  for (velocity, count) in [(1.0, 0), (-1.0, 0), (1.000001, 1), (-1.000001, 1)] {
+    found = identify(setup_of([state(3.0, velocity, 1.0)], "ends wall wall\ntime 1\ngamma 3"))
+    expect found.count(wave => wave.kind is :vacuum) == count
+  }
+
+  expect kinds([state(1.0, 7.0, 1.0)], "open wall") == [:shock]
+}
