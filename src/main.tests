@@ -395,3 +395,53 @@ test "a vacuum at a wall has a row among the waves" with scenarios {
       """)
   })
 }
+
+test "7 digits show a sound wave" with scenarios {
+  input = """
+    region 0 0.5 density 1.2 velocity 0 pressure 101335
+    region 0.5 1 density 1.2 velocity 0 pressure 101325
+    ends open open
+    time 0.001
+    reports 1
+    cells 20
+    methods hll muscl
+    probe 0.8
+    digits 7
+    """
+  with_tool(() => {
+    output = run_command("", input: input).stdout
+    expect output.contains("""
+        rarefaction 1        0.5  -343.8374 to -343.8229       1.2 to 1.199958  0 to 0.01211843  101335 to 101330
+        contact 2            0.5              0.01211843  1.199958 to 1.200042       0.01211843            101330
+        shock 3              0.5                343.8277       1.200042 to 1.2  0.01211843 to 0  101330 to 101325
+
+      The exact solution holds until time 0.001454176, when rarefaction 1 reaches the left end.
+
+      Probe at 0.8, in cell 17 (x = 0.825): density
+        time      exact       hll     muscl
+        0           1.2       1.2       1.2
+        0.001  1.200037  1.200027  1.200028
+      """)
+    expect output.contains("\n  density   1.238013e-05  2.190369e-06\n")
+    expect output.contains("\n  rarefaction 1    0.0  0.0    0.8\n")
+  })
+}
+
+test "with 3 digits, times and positions still have what they need" with scenarios {
+  input = sod.replace("wall wall", "open open").replace("time 0.2", "time 0.285")
+    + "reports 1\ncells 64\nmethods godunov\nprobe 0.75\n"
+  with_tool(() => {
+    expect run_command("", input: input + "digits 3").stdout.contains("""
+        shock 3              0.5              1.75  0.266 to 0.125  0.927 to 0  0.303 to 0.1
+
+      The exact solution holds until time 0.2854, when shock 3 reaches the right end.
+
+      Probe at 0.75, in cell 49 (x = 0.7578125): density
+        time   exact  godunov
+        0      0.125    0.125
+        0.285  0.413    0.344
+      """)
+    expect run_command("", input: input + "digits 11")
+      == refusal("line 9: digits must be a whole number from 3 to 10")
+  })
+}

@@ -9,33 +9,31 @@ import ./measure { Shape }
 import ./setup { Setup }
 import ./waves { Wave }
 
-const usual_digits = 5
-
 pub fn render(results: Results, shows_profile: Bool) -> Text {
-  (setup, digits) = (results.setup, time_digits(results, results.stop))
+  (setup, style) = (results.setup, style_for(results, results.stop))
   var sections: List<Text> = [
     tube_section(setup),
-    waves_section(results.pattern.waves),
-    horizon_section(results.pattern, digits),
+    waves_section(results.pattern.waves, style),
+    horizon_section(results.pattern, style),
   ]
 
   if results.profile is some(profile) {
     for probe in 0..setup.probes.size {
       for quantity in Quantity.all {
-        sections.push(probe_section(results, probe, quantity, digits))
+        sections.push(probe_section(results, probe, quantity, style))
       }
     }
 
-    sections.append(comparison_sections(results, profile.time, digits))
-    for wall in results.walls { sections.push(reflections_section(setup, wall)) }
+    sections.append(comparison_sections(results, profile.time, style))
+    for wall in results.walls { sections.push(reflections_section(setup, wall, style)) }
     if shows_profile {
       for quantity in Quantity.all {
-        sections.push(profile_section(setup, profile, quantity, digits))
+        sections.push(profile_section(setup, profile, quantity, style))
       }
     }
 
     if results.stop is none {
-      sections.push("Reached time {number(profile.time, digits)} at step {profile.step}.\n")
+      sections.push("Reached time {style.time(profile.time)} at step {profile.step}.\n")
     }
   }
 
@@ -44,22 +42,23 @@ pub fn render(results: Results, shows_profile: Bool) -> Text {
 }
 
 pub fn describe_stop(results: Results, stop: Stop) -> Text {
-  (setup, digits) = (results.setup, time_digits(results, stop))
+  (setup, style) = (results.setup, style_for(results, stop))
   reason = match stop.reason {
     :stalled => "the steps are too short ever to reach the next reported time"
     :unphysical(fault) => {
-      "{fault.method.label} has {describe_flaw(fault.state)} in {cell_name(setup, fault.cell)}"
+      flaw = describe_flaw(fault.state, style)
+      "{fault.method.label} has {flaw} in {cell_name(setup, fault.cell, style)}"
     }
   }
 
-  "stopped at step {stop.step}, time {number(stop.time, digits)}: {reason}"
+  "stopped at step {stop.step}, time {style.time(stop.time)}: {reason}"
 }
 
-fn describe_flaw(state: State) -> Text {
+fn describe_flaw(state: State, style: Style) -> Text {
   for quantity in [Quantity.density, Quantity.pressure] {
     value = quantity.of(state)
     if not value.is_finite() { break }
-    if value < 0.0 { return "negative {quantity.name} ({number(value)})" }
+    if value < 0.0 { return "negative {quantity.name} ({style.number(value)})" }
     if value == 0.0 { return "zero {quantity.name}" }
   }
 
@@ -73,18 +72,18 @@ fn tube_section(setup: Setup) -> Text {
     + "Courant number {setup.courant}\n"
 }
 
-fn waves_section(waves: [Wave]) -> Text {
+fn waves_section(waves: [Wave], style: Style) -> Text {
   if waves.is_empty() { return "No waves start.\n" }
   var rows: List<List<Text>> = [["wave", "starts at", "speed", "density", "velocity", "pressure"]]
   for index, wave in waves {
     var row: List<Text> = [
       wave_name(waves, index),
-      place(wave.origin),
-      span(wave.left_speed, wave.right_speed),
+      style.place(wave.origin),
+      style.span(wave.left_speed, wave.right_speed),
     ]
 
     for quantity in Quantity.all {
-      row.push(span(quantity.of(wave.left), quantity.of(wave.right)))
+      row.push(style.span(quantity.of(wave.left), quantity.of(wave.right)))
     }
 
     rows.push(row)
@@ -93,7 +92,7 @@ fn waves_section(waves: [Wave]) -> Text {
   section("Waves, from left to right. A range runs from a wave's left side to its right.", rows)
 }
 
-fn horizon_section(pattern: Pattern, digits: Int) -> Text {
+fn horizon_section(pattern: Pattern, style: Style) -> Text {
   event = match pattern.horizon.cause {
     :nothing => return "No wave reaches an end or meets another, so the exact solution holds.\n"
     :starts_at_wall(index, side) => {
@@ -105,26 +104,26 @@ fn horizon_section(pattern: Pattern, digits: Int) -> Text {
       "{wave_name(pattern.waves, index)} meets {wave_name(pattern.waves, index + 1)}"
   }
 
-  "The exact solution holds until time {number(pattern.horizon.time, digits)}, when {event}.\n"
+  "The exact solution holds until time {style.time(pattern.horizon.time)}, when {event}.\n"
 }
 
-fn probe_section(results: Results, probe: Int, quantity: Quantity, digits: Int) -> Text {
+fn probe_section(results: Results, probe: Int, quantity: Quantity, style: Style) -> Text {
   setup = results.setup
   var rows: List<List<Text>> = [headings(["time", "exact"], setup)]
   for snapshot in results.probes {
-    rows.push([number(snapshot.time, digits)] + readings(snapshot, probe, quantity))
+    rows.push([style.time(snapshot.time)] + readings(snapshot, probe, quantity, style))
   }
 
   position = setup.probes[probe]
-  cell = cell_name(setup, setup.grid.cell_at(position))
+  cell = cell_name(setup, setup.grid.cell_at(position), style)
   section("Probe at {position}, in {cell}: {quantity.name}", rows)
 }
 
-fn comparison_sections(results: Results, last_time: F64, digits: Int) -> List<Text> {
+fn comparison_sections(results: Results, last_time: F64, style: Style) -> List<Text> {
   var sections = List<Text>()
   if results.scorecard is some(card) {
-    time = number(card.time, digits)
-    sections.push(errors_section(results.setup, card, time))
+    time = style.time(card.time)
+    sections.push(errors_section(results.setup, card, time, style))
     if not results.pattern.waves.is_empty() {
       sections.push(smearing_section(results, card, time))
       sections.push(overshoot_section(results, card, time))
@@ -133,7 +132,7 @@ fn comparison_sections(results: Results, last_time: F64, digits: Int) -> List<Te
 
   cutoff = results.pattern.cutoff
   if last_time >= cutoff {
-    var notice = "The exact comparison is withheld from time {number(cutoff, digits)} on.\n"
+    var notice = "The exact comparison is withheld from time {style.time(cutoff)} on.\n"
     if results.scorecard is none and cutoff > 0.0 {
       notice.add("To get one, ask for a shorter time or more reports.\n")
     }
@@ -144,11 +143,11 @@ fn comparison_sections(results: Results, last_time: F64, digits: Int) -> List<Te
   sections
 }
 
-fn errors_section(setup: Setup, card: Scorecard, time: Str) -> Text {
+fn errors_section(setup: Setup, card: Scorecard, time: Str, style: Style) -> Text {
   var rows: List<List<Text>> = [headings(["quantity"], setup)]
   for quantity in Quantity.all {
     label: Text = quantity.name
-    rows.push([label] + card.methods.map(score => number(quantity.of(score.errors))))
+    rows.push([label] + card.methods.map(score => style.number(quantity.of(score.errors))))
   }
 
   section("Mean absolute error at time {time}", rows)
@@ -199,7 +198,7 @@ fn shape_rows(results: Results, card: Scorecard, show: fn(Shape) -> Text) -> Lis
   rows
 }
 
-fn reflections_section(setup: Setup, wall: Wall) -> Text {
+fn reflections_section(setup: Setup, wall: Wall, style: Style) -> Text {
   found = wall.watches.map(watch => watch.reflections())
   if found.all(list => list.is_empty()) { return "No reflection at the {wall.side.name} wall.\n" }
   var rows: List<List<Text>> = [["method", "wave", "time", "pressure"]]
@@ -209,8 +208,8 @@ fn reflections_section(setup: Setup, wall: Wall) -> Text {
       rows.push([
         method.label,
         if reflection.after > reflection.before { "compression" } else { "rarefaction" },
-        number(reflection.time),
-        span(reflection.before, reflection.after),
+        style.number(reflection.time),
+        style.span(reflection.before, reflection.after),
         if reflection.is_finished { "" } else { "so far" },
       ])
     }
@@ -219,13 +218,14 @@ fn reflections_section(setup: Setup, wall: Wall) -> Text {
   section("Reflections at the {wall.side.name} wall", rows)
 }
 
-fn profile_section(setup: Setup, profile: Snapshot, quantity: Quantity, digits: Int) -> Text {
+fn profile_section(setup: Setup, profile: Snapshot, quantity: Quantity, style: Style) -> Text {
   var rows: List<List<Text>> = [headings(["cell", "x", "exact"], setup)]
   for cell in 0..setup.grid.cells {
-    rows.push(["{cell + 1}", place(setup.grid.center(cell))] + readings(profile, cell, quantity))
+    position = style.place(setup.grid.center(cell))
+    rows.push(["{cell + 1}", position] + readings(profile, cell, quantity, style))
   }
 
-  section("Profile at time {number(profile.time, digits)}: {quantity.name}", rows)
+  section("Profile at time {style.time(profile.time)}: {quantity.name}", rows)
 }
 
 fn headings(take first: List<Text>, setup: Setup) -> List<Text> {
@@ -234,19 +234,28 @@ fn headings(take first: List<Text>, setup: Setup) -> List<Text> {
 }
 
 // Returns the exact value of one of the snapshot's cells, and then each method's.
-fn readings(snapshot: Snapshot, index: Int, quantity: Quantity) -> List<Text> {
+fn readings(snapshot: Snapshot, index: Int, quantity: Quantity, style: Style) -> List<Text> {
   claim if snapshot.exact is none { result[0] == "withheld" }
 
-  exact = if snapshot.exact is some(states) { reading(states[index], quantity) } else { "withheld" }
-  [exact] + snapshot.methods.map(states => reading(states[index], quantity))
+  exact = if snapshot.exact is some(states) {
+    reading(states[index], quantity, style)
+  } else {
+    "withheld"
+  }
+
+  [exact] + snapshot.methods.map(states => reading(states[index], quantity, style))
 }
 
-fn reading(state: State, quantity: Quantity) -> Text {
-  if quantity is :velocity and state.density == 0.0 { "vacuum" } else { number(quantity.of(state)) }
+fn reading(state: State, quantity: Quantity, style: Style) -> Text {
+  if quantity is :velocity and state.density == 0.0 {
+    "vacuum"
+  } else {
+    style.number(quantity.of(state))
+  }
 }
 
-fn cell_name(setup: Setup, cell: Int) -> Text {
-  "cell {cell + 1} (x = {place(setup.grid.center(cell))})"
+fn cell_name(setup: Setup, cell: Int, style: Style) -> Text {
+  "cell {cell + 1} (x = {style.place(setup.grid.center(cell))})"
 }
 
 fn wave_name(waves: [Wave], index: Int) -> Text { "{waves[index].kind.name} {index + 1}" }
@@ -269,15 +278,26 @@ fn section(title: Str, rows: [List<Text>]) -> Text {
   text
 }
 
-fn span(left: F64, right: F64) -> Text {
-  if left == right { number(left) } else { "{number(left)} to {number(right)}" }
+// How many significant digits one report's numbers have.
+data Style { digits: Int, time_digits: Int }
+
+fn style_for(results: Results, stop: Stop?) -> Style {
+  Style { digits: results.setup.digits.count(), time_digits: time_digits(results, stop) }
 }
 
-// A position needs more digits than a reading, to tell small cells apart.
-fn place(position: F64) -> Text { number(position, 8) }
+fn Style.number(self, value: F64) -> Text { number(value, @digits) }
 
-// Returns how many digits it takes for no reported time to look like the next one, or like a cutoff
-// or a stop that comes after it. Any two numbers differ within 17.
+fn Style.time(self, time: F64) -> Text { number(time, @time_digits) }
+
+fn Style.span(self, left: F64, right: F64) -> Text {
+  if left == right { @number(left) } else { "{@number(left)} to {@number(right)}" }
+}
+
+// A position needs at least 8 digits, to tell small cells apart.
+fn Style.place(self, position: F64) -> Text { number(position, max(@digits, 8)) }
+
+// Counts up from the setup's digits until no reported time looks like the next one, or like a
+// cutoff or a stop that comes after it. Any two numbers differ within 17.
 fn time_digits(results: Results, stop: Stop?) -> Int {
   var times = results.probes.map(snapshot => snapshot.time)
   if stop is some(last) { times.push(last.time) }
@@ -285,7 +305,7 @@ fn time_digits(results: Results, stop: Stop?) -> Int {
   for at in 1..times.size { pairs.push((times[at - 1], times[at])) }
   if results.scorecard is some(card) { pairs.push((card.time, results.pattern.cutoff)) }
 
-  var digits = usual_digits
+  var digits = results.setup.digits.count()
   while pairs.any(((one, next)) => one < next and number(one, digits) == number(next, digits)) {
     digits += 1
   }
@@ -294,6 +314,4 @@ fn time_digits(results: Results, stop: Stop?) -> Int {
 }
 
 // Adding 0 turns a negative zero into a plain one.
-fn number(value: F64, digits: Int = usual_digits) -> Text {
-  printf.format_double(value + 0.0, 'g', digits)
-}
+fn number(value: F64, digits: Int) -> Text { printf.format_double(value + 0.0, 'g', digits) }

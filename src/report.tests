@@ -173,7 +173,7 @@ test "advice and footnotes come only where they apply" {
   expect coarse.contains("(- has no jump") and not coarse.contains("(+")
 }
 
-expect number(-0.0) == "0" and place(-0.0) == "0"
+expect number(-0.0, 5) == "0" and Style { digits: 5, time_digits: 5 }.place(-0.0) == "0"
 
 test "every time in a report has the digits that the closest two need" {
   tube = setup.parse(sod.replace("time 0.2", "time 0.2853627") + "cells 2\nreports 1\nprobe 0")
@@ -292,4 +292,62 @@ test "the report names the first wave at a wall, or else an event that its waves
     if report.contains("{event} reaches the right") { expect wave.right_speed > 0.0 }
     if report.contains("{event} meets") { expect wave.right_speed > waves[at + 1].left_speed }
   }
+}
+
+test "reflections, positions and a stop have the setup's digits" {
+  (digits, position) = each((3, "0.16666667"), (9, "0.166666667"), (10, "0.1666666667"))
+  lines = "cells 3\nreports 1\nprobe 0.123456789012\nmethods hll\ndigits {digits}\n"
+  results = conduct(setup.parse(sod.replace("time 0.2", "time 1") + lines))
+  report = render(results, true)
+  expect report.contains("Probe at 0.123456789012, in cell 1 (x = {position})")
+  expect table_in(report, "Profile")[1][1] == position
+
+  row = table_in(report, "Reflections at the right wall")[1]
+  found = results.walls[1].watches[0].reflections()[0]
+  expect [row[2], row[3], row[5]][..]
+    == [found.time, found.before, found.after].map(value => number(value, digits))
+
+  unstable = conduct(setup.parse(sod.replace("time 0.2", "time 9") + lines + "courant 9"))
+  some(stop) = unstable.stop else panic("that Courant number is unstable")
+  :unphysical(fault) = stop.reason else panic("it doesn't stall")
+  expect describe_stop(unstable, stop)
+    == "stopped at step 1, time {number(stop.time, digits)}: hll has negative density"
+      + " ({number(fault.state.density, digits)}) in cell 1 (x = {position})"
+}
+
+type DigitCount = Int where 3 <= it <= 10
+
+// Half of these runs are unstable, and many of those stop.
+test "digits changes no result, and no word of the report but how its numbers are rounded" (
+  regions: [AnyState; 2],
+  ends: (End, End),
+  digits: DigitCount,
+  is_stable: Bool,
+) {
+  states = regions.map(one => one.state())
+  duration = 3.0 / max(air.signal_speed(states[0]), air.signal_speed(states[1]))
+  lines = "ends {ends.0.name} {ends.1.name}\ntime {duration}\ncells 12\nreports 7\nprobe 0.3\n"
+    + "methods hll muscl\ncourant {if is_stable { 0.8 } else { 1.5 }}\n"
+  results = conduct(setup_of(states, lines + "digits {digits}"))
+  finest = conduct(setup_of(states, lines + "digits 10"))
+  expect (results.pattern, results.probes, results.profile)
+    == (finest.pattern, finest.probes, finest.profile)
+  expect (results.scorecard, results.walls, results.stop)
+    == (finest.scorecard, finest.walls, finest.stop)
+
+  (words, finest_words) = (words_of(results), words_of(finest))
+  expect words.size == finest_words.size
+  for at, word in words {
+    if finest_words[at].to_float() is some(value) {
+      rounding = F64.from_decimal(5, -digits) + 5e-10
+      expect word.to_float() is some(printed) and printed.is_near(value, rounding * value.abs())
+    } else {
+      expect word == finest_words[at]
+    }
+  }
+}
+
+fn words_of(results: Results) -> List<Text> {
+  report = render(results, true)
+  report.words().map(word => "{word.trim_chars(ascii_set("(),.:"))}")
 }

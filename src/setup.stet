@@ -16,7 +16,16 @@ pub data Setup {
   duration: F64,
   reports: Count,  // how many evenly spaced times are reported after time 0
   courant: F64,    // the most of a cell that the fastest signal crosses in one step
+  digits: Digits,
 }
+
+// How many significant digits are printed. So that nothing else can depend on it, the count is
+// private, and package.stet lets only the report ask for it.
+pub type Digits { value: DigitCount }
+
+type DigitCount = Int where 3 <= it <= 10
+
+pub fn Digits.count(self) -> Int { @value }
 
 // What the rest of the program takes for granted.
 spec fn is_sound(setup: Setup) -> Bool {
@@ -64,6 +73,7 @@ table Keyword | may_repeat: Bool | form: Str {
   reports     | false            | "reports COUNT"
   gamma       | false            | "gamma RATIO"
   courant     | false            | "courant FRACTION"
+  digits      | false            | "digits COUNT"
 }
 
 // What the lines have said so far.
@@ -78,6 +88,7 @@ type Draft {
   reports: Count = 10,
   gamma: Gamma = 1.4,
   courant: F64 = 0.8,
+  digits: DigitCount = 5,
 }
   claim are_in_a_row(@regions) and is_a_choice(@methods) and is_amount(@courant)
   claim if @duration is some(duration) { is_amount(duration) }
@@ -150,6 +161,7 @@ fn Draft.read_line(edit self, line_number: Int, first: Str, values: [Str]) {
       @gamma = Gamma.of(number(ratio)) else fail BadLine { message: "gamma must be above 1" }
     }
     (:courant, [fraction]) => @courant = positive("courant", fraction)
+    (:digits, [digits]) => @digits = digit_count(digits)
     else => fail BadLine { message: "expected \"{keyword.form}\"" }
   }
 }
@@ -200,6 +212,7 @@ fn Draft.finish(self) -> Setup {
     duration,
     reports: @reports,
     courant: @courant,
+    digits: Digits { value: @digits },
   }
 }
 
@@ -224,6 +237,11 @@ fn positive(name: Str, word: Str) -> F64 {
 fn count(name: Str, word: Str) -> Count {
   if word.to_int() is some(value) and value >= 1 { return value }
   fail BadLine { message: "{name} must be a whole number, 1 or more" }
+}
+
+fn digit_count(word: Str) -> DigitCount {
+  if word.to_int() is some(value) and DigitCount.of(value) is some(digits) { return digits }
+  fail BadLine { message: "digits must be a whole number from 3 to 10" }
 }
 
 fn method_list(words: [Str]) -> List<Method> {

@@ -15,6 +15,7 @@ test "a setup is read, with defaults for what it leaves out" {
     duration: 0.2,
     reports: 10,
     courant: 0.8,
+    digits: Digits { value: 5 },
   }
 }
 
@@ -22,6 +23,9 @@ test "each default can be changed" {
   setup = parse(sod + "cells 7\nreports 3\ngamma 1.67\ncourant 0.5")
   expect (setup.grid.cells, setup.reports, setup.gas.gamma, setup.courant) == (7, 3, 1.67, 0.5)
   expect parse(sod + "methods godunov lax-friedrichs").methods == [:godunov, :lax_friedrichs]
+  for digits in 3..=10 {
+    expect parse(sod + "digits {digits}").digits.count() == digits
+  }
 }
 
 test "comments, blank lines, tabs and a Windows editor's marks are ignored" {
@@ -36,7 +40,7 @@ fn mistake_in(text: Str) -> Text {
 }
 
 table WrongLine     | line: Str                                      | message: Str {
-  unknown           | "cell 5"                                       | "\"cell\" isn't one of region, ends, probe, time, methods, cells, reports, gamma, courant"
+  unknown           | "cell 5"                                       | "\"cell\" isn't one of region, ends, probe, time, methods, cells, reports, gamma, courant, digits"
   repeated          | "time 1"                                       | "there is already a \"time\" line"
   extra_value       | "probe 0.1 0.2"                                | "expected \"probe POSITION\""
   unlabeled         | "region 1 2 1 0 1"                             | "expected \"region FROM TO density D velocity V pressure P\""
@@ -55,6 +59,9 @@ table WrongLine     | line: Str                                      | message: 
   odd_method        | "methods roe"                                  | "\"roe\" isn't one of lax-friedrichs, hll, godunov, lax-wendroff, muscl"
   method_twice      | "methods hll hll"                              | "hll is named twice"
   no_courant        | "courant 0"                                    | "courant must be above 0"
+  few_digits        | "digits 2"                                     | "digits must be a whole number from 3 to 10"
+  many_digits       | "digits 11"                                    | "digits must be a whole number from 3 to 10"
+  part_of_a_digit   | "digits 5.5"                                   | "digits must be a whole number from 3 to 10"
 }
 
 test "a wrong line is refused by its number" {
@@ -90,6 +97,7 @@ data AnySetup {
   reports: Count,
   duration: u8,
   courant: u8,
+  digits: DigitCount,
 }
 
 fn AnySetup.setup(self) -> Setup {
@@ -118,10 +126,11 @@ fn AnySetup.setup(self) -> Setup {
     duration: (F64(@duration) + 1.0) / 10.0,
     reports: @reports,
     courant: (F64(@courant) + 1.0) / 100.0,
+    digits: Digits { value: @digits },
   }
 }
 
-// The seven lines that can't be repeated come first.
+// The eight lines that can't be repeated come first.
 fn lines_of(setup: Setup) -> List<Text> {
   var lines: List<Text> = [
     "ends {setup.left_end.name} {setup.right_end.name}",
@@ -131,6 +140,7 @@ fn lines_of(setup: Setup) -> List<Text> {
     "reports {setup.reports}",
     "gamma {setup.gas.gamma}",
     "courant {setup.courant}",
+    "digits {setup.digits.count()}",
   ]
   for position in setup.probes { lines.push("probe {position}") }
   for region in setup.regions {
@@ -194,7 +204,7 @@ test "one slip anywhere in a setup gets it refused, by that line's number" (
     }
     :no_values => lines[at] = words[0]
     :said_twice => {
-      lines.push(lines[at % 7])
+      lines.push(lines[at % 8])
       at = lines.size - 1
     }
   }
