@@ -30,6 +30,8 @@ pub type Pattern {
   pub readonly cutoff: F64,  // the earliest that the true horizon may be, allowing for rounding
 }
   claim is_first_event(@horizon, @grid, @waves, Margin {})
+  claim names_wall_start(@horizon.cause, @grid, @waves)
+  claim is_headed_for(@horizon.cause, @waves)
   claim is_before_every_event(@cutoff, @grid, @waves, @margin)
   claim @cutoff == F64.infinity() or not is_clear_at(@cutoff, @grid, @waves, @margin)
   claim every wave in @waves { covers(@margin, @grid, wave) }
@@ -51,6 +53,30 @@ spec fn is_first_event(horizon: Horizon, grid: Grid, waves: [Wave], margin: Marg
       0 <= index < waves.size and horizon.time == right_arrival(grid, waves[index], margin)
     :meets_next(index) => 0 <= index < waves.size - 1
       and horizon.time == meeting(waves[index], waves[index + 1], margin)
+  }
+}
+
+// If any wave starts at an end, the first of them is named, with that end.
+spec fn names_wall_start(cause: Cause, grid: Grid, waves: [Wave]) -> Bool {
+  if cause is :starts_at_wall(index, side) {
+    0 <= index < waves.size
+      and waves[index].origin == (if side is :left { grid.start } else { grid.finish })
+      and all_start_inside(grid, waves[..index])
+  } else {
+    all_start_inside(grid, waves)
+  }
+}
+
+spec fn all_start_inside(grid: Grid, waves: [Wave]) -> Bool {
+  every wave in waves { wave.origin != grid.start and wave.origin != grid.finish }
+}
+
+// A wave is only said to reach an end that it moves toward.
+spec fn is_headed_for(cause: Cause, waves: [Wave]) -> Bool {
+  match cause {
+    :reaches_end(index, :left) => 0 <= index < waves.size and waves[index].left_speed < 0.0
+    :reaches_end(index, :right) => 0 <= index < waves.size and waves[index].right_speed > 0.0
+    :nothing | :starts_at_wall(_, _) | :meets_next(_) => true
   }
 }
 
@@ -122,6 +148,8 @@ fn find_wall_start(grid: Grid, waves: [Wave]) -> Horizon? {
 
 fn find_horizon(grid: Grid, waves: [Wave], margin: Margin) -> Horizon {
   claim is_first_event(result, grid, waves, margin)
+  claim result.cause is not :starts_at_wall(_, _)
+  claim if all_start_inside(grid, waves) { is_headed_for(result.cause, waves) }
 
   var first = Horizon { time: F64.infinity(), cause: :nothing }
   for index, wave in waves {

@@ -6,6 +6,7 @@ import ./lockstep { Run, Stop }
 import ./measure { Rating, Site }
 import ./reflections { Watch }
 import ./setup { Setup }
+import ./waves { Wave }
 
 // Some of the cells, in every method at one moment. Probes and whole profiles both use this.
 pub data Snapshot {
@@ -36,6 +37,7 @@ pub type Results {
   claim every snapshot in @probes { is_withheld_in_time(snapshot, @pattern) }
   claim if @profile is some(snapshot) { is_withheld_in_time(snapshot, @pattern) }
   claim if @scorecard is some(card) { card.time < @pattern.cutoff }
+  claim if @scorecard is some(card) { spares_weak_waves(card, @pattern.waves) }
 
   // If any time after the start can be scored, the last one is.
   claim every snapshot in @probes {
@@ -46,6 +48,18 @@ pub type Results {
 
 spec fn is_withheld_in_time(snapshot: Snapshot, pattern: Pattern) -> Bool {
   (snapshot.exact is not none) == (snapshot.time < pattern.cutoff)
+}
+
+spec fn spares_weak_waves(card: Scorecard, waves: [Wave]) -> Bool {
+  are_fair(card.exact_ratings, waves)
+    and every score in card.methods { are_fair(score.ratings, waves) }
+}
+
+// A weak wave has no figures, and no other is called weak.
+spec fn are_fair(ratings: [Rating], waves: [Wave]) -> Bool {
+  ratings.size == waves.size and every index, rating in ratings {
+    rating is :unmeasurable or (rating is :weak) == measure.is_dwarfed(waves[index], waves)
+  }
 }
 
 // The steps are numbered and timed in order. A step that stalled has the time of the one before it.
@@ -203,6 +217,9 @@ spec fn reads_cell(probes: Snapshot, probe: Int, profile: Snapshot, cell: Int) -
 }
 
 fn score(pattern: Pattern, profile: Snapshot, exact: [State]) -> Scorecard {
+  claim result.time == profile.time or profile.time.is_nan()
+  claim spares_weak_waves(result, pattern.waves)
+
   sites = measure.find_sites(pattern.grid, pattern.waves, profile.time)
   weak = measure.find_weak(pattern.waves)
   Scorecard {

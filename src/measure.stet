@@ -49,15 +49,34 @@ pub fn rate(site: Site?, is_weak: Bool, cells: [State]) -> Rating {
   if is_weak { :weak } else { :measured(place.shape(cells)) }
 }
 
+pub spec fn is_dwarfed(wave: Wave, waves: [Wave]) -> Bool {
+  any other in waves {
+    identical(other.origin, wave.origin) and strength(wave) < 0.01 * strength(other)
+  }
+}
+
 // Returns whether each wave has under 1% of the strength of the strongest from its partition.
 pub fn find_weak(waves: [Wave]) -> List<Bool> {
-  var strongest = Map<u64, F64>()  // by the bits of the partition's position
-  for wave in waves {
-    edit most = strongest.get_or_insert(wave.origin.bits(), 0.0)
-    most = max(most, strength(wave))
+  claim result.size == waves.size
+  claim every index, wave in waves { result[index] == is_dwarfed(wave, waves) }
+
+  var limits = Map<u64, F64>()  // by the bits of each partition's position
+  for at, wave in waves {
+    invariant every done in waves[..at] {
+      limits.get(done.origin.bits()) is some(limit)
+        and (limit >= 0.01 * strength(done) or (0.01 * strength(done)).is_nan())
+    }
+
+    invariant every key, limit in limits {
+      limit == -F64.infinity()
+        or any done in waves[..at] { done.origin.bits() == key and limit == 0.01 * strength(done) }
+    }
+
+    edit highest = limits.get_or_insert(wave.origin.bits(), -F64.infinity())
+    highest = highest.max_ignoring_nan(0.01 * strength(wave))
   }
 
-  waves.map(wave => strength(wave) < 0.01 * strongest[wave.origin.bits()])
+  waves.map(wave => strength(wave) < limits[wave.origin.bits()])
 }
 
 fn strength(wave: Wave) -> F64 {
@@ -68,6 +87,8 @@ fn strength(wave: Wave) -> F64 {
 // Returns a site for each wave, or none for one that can't be measured: a vacuum, or a wave that
 // isn't yet a whole cell away from its neighbors.
 pub fn find_sites(grid: Grid, waves: [Wave], time: F64) -> List<Site?> {
+  claim result.size == waves.size
+
   jumps = waves.filter(wave => wave.kind is not :vacuum)
 
   // Gap i is the uniform gas on the left of jump i, in cells from the left end.
