@@ -1,7 +1,9 @@
 # Notes
 
 ## Open questions
-None.
+- **Should a wave also be weak beside a strong one from another partition?** It isn't, as the limit
+  is by partition. So a contact of 0.125 to 0.12501 that Sod's shock is about to hit can show an
+  overshoot of 371865.8%. The alternative is to compare a wave with its neighbors too.
 
 ## Rules that must always hold
 1. Every method is compared on identical cells at identical times.
@@ -21,7 +23,8 @@ None.
 - With more than two regions, each partition has its own two-region solution, and together they are
   exact until two of their waves meet.
 - Gas that starts out moving at a wall is never compared, since a wave is at that end from the
-  start. The report names the first wave in its table that starts at a wall.
+  start, unless that wave is too slight to be named (see below). The report names the first wave in
+  its table that starts at a wall.
 - Gas that leaves a wall bare has a vacuum listed there, from the wall to the gas's edge.
 - An open end is a place where the tube seems to go on, so that waves leave. It isn't a mouth onto a
   room at fixed pressure.

@@ -118,6 +118,13 @@ test "weak waves go back and forth at the speed of sound" {
   }
 }
 
+test "a method's own ringing is listed as a reflection if it's large enough" {
+  states = [state(1.4, 0.0, 1.001), state(1.4, 0.0, 1.0)]
+  lines = "ends open wall\ntime 2\ncourant 0.3\nmethods lax-wendroff muscl"
+  watches = conduct(setup_of(states, lines)).walls[0].watches
+  expect watches.map(watch => watch.reflections().size) == [3, 1]
+}
+
 type Reports = Int where 1 <= it <= 8
 
 // Half of these runs are unstable, and many of those stop. The model steps the same methods by
