@@ -1,9 +1,9 @@
 # Notes
 
 ## Open questions
-- **Should a wave also be weak beside a strong one from another partition?** It isn't, as the limit
-  is by partition. So a contact of 0.125 to 0.12501 that Sod's shock is about to hit can show an
-  overshoot of 371865.8%. The alternative is to compare a wave with its neighbors too.
+- **Should a picture's times get more digits where they need them?** They print with the tables'
+  digits, which pictures mustn't change. So a step just before the cutoff or a stop can print as the
+  same time as it. The alternative is to give pictures a count of digits of their own.
 
 ## Rules that must always hold
 1. Every method is compared on identical cells at identical times.
@@ -17,6 +17,9 @@
 6. A setup with a mistake in it is refused, and never run with a guess.
 7. No smearing or overshoot figure is shown for a weak wave.
 8. `digits` changes only how numbers are printed, and never what is computed, withheld or stopped.
+9. Asking for pictures never changes the run, the rest of the report or the exit code.
+10. A plot or history leaves out none of a method's values, however brief a spike, and has no mark
+    without a value.
 
 ## Other rules that a user would notice
 - One method's fault stops them all, which keeps every method at the same time.
@@ -49,6 +52,7 @@
   repeated from the setup don't depend on `digits`.
 - A wave whose relative jump is below 1e-10 isn't named, and doesn't end the exact comparison. If
   it still changes the velocity by a millionth of the opposite wave's speeds, the setup is refused.
+- A wave is weak only beside its own partition's waves.
 - A weak wave still ends the exact comparison, and still limits the room in which its neighbors are
   measured. If it can't be measured itself, it reads `-` and not `weak`.
 - An exact vacuum has no velocity, and adds nothing to the error in velocity.
@@ -57,4 +61,11 @@
   Echoes from a contact are listed when they reach a wall. Slow or small changes that add up to as
   much get a row of their own, so a very wide rarefaction can be listed in parts. A method's own
   ringing is listed too, if it's large enough.
+- A picture's scales are cut into equal bands. A value on a boundary, or within a billionth of a
+  band below it, goes in the higher band, and the very top goes in the last.
+- If a line's values span under 1e-10 of the highest, all are drawn as if halfway up, and the labels
+  still give the lowest and the highest. For velocity, the limit is 1e-10 of the highest speed of
+  sound in the setup's regions.
+- A picture repeats the tube's ends and a history's position from the setup, as the report's first
+  line and a probe's title do. The end of its time axis prints like any other time.
 - Cells, reports and time have no upper limit. More cells than memory holds exits with 102.
