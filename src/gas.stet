@@ -12,6 +12,21 @@ pub data Conserved { mass: F64 = 0.0, momentum: F64 = 0.0, energy: F64 = 0.0 }
 
 pub data Gas { gamma: Gamma }
 
+pub type Quantity = density | velocity | pressure
+
+pub fn Quantity.of(self, state: State) -> F64 {
+  match self {
+    :density => state.density
+    :velocity => state.velocity
+    :pressure => state.pressure
+  }
+}
+
+// A vacuum has no velocity.
+pub fn Quantity.reading(self, state: State) -> F64? {
+  if self is :velocity and state.density == 0.0 { none } else { @of(state) }
+}
+
 // Returns the same gas as it looks with left and right swapped.
 pub fn State.mirrored(self) -> State { State { ..self, velocity: -@velocity } }
 

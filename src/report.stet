@@ -3,7 +3,7 @@ import printf
 import unicode { Align }
 import ./exact { Pattern }
 import ./experiment { Results, Scorecard, Snapshot, Wall }
-import ./gas { State }
+import ./gas { Quantity, State }
 import ./lockstep { Stop }
 import ./measure { Shape }
 import ./setup { Setup }
@@ -247,11 +247,7 @@ fn readings(snapshot: Snapshot, index: Int, quantity: Quantity, style: Style) ->
 }
 
 fn reading(state: State, quantity: Quantity, style: Style) -> Text {
-  if quantity is :velocity and state.density == 0.0 {
-    "vacuum"
-  } else {
-    style.number(quantity.of(state))
-  }
+  if quantity.reading(state) is some(value) { style.number(value) } else { "vacuum" }
 }
 
 fn cell_name(setup: Setup, cell: Int, style: Style) -> Text {
@@ -259,16 +255,6 @@ fn cell_name(setup: Setup, cell: Int, style: Style) -> Text {
 }
 
 fn wave_name(waves: [Wave], index: Int) -> Text { "{waves[index].kind.name} {index + 1}" }
-
-type Quantity = density | velocity | pressure
-
-fn Quantity.of(self, state: State) -> F64 {
-  match self {
-    :density => state.density
-    :velocity => state.velocity
-    :pressure => state.pressure
-  }
-}
 
 // The first row holds the headings, and the first column the labels.
 fn section(title: Str, rows: [List<Text>]) -> Text {
