@@ -6,6 +6,7 @@ import ./lockstep { Run, Stop }
 import ./measure { Rating, Site }
 import ./reflections { Watch }
 import ./setup { Setup }
+import ./sketch { Sketch }
 import ./waves { Wave }
 
 // Some of the cells, in every method at one moment. Probes and whole profiles both use this.
@@ -32,6 +33,7 @@ pub type Results {
   pub readonly profile: Snapshot? = none,     // every cell, at the last reported time
   pub readonly scorecard: Scorecard? = none,  // at the last reported time that allows one
   pub readonly walls: List<Wall> = [],
+  pub readonly sketches: List<Sketch> = [],  // in the setup's order of pictures
   pub readonly stop: Stop? = none,
 }
   claim every snapshot in @probes { is_withheld_in_time(snapshot, @pattern) }
@@ -129,6 +131,7 @@ fn Results.run_to_end(edit self) {
 
   var run = Run(@setup, @pattern.waves)
   @walls = watch_walls(run, @pattern)
+  @sketches = sketch.start(@setup)
   @record(run)
   for report in 1..=@setup.reports {
     // Nothing that's kept is ahead of the run, which a failed step leaves where it was.
@@ -136,12 +139,22 @@ fn Results.run_to_end(edit self) {
 
     target = report_time(@setup, report)
     while run.time < target {
-      run.step_toward(target)
+      run.step_toward(target) catch stop {
+        @finish_sketches(run)
+        fail stop
+      }
+
       for edit wall in @walls { wall.observe(run) }
     }
 
     @record(run)
   }
+
+  @finish_sketches(run)
+}
+
+fn Results.finish_sketches(edit self, run: Run) {
+  for edit sketch in @sketches { sketch.finish(run, @pattern) }
 }
 
 fn report_time(setup: Setup, report: Int) -> F64 {

@@ -445,3 +445,78 @@ test "with 3 digits, times and positions still have what they need" with scenari
       == refusal("line 9: digits must be a whole number from 3 to 10")
   })
 }
+
+// The ending starts a section.
+fn expect_ending(arguments: Str, input: Str, exit_code: Int, ending: Str) {
+  with_tool(() => {
+    result = run_command(arguments, input: input)
+    expect result.exit_code == exit_code
+    expect result.stdout.last_bytes(ending.size + 2) == "\n\n{ending}"
+  })
+}
+
+test "plots show Lax-Friedrichs's smearing and Lax-Wendroff's ringing on one scale" with scenarios {
+  input = """
+    region 0 0.5 density 1 velocity 0 pressure 1
+    region 0.5 1 density 0.125 velocity 0 pressure 0.1
+    ends open open
+    time 0.2
+    reports 1
+    cells 100
+    methods lax-friedrichs lax-wendroff
+    plot density
+    """
+  expect_ending("", input, 0, """
+    Plot of density at time 0.2: lax-friedrichs (*), exact (.)
+          1 |**************....
+            |             ***  .
+            |                ***.
+            |                  ***
+            |                     **
+            |                      **
+            |                       .**
+            |                        ..**
+            |                          .***
+            |                           .. ***
+            |                             .. ***
+            |                               ....******...
+            |                                        ****
+            |                                            *****
+            |                                            .....****..
+            |                                                     ***
+      0.125 |                                                      ..********
+            +----------------------------------------------------------------
+             x from 0 to 1
+
+    Plot of density at time 0.2: lax-wendroff (*), exact (.)
+          1 |*****************.
+            |                 **
+            |                  .*
+            |                    *
+            |                     **
+            |                      **
+            |                       .*
+            |                        .*
+            |                          **
+            |                           ***
+            |                             **  *  *   **
+            |                               *..******..*.
+            |                                *          *
+            |                                           ***      **
+            |                                            .********..
+            |                                                      *
+      0.125 |                                                      **********
+            +----------------------------------------------------------------
+             x from 0 to 1
+
+    Reached time 0.2 at step 59.
+
+    """)
+}
+
+test "a canvas that is too small is refused" with scenarios {
+  with_tool(() => {
+    expect run_command("", input: sod + "plot density\ncanvas 64 2")
+      == refusal("line 6: a canvas has 10 to 200 columns and 3 to 100 rows, in whole numbers")
+  })
+}

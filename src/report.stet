@@ -1,12 +1,14 @@
 // Words the results as plain-text sections.
 import printf
 import unicode { Align }
+import ./drawing
 import ./exact { Pattern }
 import ./experiment { Results, Scorecard, Snapshot, Wall }
 import ./gas { Quantity, State }
 import ./lockstep { Stop }
 import ./measure { Shape }
 import ./setup { Setup }
+import ./sketch { Chart, Sketch }
 import ./waves { Wave }
 
 pub fn render(results: Results, shows_profile: Bool) -> Text {
@@ -32,6 +34,7 @@ pub fn render(results: Results, shows_profile: Bool) -> Text {
       }
     }
 
+    for sketch in results.sketches { sections.append(picture_sections(results, sketch, style)) }
     if results.stop is none {
       sections.push("Reached time {style.time(profile.time)} at step {profile.step}.\n")
     }
@@ -226,6 +229,59 @@ fn profile_section(setup: Setup, profile: Snapshot, quantity: Quantity, style: S
   }
 
   section("Profile at time {style.time(profile.time)}: {quantity.name}", rows)
+}
+
+fn picture_sections(results: Results, sketch: Sketch, style: Style) -> List<Text> {
+  (grid, name) = (results.setup.grid, sketch.quantity.name)
+  along_tube = "x from {grid.start} to {grid.finish}"
+  match sketch.content {
+    :plot(chart) => {
+      title = "Plot of {name} at time {style.time(sketch.time)}"
+      chart_sections(results, sketch, chart, title, along_tube, style)
+    }
+  }
+}
+
+fn chart_sections(
+  results: Results,
+  sketch: Sketch,
+  chart: Chart,
+  title: Str,
+  axis: Str,
+  style: Style,
+) -> List<Text> {
+  (setup, cutoff, rows) = (results.setup, results.pattern.cutoff, sketch.canvas.rows)
+  scale = drawing.scale_of(sketch, setup)
+  var notes: List<Text> = [axis]
+  if sketch.time >= cutoff {
+    notes.push("exact is withheld from time {style.time(cutoff)} on")
+  }
+
+  var labels: List<Text> = List.filled(rows, "")
+  labels[0] = style.number(scale.low)
+  labels[rows - 1] = style.number(scale.high)
+  List.filled_by(setup.methods.size, method => {
+    marks = drawing.marks(chart.methods[method], chart.exact, scale, rows)
+    lines = List.filled_by(rows, row => marks.map(column => column[row].symbol).join(""))
+    heading = "{title}: {setup.methods[method].label} (*), exact (.)"
+    picture(heading, labels, lines, sketch.canvas.columns, notes)
+  })
+}
+
+// Each line has a label, and they're given from the bottom up. The notes go under the axis.
+fn picture(title: Str, labels: [Text], lines: [Text], columns: Int, notes: [Text]) -> Text {
+  var width = 0
+  for label in labels { width = max(width, label.size) }
+
+  var text = "{title}\n"
+  for row in reverse 0..lines.size {
+    text.add("  {labels[row].pad_start(width)} |{lines[row].trim_end()}\n")
+  }
+
+  margin = " ".repeat(width)
+  text.add("  {margin} +{"-".repeat(columns)}\n")
+  for note in notes { text.add("  {margin}  {note}\n") }
+  text
 }
 
 fn headings(take first: List<Text>, setup: Setup) -> List<Text> {

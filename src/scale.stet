@@ -7,7 +7,7 @@ const boundary_margin = 1e-9
 const noise_share = 1e-10
 
 // Returns the band of a value that is this share of the way along its scale, counting from 0.
-pub fn band(share: F64, bands: Count) -> Int {
+pub fn band_at(share: F64, bands: Count) -> Int {
   claim 0 <= result < bands
 
   (share * F64(bands) + boundary_margin).floor().to_int_clamped(0, bands - 1)
@@ -33,7 +33,7 @@ pub fn Scale.cover(edit self, values: [F64]) {
 pub fn Scale.band(self, value: F64, bands: Count) -> Int {
   claim 0 <= result < bands
 
-  band(if @is_noise() { 0.5 } else { (value - @low) / (@high - @low) }, bands)
+  band_at(if @is_noise() { 0.5 } else { (value - @low) / (@high - @low) }, bands)
 }
 
 // The limit can underflow to 0, so equal ends have a test of their own.

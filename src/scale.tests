@@ -1,4 +1,4 @@
-test band {
+test band_at {
   0.0, 4            => 0
   0.24, 4           => 0
   0.25, 4           => 1
@@ -10,7 +10,9 @@ test band {
 
 test "rounding never drops a value on a boundary into the band below" {
   for bands in 3..=200 {
-    for boundary in 0..bands { expect band(F64(boundary) / F64(bands), bands) == boundary }
+    for boundary in 0..bands {
+      expect band_at(F64(boundary) / F64(bands), bands) == boundary
+    }
   }
 }
 

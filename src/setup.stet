@@ -1,5 +1,5 @@
 // Reads the instructor's setup file. README.md describes its lines.
-import ./gas { Gamma, Gas, State }
+import ./gas { Gamma, Gas, Quantity, State }
 import ./grid { Count, End, Grid, Side }
 import ./methods { Method }
 
@@ -17,6 +17,7 @@ pub data Setup {
   reports: Count,  // how many evenly spaced times are reported after time 0
   courant: F64,    // the most of a cell that the fastest signal crosses in one step
   digits: Digits,
+  pictures: Pictures,
 }
 
 // How many significant digits are printed. So that nothing else can depend on it, the count is
@@ -26,6 +27,23 @@ pub type Digits { value: DigitCount }
 type DigitCount = Int where 3 <= it <= 10
 
 pub fn Digits.count(self) -> Int { @value }
+
+// What is to be drawn. So that the run can't depend on it, this is private too, and package.stet
+// lets only the sketches ask for it.
+pub type Pictures { wanted: List<Picture>, size: Canvas }
+
+pub data Picture { kind: PictureKind, quantity: Quantity }
+
+pub type PictureKind = plot
+
+pub data Canvas { columns: Columns = 64, rows: Rows = 17 }
+
+pub type Columns = Int where 10 <= it <= 200
+pub type Rows = Int where 3 <= it <= 100
+
+pub fn Pictures.list(self) -> [Picture] { @wanted }
+
+pub fn Pictures.canvas(self) -> Canvas { @size }
 
 // What the rest of the program takes for granted.
 spec fn is_sound(setup: Setup) -> Bool {
@@ -74,6 +92,8 @@ table Keyword | may_repeat: Bool | form: Str {
   gamma       | false            | "gamma RATIO"
   courant     | false            | "courant FRACTION"
   digits      | false            | "digits COUNT"
+  plot        | true             | "plot QUANTITY"
+  canvas      | false            | "canvas COLUMNS ROWS"
 }
 
 // What the lines have said so far.
@@ -89,6 +109,8 @@ type Draft {
   gamma: Gamma = 1.4,
   courant: F64 = 0.8,
   digits: DigitCount = 5,
+  pictures: List<Picture> = [],
+  canvas: Canvas = Canvas {},
 }
   claim are_in_a_row(@regions) and is_a_choice(@methods) and is_amount(@courant)
   claim if @duration is some(duration) { is_amount(duration) }
@@ -162,6 +184,8 @@ fn Draft.read_line(edit self, line_number: Int, first: Str, values: [Str]) {
     }
     (:courant, [fraction]) => @courant = positive("courant", fraction)
     (:digits, [digits]) => @digits = digit_count(digits)
+    (:plot, [name]) => @pictures.push(Picture { kind: :plot, quantity: quantity(name) })
+    (:canvas, [columns, rows]) => @canvas = canvas(columns, rows)
     else => fail BadLine { message: "expected \"{keyword.form}\"" }
   }
 }
@@ -213,6 +237,7 @@ fn Draft.finish(self) -> Setup {
     reports: @reports,
     courant: @courant,
     digits: Digits { value: @digits },
+    pictures: Pictures { wanted: @pictures, size: @canvas },
   }
 }
 
@@ -242,6 +267,21 @@ fn count(name: Str, word: Str) -> Count {
 fn digit_count(word: Str) -> DigitCount {
   if word.to_int() is some(value) and DigitCount.of(value) is some(digits) { return digits }
   fail BadLine { message: "digits must be a whole number from 3 to 10" }
+}
+
+fn quantity(word: Str) -> Quantity {
+  Quantity.from_name(word)
+    else fail BadLine { message: "a quantity is density, velocity or pressure, not \"{word}\"" }
+}
+
+fn canvas(columns: Str, rows: Str) -> Canvas {
+  if columns.to_int() is some(width) and 10 <= width <= 200 {
+    if rows.to_int() is some(height) and 3 <= height <= 100 {
+      return Canvas { columns: width, rows: height }
+    }
+  }
+
+  fail BadLine { message: "a canvas has 10 to 200 columns and 3 to 100 rows, in whole numbers" }
 }
 
 fn method_list(words: [Str]) -> List<Method> {

@@ -16,6 +16,7 @@ test "a setup is read, with defaults for what it leaves out" {
     reports: 10,
     courant: 0.8,
     digits: Digits { value: 5 },
+    pictures: Pictures { wanted: [], size: Canvas { columns: 64, rows: 17 } },
   }
 }
 
@@ -40,7 +41,7 @@ fn mistake_in(text: Str) -> Text {
 }
 
 table WrongLine     | line: Str                                      | message: Str {
-  unknown           | "cell 5"                                       | "\"cell\" isn't one of region, ends, probe, time, methods, cells, reports, gamma, courant, digits"
+  unknown           | "cell 5"                                       | "\"cell\" isn't one of region, ends, probe, time, methods, cells, reports, gamma, courant, digits, plot, canvas"
   repeated          | "time 1"                                       | "there is already a \"time\" line"
   extra_value       | "probe 0.1 0.2"                                | "expected \"probe POSITION\""
   unlabeled         | "region 1 2 1 0 1"                             | "expected \"region FROM TO density D velocity V pressure P\""
@@ -62,11 +63,19 @@ table WrongLine     | line: Str                                      | message: 
   few_digits        | "digits 2"                                     | "digits must be a whole number from 3 to 10"
   many_digits       | "digits 11"                                    | "digits must be a whole number from 3 to 10"
   part_of_a_digit   | "digits 5.5"                                   | "digits must be a whole number from 3 to 10"
+  odd_quantity      | "plot energy"                                  | "a quantity is density, velocity or pressure, not \"energy\""
+  no_rows           | "canvas 64"                                    | "expected \"canvas COLUMNS ROWS\""
 }
 
 test "a wrong line is refused by its number" {
   wrong = each(WrongLine.all)
   expect mistake_in(sod + wrong.line) == "line 5: {wrong.message}"
+}
+
+test "a canvas of a bad size is refused" {
+  size = each("9 17", "201 17", "64 2", "64 101", "64.5 17", "64 17.5", "-64 17")
+  expect mistake_in(sod + "canvas {size}")
+    == "line 5: a canvas has 10 to 200 columns and 3 to 100 rows, in whole numbers"
 }
 
 test "a setup needs regions, ends and a time" {
@@ -98,6 +107,8 @@ data AnySetup {
   duration: u8,
   courant: u8,
   digits: DigitCount,
+  pictures: List<Picture>,
+  canvas: Canvas,
 }
 
 fn AnySetup.setup(self) -> Setup {
@@ -127,10 +138,11 @@ fn AnySetup.setup(self) -> Setup {
     reports: @reports,
     courant: (F64(@courant) + 1.0) / 100.0,
     digits: Digits { value: @digits },
+    pictures: Pictures { wanted: @pictures, size: @canvas },
   }
 }
 
-// The eight lines that can't be repeated come first.
+// The nine lines that can't be repeated come first.
 fn lines_of(setup: Setup) -> List<Text> {
   var lines: List<Text> = [
     "ends {setup.left_end.name} {setup.right_end.name}",
@@ -141,7 +153,14 @@ fn lines_of(setup: Setup) -> List<Text> {
     "gamma {setup.gas.gamma}",
     "courant {setup.courant}",
     "digits {setup.digits.count()}",
+    "canvas {setup.pictures.size.columns} {setup.pictures.size.rows}",
   ]
+  for picture in setup.pictures.wanted {
+    lines.push(match picture.kind {
+      :plot => "plot {picture.quantity.name}"
+    })
+  }
+
   for position in setup.probes { lines.push("probe {position}") }
   for region in setup.regions {
     gas = region.state
@@ -204,7 +223,7 @@ test "one slip anywhere in a setup gets it refused, by that line's number" (
     }
     :no_values => lines[at] = words[0]
     :said_twice => {
-      lines.push(lines[at % 8])
+      lines.push(lines[at % 9])
       at = lines.size - 1
     }
   }
