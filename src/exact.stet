@@ -201,7 +201,16 @@ pub fn Pattern.cells_at(self, time: F64) -> List<State>? {
   }
 
   if not (time < @cutoff) { return none }
-  @averages(time).map(amounts => @state_or_vacuum(amounts))
+  @averages(time, 0, @grid.cells).map(amounts => @state_or_vacuum(amounts))
+}
+
+// Returns one of those cells, without the cost of the others.
+pub fn Pattern.cell_at(self, time: F64, cell: Int) -> State? {
+  require 0 <= cell < @grid.cells
+  claim (result is not none) == (time < @cutoff)
+
+  if not (time < @cutoff) { return none }
+  @state_or_vacuum(@averages(time, cell, 1)[0])
 }
 
 // Next to a vacuum, rounding can leave a trace of mass or pressure below zero.
@@ -211,23 +220,25 @@ fn Pattern.state_or_vacuum(self, amounts: Conserved) -> State {
   State { ..state, pressure: max(state.pressure, 0.0) }
 }
 
-fn Pattern.averages(self, time: F64) -> List<Conserved> {
-  var cells = List.filled(@grid.cells, Conserved {}), done = 0.0
+// Returns `count` cells from `first` on. What lies outside them is cut off at their outer faces.
+fn Pattern.averages(self, time: F64, first: Int, count: Int) -> List<Conserved> {
+  (start, finish) = (F64(first), F64(first + count))
+  var cells = List.filled(count, Conserved {}), done = start
   for wave in @waves {
-    left = @grid.offset(wave.left_edge(time))
-    right = @grid.offset(wave.right_edge(time))
-    @grid.fill(edit cells, done, left, @gas.conserved(wave.left))
+    left = @grid.offset(wave.left_edge(time)).clamp(start, finish)
+    right = @grid.offset(wave.right_edge(time)).clamp(start, finish)
+    @grid.fill(edit cells, done, left, @gas.conserved(wave.left), first)
     if wave.kind is :rarefaction {
       @grid.each_overlap(left, right, (cell, low, high) => {
         inside = @fan_integral(wave, high, time).minus(@fan_integral(wave, low, time))
-        cells[cell] = cells[cell].plus(inside)
+        cells[cell - first] = cells[cell - first].plus(inside)
       })
     }
 
     done = right
   }
 
-  @grid.fill(edit cells, done, F64(@grid.cells), @gas.conserved(@rightmost))
+  @grid.fill(edit cells, done, finish, @gas.conserved(@rightmost), first)
   cells
 }
 

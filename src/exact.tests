@@ -115,7 +115,7 @@ test "cells hold the averages of the two-region solution" (
   time = min(0.9 * pattern.horizon.time, 1.0)
   solution = riemann.solve(gas, left.state(), right.state())
   points = 400
-  for cell, found in pattern.averages(time) {
+  for cell, found in pattern.averages(time, 0, pattern.grid.cells) {
     var sum = Conserved {}, largest = 0.0
     for point in 0..points {
       position = (F64(cell) + (F64(point) + 0.5) / F64(points)) * 2.0 / 7.0
@@ -233,5 +233,19 @@ test "in any units of density and pressure, Sod's tube is refused or has the sam
   for at, expected in Pattern(setup.parse(sod)).cells_at(0.2) else panic("so is Sod's") {
     cell = state(found[at].density / mass, found[at].velocity / speed, found[at].pressure / push)
     expect is_close_state(cell, expected, 1e-9)
+  }
+}
+
+// The last of these times is the cutoff, unless no wave moves.
+test "one cell by itself is just what it is among all the others" (
+  regions: [AnyState; 3],
+  cells: u8,
+) {
+  lines = "ends open open\ntime 1\ncells {Int(cells) + 1}"
+  pattern = Pattern(setup_of(regions.map(one => one.state()), lines))
+  for share in [0.0, 0.01, 0.5, 0.99, 1.0] {
+    time = share * min(pattern.cutoff, 100.0)
+    whole = pattern.cells_at(time)
+    for cell in 0..pattern.grid.cells { expect pattern.cell_at(time, cell) == whole?.get(cell) }
   }
 }

@@ -45,10 +45,18 @@ pub fn Grid.each_overlap(self, from: F64, to: F64, visit: fn(Int, F64, F64)) {
   }
 }
 
-// Adds uniform gas between two offsets. A cell that is partly covered gets its share.
-pub fn Grid.fill(self, edit cells: [Conserved], from: F64, to: F64, amounts: Conserved) {
+// Adds uniform gas between two offsets. A cell that is partly covered gets its share. The list
+// starts at the cell `first`.
+pub fn Grid.fill(
+  self,
+  edit cells: [Conserved],
+  from: F64,
+  to: F64,
+  amounts: Conserved,
+  first: Int = 0,
+) {
   @each_overlap(from, to, (cell, low, high) => {
-    cells[cell] = cells[cell].plus(amounts.times(high - low))
+    cells[cell - first] = cells[cell - first].plus(amounts.times(high - low))
   })
 }
 
