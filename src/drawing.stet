@@ -15,7 +15,7 @@ pub fn scale_of(sketch: Sketch, setup: Setup) -> Scale {
   // A velocity can be 0 everywhere, so its own size says nothing about its rounding.
   var scale = Scale(if sketch.quantity is :velocity { highest_sound_speed(setup) } else { none })
   match sketch.content {
-    :plot(chart) => {
+    :plot(chart) | :history(_, chart) => {
       for values in chart.exact { scale.cover(values) }
       for series in chart.methods {
         for values in series { scale.cover(values) }

@@ -132,6 +132,7 @@ fn Results.run_to_end(edit self) {
   var run = Run(@setup, @pattern.waves)
   @walls = watch_walls(run, @pattern)
   @sketches = sketch.start(@setup)
+  @add_to_sketches(run)
   @record(run)
   for report in 1..=@setup.reports {
     // Nothing that's kept is ahead of the run, which a failed step leaves where it was.
@@ -145,12 +146,17 @@ fn Results.run_to_end(edit self) {
       }
 
       for edit wall in @walls { wall.observe(run) }
+      @add_to_sketches(run)
     }
 
     @record(run)
   }
 
   @finish_sketches(run)
+}
+
+fn Results.add_to_sketches(edit self, run: Run) {
+  for edit sketch in @sketches { sketch.observe(run, @pattern) }
 }
 
 fn Results.finish_sketches(edit self, run: Run) {

@@ -520,3 +520,122 @@ test "a canvas that is too small is refused" with scenarios {
       == refusal("line 6: a canvas has 10 to 200 columns and 3 to 100 rows, in whole numbers")
   })
 }
+
+test "pictures come in the setup's order, and say when exact values are withheld" with scenarios {
+  input = """
+    region 0 0.5 density 1 velocity 0 pressure 1
+    region 0.5 1 density 0.125 velocity 0 pressure 0.1
+    ends wall wall
+    time 0.6
+    reports 1
+    cells 50
+    methods godunov muscl
+    canvas 40 9
+    history pressure 1
+    plot pressure
+    """
+  expect_ending("", input, 0, """
+    History of pressure at 1: godunov (*), exact (.)
+      0.95736 |                                 *******
+              |                      ***********
+              |                    **
+              |                   **
+              |
+              |                   *
+              |                   *
+              |                  *
+          0.1 |*******************
+              +----------------------------------------
+               time from 0 to 0.6
+               exact is withheld from time 0.28536 on
+
+    History of pressure at 1: muscl (*), exact (.)
+      0.95736 |                                ********
+              |                    *************
+              |                    *
+              |                   *
+              |
+              |                   *
+              |                   *
+              |
+          0.1 |*******************
+              +----------------------------------------
+               time from 0 to 0.6
+               exact is withheld from time 0.28536 on
+
+    Plot of pressure at time 0.6: godunov (*), exact (.)
+      0.96071 |                                ********
+              |                              **
+              |
+              |                              *
+              |
+              |
+              |********                     *
+              |        *******
+      0.30011 |              ***************
+              +----------------------------------------
+               x from 0 to 1
+               exact is withheld from time 0.28536 on
+
+    Plot of pressure at time 0.6: muscl (*), exact (.)
+      0.96071 |                                  ******
+              |                              ****
+              |
+              |                              *
+              |
+              |
+              |********
+              |        *******
+      0.30011 |              ****************
+              +----------------------------------------
+               x from 0 to 1
+               exact is withheld from time 0.28536 on
+
+    Reached time 0.6 at step 80.
+
+    """)
+}
+
+test "rounding noise is drawn halfway up" with scenarios {
+  input = """
+    region 0 0.5 density 1.4 velocity 0.11 pressure 1
+    region 0.5 1 density 1 velocity 0.11 pressure 1
+    ends open open
+    time 5
+    reports 1
+    cells 24
+    methods lax-friedrichs
+    canvas 12 4
+    plot velocity
+    history pressure 0.6
+    """
+  expect_ending("", input, 0, """
+    Plot of velocity at time 5: lax-friedrichs (*), exact (.)
+      0.11 |
+           |************
+           |
+      0.11 |
+           +------------
+            x from 0 to 1
+            exact is withheld from time 4.5455 on
+
+    History of pressure at 0.6: lax-friedrichs (*), exact (.)
+      1 |
+        |************
+        |
+      1 |
+        +------------
+         time from 0 to 5
+         exact is withheld from time 4.5455 on
+
+    Reached time 5 at step 184.
+
+    """)
+}
+
+test "a history outside the tube is refused" with scenarios {
+  with_tool(() => {
+    expect run_command("", input: sod + "history pressure 1.01")
+      == refusal("line 5: the position is outside the tube, which runs from 0 to 1")
+  })
+}

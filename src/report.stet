@@ -239,6 +239,10 @@ fn picture_sections(results: Results, sketch: Sketch, style: Style) -> List<Text
       title = "Plot of {name} at time {style.time(sketch.time)}"
       chart_sections(results, sketch, chart, title, along_tube, style)
     }
+    :history(position, chart) => {
+      axis = "time from 0 to {style.time(results.setup.duration)}"
+      chart_sections(results, sketch, chart, "History of {name} at {position}", axis, style)
+    }
   }
 }
 

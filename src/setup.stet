@@ -34,7 +34,7 @@ pub type Pictures { wanted: List<Picture>, size: Canvas }
 
 pub data Picture { kind: PictureKind, quantity: Quantity }
 
-pub type PictureKind = plot
+pub type PictureKind = plot | history(position: F64)
 
 pub data Canvas { columns: Columns = 64, rows: Rows = 17 }
 
@@ -93,6 +93,7 @@ table Keyword | may_repeat: Bool | form: Str {
   courant     | false            | "courant FRACTION"
   digits      | false            | "digits COUNT"
   plot        | true             | "plot QUANTITY"
+  history     | true             | "history QUANTITY POSITION"
   canvas      | false            | "canvas COLUMNS ROWS"
 }
 
@@ -109,7 +110,7 @@ type Draft {
   gamma: Gamma = 1.4,
   courant: F64 = 0.8,
   digits: DigitCount = 5,
-  pictures: List<Picture> = [],
+  pictures: List<(Int, Picture)> = [],  // each with its line number
   canvas: Canvas = Canvas {},
 }
   claim are_in_a_row(@regions) and is_a_choice(@methods) and is_amount(@courant)
@@ -184,7 +185,10 @@ fn Draft.read_line(edit self, line_number: Int, first: Str, values: [Str]) {
     }
     (:courant, [fraction]) => @courant = positive("courant", fraction)
     (:digits, [digits]) => @digits = digit_count(digits)
-    (:plot, [name]) => @pictures.push(Picture { kind: :plot, quantity: quantity(name) })
+    (:plot, [name]) => @pictures.push((line_number, picture(:plot, name)))
+    (:history, [name, position]) => {
+      @pictures.push((line_number, picture(:history(number(position)), name)))
+    }
     (:canvas, [columns, rows]) => @canvas = canvas(columns, rows)
     else => fail BadLine { message: "expected \"{keyword.form}\"" }
   }
@@ -218,10 +222,10 @@ fn Draft.finish(self) -> Setup {
     fail Mistake { line_number: none, message: "the cells' width doesn't fit in a 64-bit number" }
   }
 
-  for (line_number, position) in @probes {
-    if not (grid.start <= position <= grid.finish) {
-      message = "the probe is outside the tube, which runs from {grid.start} to {grid.finish}"
-      fail Mistake { line_number, message }
+  for (line_number, position) in @probes { check_inside(grid, position, "the probe", line_number) }
+  for (line_number, wanted) in @pictures {
+    if wanted.kind is :history(position) {
+      check_inside(grid, position, "the position", line_number)
     }
   }
 
@@ -237,7 +241,14 @@ fn Draft.finish(self) -> Setup {
     reports: @reports,
     courant: @courant,
     digits: Digits { value: @digits },
-    pictures: Pictures { wanted: @pictures, size: @canvas },
+    pictures: Pictures { wanted: @pictures.map(line => line.1), size: @canvas },
+  }
+}
+
+fn check_inside(grid: Grid, position: F64, subject: Str, line_number: Int) {
+  if not (grid.start <= position <= grid.finish) {
+    message = "{subject} is outside the tube, which runs from {grid.start} to {grid.finish}"
+    fail Mistake { line_number, message }
   }
 }
 
@@ -269,9 +280,11 @@ fn digit_count(word: Str) -> DigitCount {
   fail BadLine { message: "digits must be a whole number from 3 to 10" }
 }
 
-fn quantity(word: Str) -> Quantity {
-  Quantity.from_name(word)
+fn picture(kind: PictureKind, word: Str) -> Picture {
+  quantity = Quantity.from_name(word)
     else fail BadLine { message: "a quantity is density, velocity or pressure, not \"{word}\"" }
+
+  Picture { kind, quantity }
 }
 
 fn canvas(columns: Str, rows: Str) -> Canvas {

@@ -41,7 +41,7 @@ fn mistake_in(text: Str) -> Text {
 }
 
 table WrongLine     | line: Str                                      | message: Str {
-  unknown           | "cell 5"                                       | "\"cell\" isn't one of region, ends, probe, time, methods, cells, reports, gamma, courant, digits, plot, canvas"
+  unknown           | "cell 5"                                       | "\"cell\" isn't one of region, ends, probe, time, methods, cells, reports, gamma, courant, digits, plot, history, canvas"
   repeated          | "time 1"                                       | "there is already a \"time\" line"
   extra_value       | "probe 0.1 0.2"                                | "expected \"probe POSITION\""
   unlabeled         | "region 1 2 1 0 1"                             | "expected \"region FROM TO density D velocity V pressure P\""
@@ -64,6 +64,8 @@ table WrongLine     | line: Str                                      | message: 
   many_digits       | "digits 11"                                    | "digits must be a whole number from 3 to 10"
   part_of_a_digit   | "digits 5.5"                                   | "digits must be a whole number from 3 to 10"
   odd_quantity      | "plot energy"                                  | "a quantity is density, velocity or pressure, not \"energy\""
+  no_position       | "history density"                              | "expected \"history QUANTITY POSITION\""
+  history_outside   | "history density -1e-300"                      | "the position is outside the tube, which runs from 0 to 1"
   no_rows           | "canvas 64"                                    | "expected \"canvas COLUMNS ROWS\""
 }
 
@@ -92,6 +94,8 @@ test "a tube whose length overflows is refused" {
   expect mistake_in(text) == "the cells' width doesn't fit in a 64-bit number"
 }
 
+type AnyPicture = plot(Quantity) | history(Quantity, u8)
+
 data AnySetup {
   start: i8,
   first: (u8, AnyState),  // a region's length in eighths, less one, and its gas
@@ -107,7 +111,7 @@ data AnySetup {
   duration: u8,
   courant: u8,
   digits: DigitCount,
-  pictures: List<Picture>,
+  pictures: List<AnyPicture>,
   canvas: Canvas,
 }
 
@@ -126,6 +130,13 @@ fn AnySetup.setup(self) -> Setup {
 
   var methods: List<Method> = [@method]
   for method in @more_methods { methods.push_unique(method) }
+  wanted = @pictures.map(choice => match choice {
+    :plot(quantity) => Picture { kind: :plot, quantity }
+    :history(quantity, share) => {
+      Picture { kind: :history(start + (finish - start) * (F64(share) / 255.0)), quantity }
+    }
+  })
+
   Setup {
     gas: @gas.gas,
     grid: Grid { start, finish, cells: @cells },
@@ -138,7 +149,7 @@ fn AnySetup.setup(self) -> Setup {
     reports: @reports,
     courant: (F64(@courant) + 1.0) / 100.0,
     digits: Digits { value: @digits },
-    pictures: Pictures { wanted: @pictures, size: @canvas },
+    pictures: Pictures { wanted, size: @canvas },
   }
 }
 
@@ -158,6 +169,7 @@ fn lines_of(setup: Setup) -> List<Text> {
   for picture in setup.pictures.wanted {
     lines.push(match picture.kind {
       :plot => "plot {picture.quantity.name}"
+      :history(position) => "history {picture.quantity.name} {position}"
     })
   }
 

@@ -6,20 +6,20 @@ import ./lockstep { Run }
 import ./scale
 import ./setup { Canvas, Columns, Setup }
 
-// The values in each column of a plot.
+// The values in each column of a plot or a history.
 pub type Series = List<List<F64>>
 
 // The methods are in the setup's order.
 pub data Chart { exact: Series, methods: List<Series> }
 
-pub type Content = plot(Chart)
+pub type Content = plot(Chart) | history(position: F64, Chart)
 
 // What one line of the setup asks for.
 pub type Sketch {
   pub readonly quantity: Quantity,
   pub readonly canvas: Canvas,
   pub readonly content: Content,
-  pub readonly time: F64 = 0.0,  // of the last step
+  pub readonly time: F64 = 0.0,  // of the latest step
 }
 
 // Returns an empty sketch for each picture.
@@ -30,18 +30,30 @@ pub fn start(setup: Setup) -> List<Sketch> {
     chart = Chart { exact: blank, methods: List.filled(setup.methods.size, blank) }
     content: Content = match picture.kind {
       :plot => :plot(chart)
+      :history(position) => :history(position, chart)
     }
 
     Sketch { quantity: picture.quantity, canvas, content }
   })
 }
 
-// Looks at the last good step.
-pub fn Sketch.finish(edit self, run: Run, pattern: Pattern) {
+// Looks at the run at time 0, and after each good step.
+pub fn Sketch.observe(edit self, run: Run, pattern: Pattern) {
   @time = run.time
+  elapsed = run.time / run.setup.duration
   match edit @content {
-    :plot(chart) => chart.add_tube(@quantity, @canvas.columns, run, pattern)
+    :plot(_) => {}
+    :history(position, chart) => {
+      cell = run.setup.grid.cell_at(position)
+      column = scale.band_at(elapsed, @canvas.columns)
+      chart.add(column, @quantity, run, cell, pattern.cell_at(run.time, cell))
+    }
   }
+}
+
+// Looks again at the step that turned out to be the last good one.
+pub fn Sketch.finish(edit self, run: Run, pattern: Pattern) {
+  if edit @content is :plot(chart) { chart.add_tube(@quantity, @canvas.columns, run, pattern) }
 }
 
 // Puts each cell in the column that its center is in.
