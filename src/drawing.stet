@@ -10,6 +10,9 @@ pub table Mark | symbol: Str {
   method       | "*"
 }
 
+// From low to high.
+pub const shades = ".:-=+*#%@"
+
 // All of a sketch's pictures share this scale.
 pub fn scale_of(sketch: Sketch, setup: Setup) -> Scale {
   // A velocity can be 0 everywhere, so its own size says nothing about its rounding.
@@ -20,6 +23,10 @@ pub fn scale_of(sketch: Sketch, setup: Setup) -> Scale {
       for series in chart.methods {
         for values in series { scale.cover(values) }
       }
+    }
+    :map(rows) => for row in rows {
+      if row.exact is some(values) { scale.cover(values.filter_map(value => value)) }
+      for values in row.methods { scale.cover(values) }
     }
   }
 
@@ -42,4 +49,9 @@ fn column_marks(method: [F64], exact: [F64], scale: Scale, rows: Count) -> List<
   for value in exact { column[scale.band(value, rows)] = :exact }
   for value in method { column[scale.band(value, rows)] = :method }
   column
+}
+
+pub fn shade(value: F64?, scale: Scale) -> Str {
+  band = scale.band(value else return " ", shades.size)
+  shades[band..band + 1]
 }

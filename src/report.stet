@@ -8,7 +8,7 @@ import ./gas { Quantity, State }
 import ./lockstep { Stop }
 import ./measure { Shape }
 import ./setup { Setup }
-import ./sketch { Chart, Sketch }
+import ./sketch { Chart, Row, Sketch }
 import ./waves { Wave }
 
 pub fn render(results: Results, shows_profile: Bool) -> Text {
@@ -243,6 +243,7 @@ fn picture_sections(results: Results, sketch: Sketch, style: Style) -> List<Text
       axis = "time from 0 to {style.time(results.setup.duration)}"
       chart_sections(results, sketch, chart, "History of {name} at {position}", axis, style)
     }
+    :map(rows) => map_sections(results.setup, sketch, rows, along_tube, style)
   }
 }
 
@@ -270,6 +271,28 @@ fn chart_sections(
     heading = "{title}: {setup.methods[method].label} (*), exact (.)"
     picture(heading, labels, lines, sketch.canvas.columns, notes)
   })
+}
+
+fn map_sections(setup: Setup, sketch: Sketch, rows: [Row], axis: Str, style: Style) -> List<Text> {
+  scale = drawing.scale_of(sketch, setup)
+  title = "Map of {sketch.quantity.name}, with time running up"
+  labels = rows.map(row => style.time(row.time))
+  key = "{drawing.shades} from {style.number(scale.low)} to {style.number(scale.high)}"
+  notes: List<Text> = [axis, key]
+  exact: List<Text> = rows.map(row => {
+    values = row.exact else return "withheld"
+    values.map(value => drawing.shade(value, scale)).join("")
+  })
+
+  var sections: List<Text> = [
+    picture("{title}: exact", labels, exact, sketch.canvas.columns, notes),
+  ]
+  for index, method in setup.methods {
+    lines = rows.map(row => row.methods[index].map(value => drawing.shade(value, scale)).join(""))
+    sections.push(picture("{title}: {method.label}", labels, lines, sketch.canvas.columns, notes))
+  }
+
+  sections
 }
 
 // Each line has a label, and they're given from the bottom up. The notes go under the axis.

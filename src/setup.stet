@@ -34,7 +34,7 @@ pub type Pictures { wanted: List<Picture>, size: Canvas }
 
 pub data Picture { kind: PictureKind, quantity: Quantity }
 
-pub type PictureKind = plot | history(position: F64)
+pub type PictureKind = plot | history(position: F64) | map
 
 pub data Canvas { columns: Columns = 64, rows: Rows = 17 }
 
@@ -94,6 +94,7 @@ table Keyword | may_repeat: Bool | form: Str {
   digits      | false            | "digits COUNT"
   plot        | true             | "plot QUANTITY"
   history     | true             | "history QUANTITY POSITION"
+  map         | true             | "map QUANTITY"
   canvas      | false            | "canvas COLUMNS ROWS"
 }
 
@@ -189,6 +190,7 @@ fn Draft.read_line(edit self, line_number: Int, first: Str, values: [Str]) {
     (:history, [name, position]) => {
       @pictures.push((line_number, picture(:history(number(position)), name)))
     }
+    (:map, [name]) => @pictures.push((line_number, picture(:map, name)))
     (:canvas, [columns, rows]) => @canvas = canvas(columns, rows)
     else => fail BadLine { message: "expected \"{keyword.form}\"" }
   }

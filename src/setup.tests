@@ -41,7 +41,7 @@ fn mistake_in(text: Str) -> Text {
 }
 
 table WrongLine     | line: Str                                      | message: Str {
-  unknown           | "cell 5"                                       | "\"cell\" isn't one of region, ends, probe, time, methods, cells, reports, gamma, courant, digits, plot, history, canvas"
+  unknown           | "cell 5"                                       | "\"cell\" isn't one of region, ends, probe, time, methods, cells, reports, gamma, courant, digits, plot, history, map, canvas"
   repeated          | "time 1"                                       | "there is already a \"time\" line"
   extra_value       | "probe 0.1 0.2"                                | "expected \"probe POSITION\""
   unlabeled         | "region 1 2 1 0 1"                             | "expected \"region FROM TO density D velocity V pressure P\""
@@ -94,7 +94,7 @@ test "a tube whose length overflows is refused" {
   expect mistake_in(text) == "the cells' width doesn't fit in a 64-bit number"
 }
 
-type AnyPicture = plot(Quantity) | history(Quantity, u8)
+type AnyPicture = plot(Quantity) | history(Quantity, u8) | map(Quantity)
 
 data AnySetup {
   start: i8,
@@ -132,6 +132,7 @@ fn AnySetup.setup(self) -> Setup {
   for method in @more_methods { methods.push_unique(method) }
   wanted = @pictures.map(choice => match choice {
     :plot(quantity) => Picture { kind: :plot, quantity }
+    :map(quantity) => Picture { kind: :map, quantity }
     :history(quantity, share) => {
       Picture { kind: :history(start + (finish - start) * (F64(share) / 255.0)), quantity }
     }
@@ -170,6 +171,7 @@ fn lines_of(setup: Setup) -> List<Text> {
     lines.push(match picture.kind {
       :plot => "plot {picture.quantity.name}"
       :history(position) => "history {picture.quantity.name} {position}"
+      :map => "map {picture.quantity.name}"
     })
   }
 

@@ -2,6 +2,7 @@
 // be drawn until the run is over, since their scale depends on all of them.
 import ./exact { Pattern }
 import ./gas { Quantity, State }
+import ./grid { Grid }
 import ./lockstep { Run }
 import ./scale
 import ./setup { Canvas, Columns, Setup }
@@ -12,7 +13,14 @@ pub type Series = List<List<F64>>
 // The methods are in the setup's order.
 pub data Chart { exact: Series, methods: List<Series> }
 
-pub type Content = plot(Chart) | history(position: F64, Chart)
+// One step of a map, with a value for each column.
+pub data Row {
+  time: F64,
+  exact: List<F64?>?,  // none once it's withheld, and in a column with no value
+  methods: List<List<F64>>,
+}
+
+pub type Content = plot(Chart) | history(position: F64, Chart) | map(List<Row>)
 
 // What one line of the setup asks for.
 pub type Sketch {
@@ -31,6 +39,7 @@ pub fn start(setup: Setup) -> List<Sketch> {
     content: Content = match picture.kind {
       :plot => :plot(chart)
       :history(position) => :history(position, chart)
+      :map => :map([])
     }
 
     Sketch { quantity: picture.quantity, canvas, content }
@@ -40,13 +49,19 @@ pub fn start(setup: Setup) -> List<Sketch> {
 // Looks at the run at time 0, and after each good step.
 pub fn Sketch.observe(edit self, run: Run, pattern: Pattern) {
   @time = run.time
-  elapsed = run.time / run.setup.duration
+  duration = run.setup.duration
   match edit @content {
     :plot(_) => {}
     :history(position, chart) => {
       cell = run.setup.grid.cell_at(position)
-      column = scale.band_at(elapsed, @canvas.columns)
+      column = scale.band_at(run.time / duration, @canvas.columns)
       chart.add(column, @quantity, run, cell, pattern.cell_at(run.time, cell))
+    }
+    :map(rows) => {
+      shown = rows.last().map(row => scale.band_at(row.time / duration, @canvas.rows))
+      if shown != scale.band_at(run.time / duration, @canvas.rows) {
+        rows.push(row_of(@quantity, @canvas.columns, run, pattern))
+      }
     }
   }
 }
@@ -73,4 +88,17 @@ fn Chart.add(edit self, column: Int, quantity: Quantity, run: Run, cell: Int, ex
   }
 
   if exact is some(state) and quantity.reading(state) is some(value) { @exact[column].push(value) }
+}
+
+// Each column has the cell that a probe at its middle would read.
+fn row_of(quantity: Quantity, columns: Columns, run: Run, pattern: Pattern) -> Row {
+  grid = run.setup.grid
+  strips = Grid { ..grid, cells: columns }
+  cells = List.filled_by(columns, column => grid.cell_at(strips.center(column)))
+  Row {
+    time: run.time,
+    exact: pattern.cells_at(run.time)
+      .map(states => { cells.map(cell => quantity.reading(states[cell])) }),
+    methods: run.lanes.map(lane => cells.map(cell => quantity.of(lane.states[cell]))),
+  }
 }
