@@ -38,6 +38,19 @@ expect_text out 'Reached time 0.2 '
 test "$(grep -c '^  4000 ' out)" = 3
 awk '$1 == "density" { for (i = 2; i <= NF; i++) if ($i < 0.004) good++ } END { exit good != 5 }' out
 
+# Pictures change nothing else, even on the fine grid and the largest canvas.
+mv out without
+{
+  cat fine
+  echo 'canvas 200 100'
+  for quantity in density velocity pressure; do
+    printf 'plot %s\nhistory %s 0.45\nmap %s\n' $quantity $quantity $quantity
+  done
+} > drawn
+expect_exit 0 "$PROGRAM" --profile drawn
+test "$(grep -Ec '^(Plot|History|Map) of ' out)" = 48
+awk '/^Plot of/ { skip = 1 } /^Reached time/ { skip = 0 } !skip' out | cmp - without
+
 # However many times are reported, no two print alike.
 { cat sod; printf 'cells 2\nreports 50000\nprobe 0\nmethods hll\n'; } > many
 expect_exit 0 "$PROGRAM" many
