@@ -15,6 +15,12 @@ pub const shades = ".:-=+*#%@"
 
 // All of a sketch's pictures share this scale.
 pub fn scale_of(sketch: Sketch, setup: Setup) -> Scale {
+  // No value of a plot or a history is off the scale.
+  claim if sketch.content is :plot(chart) | :history(_, chart) {
+    covers_series(result, chart.exact)
+      and every series in chart.methods { covers_series(result, series) }
+  }
+
   // A velocity can be 0 everywhere, so its own size says nothing about its rounding.
   var scale = Scale(if sketch.quantity is :velocity { highest_sound_speed(setup) } else { none })
   match sketch.content {
@@ -33,6 +39,10 @@ pub fn scale_of(sketch: Sketch, setup: Setup) -> Scale {
   scale
 }
 
+spec fn covers_series(range: Scale, series: Series) -> Bool {
+  every values in series { scale.covers(range, values) }
+}
+
 fn highest_sound_speed(setup: Setup) -> F64 {
   var highest = 0.0
   for region in setup.regions { highest = max(highest, setup.gas.sound_speed(region.state)) }
@@ -41,10 +51,31 @@ fn highest_sound_speed(setup: Setup) -> F64 {
 
 // Returns the marks in each column, from the bottom up.
 pub fn marks(method: Series, exact: Series, scale: Scale, rows: Count) -> List<List<Mark>> {
+  claim result.size == method.size
+  claim every column, values in method { shows(result[column], values, exact[column], scale, rows) }
+
   List.filled_by(method.size, column => column_marks(method[column], exact[column], scale, rows))
 }
 
+// Each of the method's values has its mark, each exact one has some mark, and no mark lacks a
+// value.
+spec fn shows(column: [Mark], method: [F64], exact: [F64], scale: Scale, rows: Count) -> Bool {
+  column.size == rows
+    and (every value in method { column[scale.band(value, rows)] is :method })
+    and (every value in exact { column[scale.band(value, rows)] is not :blank })
+    and every row, mark in column {
+      (if mark is :method {
+        any value in method { scale.band(value, rows) == row }
+      })
+        and (if mark is :exact {
+          any value in exact { scale.band(value, rows) == row }
+        })
+    }
+}
+
 fn column_marks(method: [F64], exact: [F64], scale: Scale, rows: Count) -> List<Mark> {
+  claim shows(result, method, exact, scale, rows)
+
   var column = List.filled(rows, Mark.blank)
   for value in exact { column[scale.band(value, rows)] = :exact }
   for value in method { column[scale.band(value, rows)] = :method }

@@ -38,6 +38,7 @@ pub type Results {
 }
   claim every snapshot in @probes { is_withheld_in_time(snapshot, @pattern) }
   claim if @profile is some(snapshot) { is_withheld_in_time(snapshot, @pattern) }
+  claim every drawn in @sketches { sketch.is_withheld_in_time(drawn, @pattern) }
   claim if @scorecard is some(card) { card.time < @pattern.cutoff }
   claim if @scorecard is some(card) { spares_weak_waves(card, @pattern.waves) }
 
@@ -71,6 +72,9 @@ spec fn is_all_before(results: Results, stop: Stop) -> Bool {
       snapshot.step < stop.step and precedes(snapshot.time, stop)
     })
     and (if results.scorecard is some(card) { precedes(card.time, stop) })
+    and (every drawn in results.sketches {
+      drawn.steps_seen == stop.step and precedes(drawn.time, stop)
+    })
     and every wall in results.walls {
       every watch in wall.watches { precedes(watch.time, stop) }
     }
@@ -93,6 +97,15 @@ spec fn has_lasted(results: Results, duration: F64) -> Bool {
   results.profile is some(snapshot) and not (snapshot.time < duration)
 }
 
+spec fn has_drawn_to_end(results: Results) -> Bool {
+  results.profile is some(last) and have_seen(results.sketches, last.time, last.step)
+}
+
+// Every sketch has seen each step up to this one.
+spec fn have_seen(sketches: [Sketch], time: F64, step: Int) -> Bool {
+  every drawn in sketches { drawn.steps_seen == step + 1 and drawn.time == time }
+}
+
 // A run that stops still has results, for the reported times that it reached.
 pub fn conduct(setup: Setup) -> Results {
   claim if succeeds {
@@ -102,6 +115,7 @@ pub fn conduct(setup: Setup) -> Results {
   claim if succeeds and result.stop is some(stop) { is_all_before(result, stop) }
   claim if succeeds and result.stop is none { result.probes.size == setup.reports + 1 }
   claim if succeeds and result.stop is none { has_lasted(result, setup.duration) }
+  claim if succeeds and result.stop is none { has_drawn_to_end(result) }
 
   var results = Results { setup, pattern: Pattern(setup) }
   results.run_to_end() catch stop { results.stop = stop }
@@ -113,6 +127,7 @@ fn Results.run_to_end(edit self) {
     and @profile is none
     and @scorecard is none
     and @walls.is_empty()
+    and @sketches.is_empty()
 
   claim identical(@setup, old @setup) and identical(@stop, old @stop)
   claim identical(@pattern, old @pattern)
@@ -126,7 +141,9 @@ fn Results.run_to_end(edit self) {
 
   claim if fails stop { is_all_before(self, stop) }
   claim if succeeds {
-    @probes.size == @setup.reports + 1 and has_lasted(self, @setup.duration)
+    @probes.size == @setup.reports + 1
+      and has_lasted(self, @setup.duration)
+      and has_drawn_to_end(self)
   }
 
   var run = Run(@setup, @pattern.waves)
@@ -137,6 +154,7 @@ fn Results.run_to_end(edit self) {
   for report in 1..=@setup.reports {
     // Nothing that's kept is ahead of the run, which a failed step leaves where it was.
     invariant is_all_up_to(self, run.time, run.steps)
+    invariant have_seen(@sketches, run.time, run.steps)
 
     target = report_time(@setup, report)
     while run.time < target {
@@ -156,10 +174,20 @@ fn Results.run_to_end(edit self) {
 }
 
 fn Results.add_to_sketches(edit self, run: Run) {
+  proved require run.time >= 0.0 and every drawn in @sketches { drawn.steps_seen == run.steps }
+
+  claim identical(self, Results { ..old self, sketches: @sketches })
+  claim have_seen(@sketches, run.time, run.steps)
+
   for edit sketch in @sketches { sketch.observe(run, @pattern) }
 }
 
 fn Results.finish_sketches(edit self, run: Run) {
+  proved require have_seen(@sketches, run.time, run.steps)
+
+  claim identical(self, Results { ..old self, sketches: @sketches })
+  claim have_seen(@sketches, run.time, run.steps)
+
   for edit sketch in @sketches { sketch.finish(run, @pattern) }
 }
 
@@ -195,6 +223,7 @@ fn Results.record(edit self, run: Run) {
 
   claim identical(@setup, old @setup) and identical(@stop, old @stop)
   claim identical(@pattern, old @pattern)
+  claim identical(@sketches, old @sketches)
   claim @probes.size == old @probes.size + 1
   claim is_all_up_to(self, run.time, run.steps)
   claim @profile is some(snapshot) and is_picture_of(snapshot, run)

@@ -10,6 +10,12 @@ const noise_share = 1e-10
 pub fn band_at(share: F64, bands: Count) -> Int {
   claim 0 <= result < bands
 
+  // The value is in its band, or a hair below it.
+  claim if 0.0 <= share <= 1.0 and bands <= 200 {
+    F64(result) - 1.001e-9 <= share * F64(bands)
+      and (share * F64(bands) < F64(result) + 1.0 - 0.999e-9 or result == bands - 1)
+  }
+
   (share * F64(bands) + boundary_margin).floor().to_int_clamped(0, bands - 1)
 }
 
@@ -19,11 +25,19 @@ pub type Scale {
   pub readonly high: F64 = -F64.infinity(),
   typical: F64?,
 }
+  claim not @low.is_nan() and not @high.is_nan()
 
 // Rounding noise is judged against the typical value, or if there's none, against the highest.
 pub fn Scale.new(typical: F64?) -> Scale { Scale { typical } }
 
+pub spec fn covers(scale: Scale, values: [F64]) -> Bool {
+  every value in values { not (value < scale.low) and not (value > scale.high) }
+}
+
 pub fn Scale.cover(edit self, values: [F64]) {
+  claim covers(self, values)
+  claim @low <= old @low and @high >= old @high
+
   for value in values {
     if value < @low { @low = value }
     if value > @high { @high = value }

@@ -54,6 +54,9 @@ spec fn is_sound(setup: Setup) -> Bool {
     and grid.finish == regions[regions.size - 1].finish
     and 0.0 < grid.cell_width() < F64.infinity()
     and (every position in setup.probes { grid.start <= position <= grid.finish })
+    and (every picture in setup.pictures.wanted {
+      if picture.kind is :history(position) { grid.start <= position <= grid.finish }
+    })
     and is_a_choice(setup.methods)
     and is_amount(setup.duration)
     and is_amount(setup.courant)

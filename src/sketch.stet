@@ -27,11 +27,14 @@ pub type Sketch {
   pub readonly quantity: Quantity,
   pub readonly canvas: Canvas,
   pub readonly content: Content,
-  pub readonly time: F64 = 0.0,  // of the latest step
+  pub readonly time: F64 = 0.0,      // of the latest step
+  pub readonly steps_seen: Int = 0,  // counting step 0
 }
 
 // Returns an empty sketch for each picture.
 pub fn start(setup: Setup) -> List<Sketch> {
+  claim every sketch in result { sketch.steps_seen == 0 and is_empty(sketch.content) }
+
   canvas = setup.pictures.canvas()
   blank = List.filled(canvas.columns, List<F64>())
   setup.pictures.list().map(picture => {
@@ -46,9 +49,49 @@ pub fn start(setup: Setup) -> List<Sketch> {
   })
 }
 
+spec fn is_empty(content: Content) -> Bool {
+  match content {
+    :plot(chart) | :history(_, chart) => (every values in chart.exact { values.is_empty() })
+      and every series in chart.methods {
+        every values in series { values.is_empty() }
+      }
+    :map(rows) => rows.is_empty()
+  }
+}
+
+// A map has exact values for just the steps before the cutoff.
+pub spec fn is_withheld_in_time(sketch: Sketch, pattern: Pattern) -> Bool {
+  if sketch.content is :map(rows) {
+    every row in rows { (row.exact is not none) == (row.time < pattern.cutoff) }
+  }
+}
+
 // Looks at the run at time 0, and after each good step.
 pub fn Sketch.observe(edit self, run: Run, pattern: Pattern) {
+  // No step is skipped, or seen twice.
+  proved require run.steps == @steps_seen
+
+  claim @steps_seen == run.steps + 1 and identical(@time, run.time)
+  claim if is_withheld_in_time(old self, pattern) { is_withheld_in_time(self, pattern) }
+  claim if old @content is :plot(_) { identical(@content, old @content) }
+
+  // A history gains each method's value in its cell, and nothing else.
+  claim if old @content is :history(position, before) {
+    @content is :history(same, after)
+      and identical(same, position)
+      and gains_cell(
+        after,
+        before,
+        scale.band_at(run.time / run.setup.duration, @canvas.columns),
+        @quantity,
+        run,
+        run.setup.grid.cell_at(position),
+      )
+      and if not (run.time < pattern.cutoff) { identical(after.exact, before.exact) }
+  }
+
   @time = run.time
+  @steps_seen += 1
   duration = run.setup.duration
   match edit @content {
     :plot(_) => {}
@@ -68,21 +111,100 @@ pub fn Sketch.observe(edit self, run: Run, pattern: Pattern) {
 
 // Looks again at the step that turned out to be the last good one.
 pub fn Sketch.finish(edit self, run: Run, pattern: Pattern) {
+  proved require run.steps + 1 == @steps_seen
+
+  claim @steps_seen == old @steps_seen and identical(@time, old @time)
+  claim if old @content is :plot(before) {
+    @content is :plot(after)
+      and gains_tube(after, before, @quantity, @canvas.columns, run, run.setup.grid.cells)
+      and if not (run.time < pattern.cutoff) { identical(after.exact, before.exact) }
+  } else {
+    identical(@content, old @content)
+  }
+
   if edit @content is :plot(chart) { chart.add_tube(@quantity, @canvas.columns, run, pattern) }
 }
 
-// Puts each cell in the column that its center is in.
+// Each column gains the values of just the cells whose centers are in it, up to the cell `done`.
+spec fn gains_tube(
+  after: Chart,
+  before: Chart,
+  quantity: Quantity,
+  columns: Columns,
+  run: Run,
+  done: Int,
+) -> Bool {
+  after.methods.size == before.methods.size and every method, series in before.methods {
+    after.methods[method].size == series.size and every column, values in series {
+      if method < run.lanes.size {
+        identical(
+          after.methods[method][column][..],
+          values + centered_in(column, columns, quantity, run.lanes[method].states, done),
+        )
+      }
+    }
+  }
+}
+
+spec fn centered_in(
+  column: Int,
+  columns: Columns,
+  quantity: Quantity,
+  states: [State],
+  done: Int,
+) -> [F64] {
+  if not (0 < done <= states.size <= Int.max_value()) { return [] }
+  cell = done - 1
+  earlier = centered_in(column, columns, quantity, states, cell)
+  if scale.band_at((F64(cell) + 0.5) / F64(states.size), columns) == column {
+    earlier + [quantity.of(states[cell])]
+  } else {
+    earlier
+  }
+}
+
 fn Chart.add_tube(edit self, quantity: Quantity, columns: Columns, run: Run, pattern: Pattern) {
+  claim gains_tube(self, old self, quantity, columns, run, run.setup.grid.cells)
+  claim if not (run.time < pattern.cutoff) { identical(@exact, old @exact) }
+
   cells = run.setup.grid.cells
   exact = pattern.cells_at(run.time)
   for cell in 0..cells {
+    invariant gains_tube(self, old self, quantity, columns, run, cell)
+
     column = scale.band_at((F64(cell) + 0.5) / F64(cells), columns)
     @add(column, quantity, run, cell, exact?.get(cell))
   }
 }
 
+spec fn gains_cell(
+  after: Chart,
+  before: Chart,
+  column: Int,
+  quantity: Quantity,
+  run: Run,
+  cell: Int,
+) -> Bool {
+  after.methods.size == before.methods.size and every method, series in before.methods {
+    after.methods[method].size == series.size and every at, values in series {
+      if at == column and method < run.lanes.size {
+        0 <= cell < run.lanes[method].states.size
+          and identical(
+            after.methods[method][at][..],
+            values + [quantity.of(run.lanes[method].states[cell])],
+          )
+      } else {
+        identical(after.methods[method][at], values)
+      }
+    }
+  }
+}
+
 // Puts one cell's values in a column.
 fn Chart.add(edit self, column: Int, quantity: Quantity, run: Run, cell: Int, exact: State?) {
+  claim gains_cell(self, old self, column, quantity, run, cell)
+  claim if exact is none { identical(@exact, old @exact) }
+
   for method, lane in run.lanes {
     @methods[method][column].push(quantity.of(lane.states[cell]))
   }
