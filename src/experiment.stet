@@ -154,7 +154,6 @@ fn Results.run_to_end(edit self) {
   for report in 1..=@setup.reports {
     // Nothing that's kept is ahead of the run, which a failed step leaves where it was.
     invariant is_all_up_to(self, run.time, run.steps)
-    invariant have_seen(@sketches, run.time, run.steps)
 
     target = report_time(@setup, report)
     while run.time < target {

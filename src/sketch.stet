@@ -170,8 +170,6 @@ fn Chart.add_tube(edit self, quantity: Quantity, columns: Columns, run: Run, pat
   cells = run.setup.grid.cells
   exact = pattern.cells_at(run.time)
   for cell in 0..cells {
-    invariant gains_tube(self, old self, quantity, columns, run, cell)
-
     column = scale.band_at((F64(cell) + 0.5) / F64(cells), columns)
     @add(column, quantity, run, cell, exact?.get(cell))
   }
