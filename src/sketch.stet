@@ -170,6 +170,9 @@ fn Chart.add_tube(edit self, quantity: Quantity, columns: Columns, run: Run, pat
   cells = run.setup.grid.cells
   exact = pattern.cells_at(run.time)
   for cell in 0..cells {
+    // The cells to the left are in their columns, and no other is yet.
+    invariant gains_tube(self, old self, quantity, columns, run, cell)
+
     column = scale.band_at((F64(cell) + 0.5) / F64(cells), columns)
     @add(column, quantity, run, cell, exact?.get(cell))
   }
