@@ -1,9 +1,10 @@
 # Notes
 
 ## Open questions
-- **Should a picture's times get more digits where they need them?** They print with the tables'
-  digits, which pictures mustn't change. So a step just before the cutoff or a stop can print as the
-  same time as it. The alternative is to give pictures a count of digits of their own.
+- **Should a plot between two steps be a blend of them instead?** Rule 9 forbids ending a step at a
+  plot's time, so a copy of the run takes one short step to it. That shows what each method itself
+  computes, but a short step smears Lax-Friedrichs as much as a full one, and in rare cases it fails
+  where the full one didn't. A blend would do neither, but would draw values that no method computed.
 
 ## Rules that must always hold
 1. Every method is compared on identical cells at identical times.
@@ -20,6 +21,8 @@
 9. Asking for pictures never changes the run, the rest of the report or the exit code.
 10. A plot or history leaves out none of a method's values, however brief a spike, and has no mark
     without a value.
+11. Every value in a plot, the methods' and the exact ones alike, is for the time in its title.
+12. A plot at a reported time draws the very values that the tables have for that time.
 
 ## Other rules that a user would notice
 - One method's fault stops them all, which keeps every method at the same time.
@@ -68,4 +71,14 @@
   sound in the setup's regions.
 - A picture repeats the tube's ends and a history's position from the setup, as the report's first
   line and a probe's title do. The end of its time axis prints like any other time.
+- A picture's times keep the tables' digits, even if two different times then print alike. Anyone
+  who needs more can use `digits`.
+- A plot's TIME means a reported time if it's that time rounded to 5 or more significant digits, as
+  0.66667 is for 2/3. The title then gives the reported time. By rule 8, this doesn't follow
+  `digits`, so 0.667 is always a time of its own. A TIME within 1e-13 of itself of a reported time,
+  or that little after any step, means that one too.
+- A plot's short step never stops the run. If it would leave a cell unphysical in any method, a line
+  that names the cell takes the place of all of that line's plots.
+- After a stop, a line takes the place of a plot whose time is after the last good step, even if
+  that time is before the stop's.
 - Cells, reports and time have no upper limit. More cells than memory holds exits with 102.
