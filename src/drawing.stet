@@ -16,7 +16,7 @@ pub const shades = ".:-=+*#%@"
 // All of a sketch's pictures share this scale.
 pub fn scale_of(sketch: Sketch, setup: Setup) -> Scale {
   // No value of a plot or a history is off the scale.
-  claim if sketch.content is :plot(chart) | :history(_, chart) {
+  claim if sketch.content is :plot(_, chart) | :history(_, chart) {
     covers_series(result, chart.exact)
       and every series in chart.methods { covers_series(result, series) }
   }
@@ -24,7 +24,8 @@ pub fn scale_of(sketch: Sketch, setup: Setup) -> Scale {
   // A velocity can be 0 everywhere, so its own size says nothing about its rounding.
   var scale = Scale(if sketch.quantity is :velocity { highest_sound_speed(setup) } else { none })
   match sketch.content {
-    :plot(chart) | :history(_, chart) => {
+    :awaited => {}
+    :plot(_, chart) | :history(_, chart) => {
       for values in chart.exact { scale.cover(values) }
       for series in chart.methods {
         for values in series { scale.cover(values) }

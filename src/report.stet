@@ -235,13 +235,15 @@ fn picture_sections(results: Results, sketch: Sketch, style: Style) -> List<Text
   (grid, name) = (results.setup.grid, sketch.quantity.name)
   along_tube = "x from {grid.start} to {grid.finish}"
   match sketch.content {
-    :plot(chart) => {
-      title = "Plot of {name} at time {style.time(sketch.time)}"
-      chart_sections(results, sketch, chart, title, along_tube, style)
+    :awaited => []
+    :plot(time, chart) => {
+      title = "Plot of {name} at time {style.time(time)}"
+      chart_sections(results, sketch, chart, time, title, along_tube, style)
     }
     :history(position, chart) => {
       axis = "time from 0 to {style.time(results.setup.duration)}"
-      chart_sections(results, sketch, chart, "History of {name} at {position}", axis, style)
+      title = "History of {name} at {position}"
+      chart_sections(results, sketch, chart, sketch.time, title, axis, style)
     }
     :map(rows) => map_sections(results.setup, sketch, rows, along_tube, style)
   }
@@ -251,6 +253,7 @@ fn chart_sections(
   results: Results,
   sketch: Sketch,
   chart: Chart,
+  latest: F64,  // the time of its last values
   title: Str,
   axis: Str,
   style: Style,
@@ -258,7 +261,7 @@ fn chart_sections(
   (setup, cutoff, rows) = (results.setup, results.pattern.cutoff, sketch.canvas.rows)
   scale = drawing.scale_of(sketch, setup)
   var notes: List<Text> = [axis]
-  if sketch.time >= cutoff {
+  if latest >= cutoff {
     notes.push("exact is withheld from time {style.time(cutoff)} on")
   }
 

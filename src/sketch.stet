@@ -20,7 +20,11 @@ pub data Row {
   methods: List<List<F64>>,
 }
 
-pub type Content = plot(Chart) | history(position: F64, Chart) | map(List<Row>)
+pub type Content =
+  | awaited  // a plot whose time hasn't come
+  | plot(time: F64, Chart)
+  | history(position: F64, Chart)
+  | map(List<Row>)
 
 // What one line of the setup asks for.
 pub type Sketch {
@@ -36,12 +40,10 @@ pub fn start(setup: Setup) -> List<Sketch> {
   claim every sketch in result { sketch.steps_seen == 0 and is_empty(sketch.content) }
 
   canvas = setup.pictures.canvas()
-  blank = List.filled(canvas.columns, List<F64>())
   setup.pictures.list().map(picture => {
-    chart = Chart { exact: blank, methods: List.filled(setup.methods.size, blank) }
     content: Content = match picture.kind {
-      :plot => :plot(chart)
-      :history(position) => :history(position, chart)
+      :plot => :awaited
+      :history(position) => :history(position, blank_chart(canvas.columns, setup.methods.size))
       :map => :map([])
     }
 
@@ -49,9 +51,16 @@ pub fn start(setup: Setup) -> List<Sketch> {
   })
 }
 
+fn blank_chart(columns: Columns, methods: Size) -> Chart {
+  blank = List.filled(columns, List<F64>())
+  Chart { exact: blank, methods: List.filled(methods, blank) }
+}
+
 spec fn is_empty(content: Content) -> Bool {
   match content {
-    :plot(chart) | :history(_, chart) => (every values in chart.exact { values.is_empty() })
+    :awaited => true
+    :plot(_, _) => false
+    :history(_, chart) => (every values in chart.exact { values.is_empty() })
       and every series in chart.methods {
         every values in series { values.is_empty() }
       }
@@ -73,7 +82,7 @@ pub fn Sketch.observe(edit self, run: Run, pattern: Pattern) {
 
   claim @steps_seen == run.steps + 1 and identical(@time, run.time)
   claim if is_withheld_in_time(old self, pattern) { is_withheld_in_time(self, pattern) }
-  claim if old @content is :plot(_) { identical(@content, old @content) }
+  claim if old @content is :awaited | :plot(_, _) { identical(@content, old @content) }
 
   // A history gains each method's value in its cell, and nothing else.
   claim if old @content is :history(position, before) {
@@ -94,7 +103,7 @@ pub fn Sketch.observe(edit self, run: Run, pattern: Pattern) {
   @steps_seen += 1
   duration = run.setup.duration
   match edit @content {
-    :plot(_) => {}
+    :awaited | :plot(_, _) => {}
     :history(position, chart) => {
       cell = run.setup.grid.cell_at(position)
       column = scale.band_at(run.time / duration, @canvas.columns)
@@ -114,34 +123,42 @@ pub fn Sketch.finish(edit self, run: Run, pattern: Pattern) {
   proved require run.steps + 1 == @steps_seen
 
   claim @steps_seen == old @steps_seen and identical(@time, old @time)
-  claim if old @content is :plot(before) {
-    @content is :plot(after)
-      and gains_tube(after, before, @quantity, @canvas.columns, run, run.setup.grid.cells)
-      and if not (run.time < pattern.cutoff) { identical(after.exact, before.exact) }
+  claim if old @content is :awaited {
+    is_plot_of(@content, @quantity, @canvas.columns, run, pattern)
   } else {
     identical(@content, old @content)
   }
 
-  if edit @content is :plot(chart) { chart.add_tube(@quantity, @canvas.columns, run, pattern) }
+  if @content is :awaited { @content = plot_of(@quantity, @canvas.columns, run, pattern) }
 }
 
-// Each column gains the values of just the cells whose centers are in it, up to the cell `done`.
-spec fn gains_tube(
-  after: Chart,
-  before: Chart,
+// The plot has the run's time, and the values of that time.
+spec fn is_plot_of(
+  content: Content,
+  quantity: Quantity,
+  columns: Columns,
+  run: Run,
+  pattern: Pattern,
+) -> Bool {
+  content is :plot(time, chart)
+    and identical(time, run.time)
+    and holds_tube(chart, quantity, columns, run, run.setup.grid.cells)
+    and if not (time < pattern.cutoff) {
+      every values in chart.exact { values.is_empty() }
+    }
+}
+
+// Each column has the values of just the cells whose centers are in it, up to the cell `done`.
+spec fn holds_tube(
+  chart: Chart,
   quantity: Quantity,
   columns: Columns,
   run: Run,
   done: Int,
 ) -> Bool {
-  after.methods.size == before.methods.size and every method, series in before.methods {
-    after.methods[method].size == series.size and every column, values in series {
-      if method < run.lanes.size {
-        identical(
-          after.methods[method][column][..],
-          values + centered_in(column, columns, quantity, run.lanes[method].states, done),
-        )
-      }
+  chart.methods.size == run.lanes.size and every method, series in chart.methods {
+    series.size == columns and every column, values in series {
+      identical(values[..], centered_in(column, columns, quantity, run.lanes[method].states, done))
     }
   }
 }
@@ -163,19 +180,21 @@ spec fn centered_in(
   }
 }
 
-fn Chart.add_tube(edit self, quantity: Quantity, columns: Columns, run: Run, pattern: Pattern) {
-  claim gains_tube(self, old self, quantity, columns, run, run.setup.grid.cells)
-  claim if not (run.time < pattern.cutoff) { identical(@exact, old @exact) }
+fn plot_of(quantity: Quantity, columns: Columns, run: Run, pattern: Pattern) -> Content {
+  claim is_plot_of(result, quantity, columns, run, pattern)
 
   cells = run.setup.grid.cells
   exact = pattern.cells_at(run.time)
+  var chart = blank_chart(columns, run.lanes.size)
   for cell in 0..cells {
     // The cells to the left are in their columns, and no other is yet.
-    invariant gains_tube(self, old self, quantity, columns, run, cell)
+    invariant holds_tube(chart, quantity, columns, run, cell)
 
     column = scale.band_at((F64(cell) + 0.5) / F64(cells), columns)
-    @add(column, quantity, run, cell, exact?.get(cell))
+    chart.add(column, quantity, run, cell, exact?.get(cell))
   }
+
+  :plot(run.time, chart)
 }
 
 spec fn gains_cell(
