@@ -16,7 +16,7 @@ fn good_steps(tube: Setup) -> List<Run> {
   for report in 1..=tube.reports {
     target = F64(report) / F64(tube.reports) * tube.duration
     while run.time < target {
-      run.step_toward(target) catch _ { return steps }
+      _ = run.step_toward(target) catch _ { return steps }
       steps.push(run)
     }
   }

@@ -157,7 +157,7 @@ fn Results.run_to_end(edit self) {
 
     target = report_time(@setup, report)
     while run.time < target {
-      run.step_toward(target) catch stop {
+      _ = run.step_toward(target) catch stop {
         @finish_sketches(run)
         fail stop
       }

@@ -167,7 +167,7 @@ fn expect_as_replayed(tube: Setup) {
     for report in 1..=tube.reports {
       target = F64(report) / F64(tube.reports) * tube.duration
       while run.time < target {
-        run.step_toward(target)
+        _ = run.step_toward(target)
         taken.push(run)
       }
 

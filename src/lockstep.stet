@@ -85,12 +85,12 @@ fn starting_lanes(setup: Setup) -> List<Lane> {
   setup.methods.map(method => lane_of(setup.gas, method, amounts))
 }
 
-// Takes one step.
-pub fn Run.step_toward(edit self, target: F64) {
+// Takes one step, and returns the run as it was before.
+pub fn Run.step_toward(edit self, target: F64) -> Run {
   require @time < target
 
   claim identical(@setup, old @setup)
-  claim if fails { identical(self, old self) }
+  claim if fails { identical(self, old self) } else { identical(result, old self) }
   claim if succeeds { @steps == old @steps + 1 and old @time < @time <= target }
 
   // Every lane moves on by just the time that the clock does.
@@ -122,9 +122,29 @@ pub fn Run.step_toward(edit self, target: F64) {
     fail Stop { step: @steps + 1, time, reason: :unphysical(fault) }
   }
 
-  @lanes = lanes
-  @time = time
-  @steps += 1
+  replace(edit self, @followed_by(lanes, time))
+}
+
+// Returns what the run would be if its next step were cut short at this time. The run itself can't
+// take such a step for a picture's sake, since that would change all that comes after.
+pub fn Run.cut_short_at(self, time: F64) -> Run {
+  require @time < time
+
+  claim succeeds == are_physical(@lanes_at(time))
+  claim if fails fault { is_first_fault(fault, @lanes_at(time)) }
+  claim if succeeds {
+    identical(result.setup, @setup)
+      and identical(result.time, time)
+      and identical(result.lanes, @lanes_at(time))
+  }
+
+  lanes = @lanes_at(time)
+  if first_fault(lanes, @setup.grid.cells) is some(fault) { fail fault }
+  @followed_by(lanes, time)
+}
+
+inline fn Run.followed_by(self, take lanes: List<Lane>, time: F64) -> Run {
+  Run { setup: @setup, fastest_wave: @fastest_wave, lanes, time, steps: @steps + 1 }
 }
 
 // The time that's left is split evenly, since a short last step would smear Lax-Friedrichs as much

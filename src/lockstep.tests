@@ -4,7 +4,7 @@ import ./samples { AnyState, air, is_close, is_close_state, setup_of, sod, state
 fn start(setup: Setup) -> Run { Run(setup, waves.identify(setup)) }
 
 fn Run.go_to(edit self, time: F64) {
-  while @time < time { @step_toward(time) }
+  while @time < time { _ = @step_toward(time) }
 }
 
 test "a cell that a partition cuts starts with its share of each side" {
@@ -16,10 +16,22 @@ test "a cell that a partition cuts starts with its share of each side" {
 
 test "the first step is short enough for the shock, and the last lands on the time" {
   var run = start(setup.parse(sod + "cells 100\ncourant 1"))
-  run.step_toward(0.2)
+  _ = run.step_toward(0.2)
   expect run.time == 0.2 / 36.0  // The shock crosses 35.04 cells by then.
   run.go_to(0.2)
   expect run.time == 0.2
+}
+
+test "a step that is cut short is the one that a run to that time takes" {
+  var run = start(setup.parse(sod + "cells 20"))
+  run.go_to(0.1)
+  var shorter = copy run
+  before = run.step_toward(0.2)
+  expect before == shorter
+
+  time = 0.1 + each(1e-9, 0.5, 0.999) * (run.time - 0.1)
+  shorter.go_to(time)
+  expect before.cut_short_at(time) == shorter
 }
 
 test "no step lets a signal in any method cross more of a cell than the Courant number" (
@@ -31,7 +43,7 @@ test "no step lets a signal in any method cross more of a cell than the Courant 
   var run = start(setup_of(states.map(one => one.state()), lines))
   while run.steps < 20 {
     before = run
-    run.step_toward(run.time + 1000.0)
+    _ = run.step_toward(run.time + 1000.0)
     for lane in before.lanes {
       for cell in lane.states {
         speed = cell.velocity.abs() + (1.4 * cell.pressure / cell.density).sqrt()
@@ -76,7 +88,7 @@ test "the sturdy methods get through any start" (states: [AnyState; 3], has_wall
   ends = if has_walls { "wall wall" } else { "open open" }
   lines = "ends {ends}\ntime 1\ncells 20\nmethods lax-friedrichs hll godunov"
   var run = start(setup_of(states.map(one => one.state()), lines))
-  while run.steps < 40 { run.step_toward(run.time + 1000.0) }
+  while run.steps < 40 { _ = run.step_toward(run.time + 1000.0) }
 }
 
 // At the partition, Lax-Friedrichs moves half of the difference in mass, and a push of 0.45 times
@@ -84,7 +96,7 @@ test "the sturdy methods get through any start" (states: [AnyState; 3], has_wall
 // energy can pay for.
 test "negative pressure stops the run at its first step and cell" {
   var run = start(setup.parse(sod + "cells 10\ncourant 9\nmethods lax-friedrichs"))
-  run.step_toward(0.4) catch stop {
+  _ = run.step_toward(0.4) catch stop {
     :unphysical(fault) = stop.reason else panic("it shouldn't stall")
     expect (stop.step, stop.time, fault.cell) == (1, 0.4, 4)
     expect is_close_state(fault.state, state(0.5625, 3.2, 0.4 * (1.375 - 2.88)), 1e-12)
@@ -139,7 +151,7 @@ test "a run stops at the first bad step and cell of methods that are stepped by 
   for number in 1..=12 {
     before = run.time
     var stop: Stop? = none
-    run.step_toward(before + 1000.0) catch e { stop = e }
+    _ = run.step_toward(before + 1000.0) catch e { stop = e }
     ratio = ((stop?.time else run.time) - before) / 0.25
     step = Step { gas: air, left_end: :wall, right_end: :open, ratio }
     var bad = List<(Int, Int)>()
