@@ -24,7 +24,7 @@ pub fn scale_of(sketch: Sketch, setup: Setup) -> Scale {
   // A velocity can be 0 everywhere, so its own size says nothing about its rounding.
   var scale = Scale(if sketch.quantity is :velocity { highest_sound_speed(setup) } else { none })
   match sketch.content {
-    :awaited => {}
+    :awaited(_) | :unphysical(_, _) => {}
     :plot(_, chart) | :history(_, chart) => {
       for values in chart.exact { scale.cover(values) }
       for series in chart.methods {

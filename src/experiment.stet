@@ -149,7 +149,7 @@ fn Results.run_to_end(edit self) {
   var run = Run(@setup, @pattern.waves)
   @walls = watch_walls(run, @pattern)
   @sketches = sketch.start(@setup)
-  @add_to_sketches(run)
+  @add_to_sketches(run, run)
   @record(run)
   for report in 1..=@setup.reports {
     // Nothing that's kept is ahead of the run, which a failed step leaves where it was.
@@ -157,13 +157,13 @@ fn Results.run_to_end(edit self) {
 
     target = report_time(@setup, report)
     while run.time < target {
-      _ = run.step_toward(target) catch stop {
+      earlier = run.step_toward(target) catch stop {
         @finish_sketches(run)
         fail stop
       }
 
       for edit wall in @walls { wall.observe(run) }
-      @add_to_sketches(run)
+      @add_to_sketches(earlier, run)
     }
 
     @record(run)
@@ -172,13 +172,13 @@ fn Results.run_to_end(edit self) {
   @finish_sketches(run)
 }
 
-fn Results.add_to_sketches(edit self, run: Run) {
+fn Results.add_to_sketches(edit self, earlier: Run, run: Run) {
   proved require run.time >= 0.0 and every drawn in @sketches { drawn.steps_seen == run.steps }
 
   claim identical(self, Results { ..old self, sketches: @sketches })
   claim have_seen(@sketches, run.time, run.steps)
 
-  for edit sketch in @sketches { sketch.observe(run, @pattern) }
+  for edit sketch in @sketches { sketch.observe(earlier, run, @pattern) }
 }
 
 fn Results.finish_sketches(edit self, run: Run) {

@@ -831,3 +831,281 @@ test "an exact vacuum has no mark and a blank shade for its velocity" with scena
 
     """)
 }
+
+test "a plot can be for an earlier time" with scenarios {
+  input = """
+    region 0 0.5 density 1 velocity 0 pressure 1
+    region 0.5 1 density 0.125 velocity 0 pressure 0.1
+    ends open open
+    time 0.2
+    reports 2
+    cells 20
+    methods godunov
+    probe 0.62
+    plot density 0.1
+    canvas 20 9
+    """
+  expect_ending("", input, 0, """
+    Plot of density at time 0.1: godunov (*), exact (.)
+          1 |*******.
+            |       *
+            |        *
+            |         *
+            |
+            |         ..
+            |          **
+            |            *
+      0.125 |             *******
+            +--------------------
+             x from 0 to 1
+
+    Reached time 0.2 at step 12.
+
+    """)
+}
+
+test "a plot at time 0 draws the starting cells" with scenarios {
+  input = """
+    plot density 0
+    region 0 0.43 density 1 velocity 0 pressure 1
+    region 0.43 1 density 0.125 velocity 0 pressure 0.1
+    ends open open
+    time 0.1
+    reports 1
+    cells 10
+    methods hll
+    plot velocity 0 # at rest
+    canvas 10 5
+    """
+  expect_ending("", input, 0, """
+    Plot of density at time 0: hll (*), exact (.)
+          1 |****
+            |
+            |
+            |    *
+      0.125 |     *****
+            +----------
+             x from 0 to 1
+
+    Plot of velocity at time 0: hll (*), exact (.)
+      0 |
+        |
+        |**********
+        |
+      0 |
+        +----------
+         x from 0 to 1
+
+    Reached time 0.1 at step 3.
+
+    """)
+}
+
+test "a plot from before a stop is kept" with scenarios {
+  input = """
+    region 0 0.5 density 1 velocity 0 pressure 1
+    region 0.5 1 density 0.125 velocity 0 pressure 0.1
+    ends open open
+    time 0.5
+    reports 5
+    cells 30
+    courant 1.4
+    methods hll
+    plot density 0.1
+    plot density
+    canvas 30 7
+    """
+  expect_ending("", input, 1, """
+    Plot of density at time 0.1: hll (*), exact (.)
+          1 |***********.
+            |           *.
+            |            **
+            |             .*
+            |              .**.
+            |                 ***
+      0.125 |                    **********
+            +------------------------------
+             x from 0 to 1
+
+    Plot of density at time 0.25: hll (*), exact (.)
+            1 |*******.
+              |       **
+              |         ***
+              |           .***
+              |             ..*******
+              |                      *****.*
+      0.08207 |                           *.*
+              +------------------------------
+               x from 0 to 1
+
+    The run stopped at step 15, time 0.26667: hll has negative pressure (-0.023821) in cell 29 (x = 0.95).
+
+    """)
+}
+
+test "a plot's time is refused by its line, wherever the time line comes" with scenarios {
+  with_tool(() => {
+    expect run_command("", input: sod.replace("ends", "plot density 0.21\nends"))
+      == refusal("line 3: a plot's time must be from 0 to 0.2")
+    expect run_command("", input: sod + "plot density 0.1\nplot density -0.02\n")
+      == refusal("line 6: a plot's time must be from 0 to 0.2")
+    expect run_command("", input: sod + "plot pressure 0.2\nplot density 0.1 0.2\n")
+      == refusal("line 6: expected \"plot QUANTITY [TIME]\"")
+  })
+}
+
+test "plots come in the setup's order, and exact values go by each one's own time" with scenarios {
+  input = """
+    region 0 0.5 density 1 velocity 0 pressure 1
+    region 0.5 1 density 0.125 velocity 0 pressure 0.1
+    ends open wall
+    time 0.45
+    reports 3
+    cells 40
+    methods hll muscl
+    plot pressure 0.45
+    plot pressure 0.15
+    plot pressure
+    plot pressure 0.3
+    canvas 40 8
+    """
+  expect_ending("", input, 0, """
+    Plot of pressure at time 0.45: hll (*), exact (.)
+      0.90851 |*                                    ***
+              | ***                               **
+              |    **                            *
+              |      ***
+              |         **
+              |           ***                   *
+              |              ****
+       0.3001 |                  ***************
+              +----------------------------------------
+               x from 0 to 1
+               exact is withheld from time 0.28536 on
+
+    Plot of pressure at time 0.45: muscl (*), exact (.)
+      0.90851 |**                                 **
+              |  **                              *  ***
+              |    **
+              |      **
+              |        **
+              |          ***
+              |             ***                 *
+       0.3001 |                *****************
+              +----------------------------------------
+               x from 0 to 1
+               exact is withheld from time 0.28536 on
+
+    Plot of pressure at time 0.15: hll (*), exact (.)
+        1 |************..
+          |            **
+          |              **
+          |               .*
+          |                .**
+          |                  .**
+          |                   ..*********
+      0.1 |                              **********
+          +----------------------------------------
+           x from 0 to 1
+
+    Plot of pressure at time 0.15: muscl (*), exact (.)
+        1 |*************.
+          |             **
+          |              .*
+          |               .*
+          |                .*
+          |                  **
+          |                   .**********
+      0.1 |                              **********
+          +----------------------------------------
+           x from 0 to 1
+
+    Plot of pressure at time 0.45: hll (*), exact (.)
+      0.90851 |*                                    ***
+              | ***                               **
+              |    **                            *
+              |      ***
+              |         **
+              |           ***                   *
+              |              ****
+       0.3001 |                  ***************
+              +----------------------------------------
+               x from 0 to 1
+               exact is withheld from time 0.28536 on
+
+    Plot of pressure at time 0.45: muscl (*), exact (.)
+      0.90851 |**                                 **
+              |  **                              *  ***
+              |    **
+              |      **
+              |        **
+              |          ***
+              |             ***                 *
+       0.3001 |                *****************
+              +----------------------------------------
+               x from 0 to 1
+               exact is withheld from time 0.28536 on
+
+    Plot of pressure at time 0.3: hll (*), exact (.)
+      0.99998 |*****
+              |     **
+              |       **
+              |         ***
+              |            **
+              |              **                       *
+              |                ***                   *
+      0.29869 |                   *******************
+              +----------------------------------------
+               x from 0 to 1
+               exact is withheld from time 0.28536 on
+
+    Plot of pressure at time 0.3: muscl (*), exact (.)
+      0.99998 |*******
+              |       *
+              |        **
+              |          *
+              |           **                          *
+              |             **
+              |               **
+      0.29869 |                 **********************
+              +----------------------------------------
+               x from 0 to 1
+               exact is withheld from time 0.28536 on
+
+    Reached time 0.45 at step 51.
+
+    """)
+}
+
+// The last good step is at 0.25, and the next would have reached 0.26667.
+test "a plot after the last good step is named, and not drawn" with scenarios {
+  input = sod.replace("wall wall", "open open").replace("time 0.2", "time 0.5")
+    + "reports 5\ncells 30\ncourant 1.4\nmethods hll\nplot density 0.26\nplot velocity 0.5"
+  expect_ending("", input, 1, """
+    No plot of density at time 0.26: that's after the last good step.
+
+    No plot of velocity at time 0.5: that's after the last good step.
+
+    The run stopped at step 15, time 0.26667: hll has negative pressure (-0.023821) in cell 29 (x = 0.95).
+
+    """)
+}
+
+test "a plot's short step that fails is named, and doesn't stop the run" with scenarios {
+  input = """
+    region 0 0.5 density 1 velocity -1 pressure 10
+    region 0.5 1 density 0.125 velocity -1 pressure 0.1
+    ends open open
+    time 0.2
+    reports 1
+    cells 10
+    methods lax-wendroff
+    plot pressure 0.01
+    """
+  expect_ending("", input, 0, """
+    No plot of pressure at time 0.01: after a short step to that time, lax-wendroff has negative pressure (-0.019116) in cell 6 (x = 0.55).
+
+    Reached time 0.2 at step 19.
+
+    """)
+}

@@ -5,7 +5,7 @@ import ./drawing
 import ./exact { Pattern }
 import ./experiment { Results, Scorecard, Snapshot, Wall }
 import ./gas { Quantity, State }
-import ./lockstep { Stop }
+import ./lockstep { Fault, Stop }
 import ./measure { Shape }
 import ./setup { Setup }
 import ./sketch { Chart, Row, Sketch }
@@ -48,13 +48,15 @@ pub fn describe_stop(results: Results, stop: Stop) -> Text {
   (setup, style) = (results.setup, style_for(results, stop))
   reason = match stop.reason {
     :stalled => "the steps are too short ever to reach the next reported time"
-    :unphysical(fault) => {
-      flaw = describe_flaw(fault.state, style)
-      "{fault.method.label} has {flaw} in {cell_name(setup, fault.cell, style)}"
-    }
+    :unphysical(fault) => describe_fault(setup, fault, style)
   }
 
   "stopped at step {stop.step}, time {style.time(stop.time)}: {reason}"
+}
+
+fn describe_fault(setup: Setup, fault: Fault, style: Style) -> Text {
+  flaw = describe_flaw(fault.state, style)
+  "{fault.method.label} has {flaw} in {cell_name(setup, fault.cell, style)}"
 }
 
 fn describe_flaw(state: State, style: Style) -> Text {
@@ -235,7 +237,12 @@ fn picture_sections(results: Results, sketch: Sketch, style: Style) -> List<Text
   (grid, name) = (results.setup.grid, sketch.quantity.name)
   along_tube = "x from {grid.start} to {grid.finish}"
   match sketch.content {
-    :awaited => []
+    :awaited(none) => panic("a finished sketch has plotted the last good step")
+    :awaited(some(time)) => [missing_plot(name, time, "that's after the last good step", style)]
+    :unphysical(time, fault) => {
+      reason = "after a short step to that time, {describe_fault(results.setup, fault, style)}"
+      [missing_plot(name, time, reason, style)]
+    }
     :plot(time, chart) => {
       title = "Plot of {name} at time {style.time(time)}"
       chart_sections(results, sketch, chart, time, title, along_tube, style)
@@ -247,6 +254,10 @@ fn picture_sections(results: Results, sketch: Sketch, style: Style) -> List<Text
     }
     :map(rows) => map_sections(results.setup, sketch, rows, along_tube, style)
   }
+}
+
+fn missing_plot(name: Str, time: F64, reason: Str, style: Style) -> Text {
+  "No plot of {name} at time {style.time(time)}: {reason}.\n"
 }
 
 fn chart_sections(

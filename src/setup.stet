@@ -34,7 +34,8 @@ pub type Pictures { wanted: List<Picture>, size: Canvas }
 
 pub data Picture { kind: PictureKind, quantity: Quantity }
 
-pub type PictureKind = plot | history(position: F64) | map
+// A plot with no time is for the last good step.
+pub type PictureKind = plot(time: F64?) | history(position: F64) | map
 
 pub data Canvas { columns: Columns = 64, rows: Rows = 17 }
 
@@ -56,6 +57,9 @@ spec fn is_sound(setup: Setup) -> Bool {
     and (every position in setup.probes { grid.start <= position <= grid.finish })
     and (every picture in setup.pictures.wanted {
       if picture.kind is :history(position) { grid.start <= position <= grid.finish }
+    })
+    and (every picture in setup.pictures.wanted {
+      if picture.kind is :plot(some(time)) { 0.0 <= time <= setup.duration }
     })
     and is_a_choice(setup.methods)
     and is_amount(setup.duration)
@@ -95,7 +99,7 @@ table Keyword | may_repeat: Bool | form: Str {
   gamma       | false            | "gamma RATIO"
   courant     | false            | "courant FRACTION"
   digits      | false            | "digits COUNT"
-  plot        | true             | "plot QUANTITY"
+  plot        | true             | "plot QUANTITY [TIME]"
   history     | true             | "history QUANTITY POSITION"
   map         | true             | "map QUANTITY"
   canvas      | false            | "canvas COLUMNS ROWS"
@@ -189,7 +193,8 @@ fn Draft.read_line(edit self, line_number: Int, first: Str, values: [Str]) {
     }
     (:courant, [fraction]) => @courant = positive("courant", fraction)
     (:digits, [digits]) => @digits = digit_count(digits)
-    (:plot, [name]) => @pictures.push((line_number, picture(:plot, name)))
+    (:plot, [name]) => @pictures.push((line_number, picture(:plot(none), name)))
+    (:plot, [name, time]) => @pictures.push((line_number, picture(:plot(number(time)), name)))
     (:history, [name, position]) => {
       @pictures.push((line_number, picture(:history(number(position)), name)))
     }
@@ -231,6 +236,10 @@ fn Draft.finish(self) -> Setup {
   for (line_number, wanted) in @pictures {
     if wanted.kind is :history(position) {
       check_inside(grid, position, "the position", line_number)
+    }
+
+    if wanted.kind is :plot(some(time)) and not (0.0 <= time <= duration) {
+      fail Mistake { line_number, message: "a plot's time must be from 0 to {duration}" }
     }
   }
 

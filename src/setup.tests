@@ -64,6 +64,13 @@ table WrongLine     | line: Str                                      | message: 
   many_digits       | "digits 11"                                    | "digits must be a whole number from 3 to 10"
   part_of_a_digit   | "digits 5.5"                                   | "digits must be a whole number from 3 to 10"
   odd_quantity      | "plot energy"                                  | "a quantity is density, velocity or pressure, not \"energy\""
+  late_plot         | "plot density 0.20000000000000004"             | "a plot's time must be from 0 to 0.2"
+  early_plot        | "plot density -1e-300"                         | "a plot's time must be from 0 to 0.2"
+  wordy_time        | "plot density end"                             | "\"end\" isn't a number, or is too large"
+  nan_time          | "plot density nan"                             | "\"nan\" isn't a number, or is too large"
+  two_times         | "plot density 0.1 0.2"                         | "expected \"plot QUANTITY [TIME]\""
+  timed_history     | "history density 0.5 0.1"                      | "expected \"history QUANTITY POSITION\""
+  timed_map         | "map density 0.1"                              | "expected \"map QUANTITY\""
   no_position       | "history density"                              | "expected \"history QUANTITY POSITION\""
   history_outside   | "history density -1e-300"                      | "the position is outside the tube, which runs from 0 to 1"
   no_rows           | "canvas 64"                                    | "expected \"canvas COLUMNS ROWS\""
@@ -94,7 +101,7 @@ test "a tube whose length overflows is refused" {
   expect mistake_in(text) == "the cells' width doesn't fit in a 64-bit number"
 }
 
-type AnyPicture = plot(Quantity) | history(Quantity, u8) | map(Quantity)
+type AnyPicture = plot(Quantity, u8?) | history(Quantity, u8) | map(Quantity)
 
 data AnySetup {
   start: i8,
@@ -130,8 +137,11 @@ fn AnySetup.setup(self) -> Setup {
 
   var methods: List<Method> = [@method]
   for method in @more_methods { methods.push_unique(method) }
+  duration = (F64(@duration) + 1.0) / 10.0
   wanted = @pictures.map(choice => match choice {
-    :plot(quantity) => Picture { kind: :plot, quantity }
+    :plot(quantity, share) => {
+      Picture { kind: :plot(share.map(parts => duration * (F64(parts) / 255.0))), quantity }
+    }
     :map(quantity) => Picture { kind: :map, quantity }
     :history(quantity, share) => {
       Picture { kind: :history(start + (finish - start) * (F64(share) / 255.0)), quantity }
@@ -146,7 +156,7 @@ fn AnySetup.setup(self) -> Setup {
     right_end: @right_end,
     probes: @probes.map(share => start + (finish - start) * (F64(share) / 255.0)),
     methods,
-    duration: (F64(@duration) + 1.0) / 10.0,
+    duration,
     reports: @reports,
     courant: (F64(@courant) + 1.0) / 100.0,
     digits: Digits { value: @digits },
@@ -169,7 +179,8 @@ fn lines_of(setup: Setup) -> List<Text> {
   ]
   for picture in setup.pictures.wanted {
     lines.push(match picture.kind {
-      :plot => "plot {picture.quantity.name}"
+      :plot(none) => "plot {picture.quantity.name}"
+      :plot(some(time)) => "plot {picture.quantity.name} {time}"
       :history(position) => "history {picture.quantity.name} {position}"
       :map => "map {picture.quantity.name}"
     })

@@ -3,7 +3,7 @@
 import ./exact { Pattern }
 import ./gas { Quantity, State }
 import ./grid { Grid }
-import ./lockstep { Run }
+import ./lockstep { Fault, Run }
 import ./scale
 import ./setup { Canvas, Columns, Setup }
 
@@ -21,8 +21,9 @@ pub data Row {
 }
 
 pub type Content =
-  | awaited  // a plot whose time hasn't come
+  | awaited(time: F64?)  // a plot whose time hasn't come, or with none, one of the last good step
   | plot(time: F64, Chart)
+  | unphysical(time: F64, Fault)  // a plot whose own short step failed
   | history(position: F64, Chart)
   | map(List<Row>)
 
@@ -42,7 +43,7 @@ pub fn start(setup: Setup) -> List<Sketch> {
   canvas = setup.pictures.canvas()
   setup.pictures.list().map(picture => {
     content: Content = match picture.kind {
-      :plot => :awaited
+      :plot(time) => :awaited(time)
       :history(position) => :history(position, blank_chart(canvas.columns, setup.methods.size))
       :map => :map([])
     }
@@ -58,8 +59,8 @@ fn blank_chart(columns: Columns, methods: Size) -> Chart {
 
 spec fn is_empty(content: Content) -> Bool {
   match content {
-    :awaited => true
-    :plot(_, _) => false
+    :awaited(_) => true
+    :plot(_, _) | :unphysical(_, _) => false
     :history(_, chart) => (every values in chart.exact { values.is_empty() })
       and every series in chart.methods {
         every values in series { values.is_empty() }
@@ -75,14 +76,16 @@ pub spec fn is_withheld_in_time(sketch: Sketch, pattern: Pattern) -> Bool {
   }
 }
 
-// Looks at the run at time 0, and after each good step.
-pub fn Sketch.observe(edit self, run: Run, pattern: Pattern) {
+// Looks at the run at time 0, and after each good step, which started from `earlier`.
+pub fn Sketch.observe(edit self, earlier: Run, run: Run, pattern: Pattern) {
   // No step is skipped, or seen twice.
   proved require run.steps == @steps_seen
 
   claim @steps_seen == run.steps + 1 and identical(@time, run.time)
   claim if is_withheld_in_time(old self, pattern) { is_withheld_in_time(self, pattern) }
-  claim if old @content is :awaited | :plot(_, _) { identical(@content, old @content) }
+  claim if old @content is :awaited(none) | :plot(_, _) | :unphysical(_, _) {
+    identical(@content, old @content)
+  }
 
   // A history gains each method's value in its cell, and nothing else.
   claim if old @content is :history(position, before) {
@@ -103,7 +106,10 @@ pub fn Sketch.observe(edit self, run: Run, pattern: Pattern) {
   @steps_seen += 1
   duration = run.setup.duration
   match edit @content {
-    :awaited | :plot(_, _) => {}
+    :awaited(some(time)) if time <= run.time => {
+      @content = plot_during(time, @quantity, @canvas.columns, earlier, run, pattern)
+    }
+    :awaited(_) | :plot(_, _) | :unphysical(_, _) => {}
     :history(position, chart) => {
       cell = run.setup.grid.cell_at(position)
       column = scale.band_at(run.time / duration, @canvas.columns)
@@ -123,13 +129,27 @@ pub fn Sketch.finish(edit self, run: Run, pattern: Pattern) {
   proved require run.steps + 1 == @steps_seen
 
   claim @steps_seen == old @steps_seen and identical(@time, old @time)
-  claim if old @content is :awaited {
+  claim if old @content is :awaited(none) {
     is_plot_of(@content, @quantity, @canvas.columns, run, pattern)
   } else {
     identical(@content, old @content)
   }
 
-  if @content is :awaited { @content = plot_of(@quantity, @canvas.columns, run, pattern) }
+  if @content is :awaited(none) { @content = plot_of(@quantity, @canvas.columns, run, pattern) }
+}
+
+// Plots a time that was reached in the step from `earlier` to `run`.
+fn plot_during(
+  time: F64,
+  quantity: Quantity,
+  columns: Columns,
+  earlier: Run,
+  run: Run,
+  pattern: Pattern,
+) -> Content {
+  if time == run.time { return plot_of(quantity, columns, run, pattern) }
+  partway = earlier.cut_short_at(time) catch fault { return :unphysical(time, fault) }
+  plot_of(quantity, columns, partway, pattern)
 }
 
 // The plot has the run's time, and the values of that time.
