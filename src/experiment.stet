@@ -155,7 +155,7 @@ fn Results.run_to_end(edit self) {
     // Nothing that's kept is ahead of the run, which a failed step leaves where it was.
     invariant is_all_up_to(self, run.time, run.steps)
 
-    target = report_time(@setup, report)
+    target = @setup.report_time(report)
     while run.time < target {
       earlier = run.step_toward(target) catch stop {
         @finish_sketches(run)
@@ -188,12 +188,6 @@ fn Results.finish_sketches(edit self, run: Run) {
   claim have_seen(@sketches, run.time, run.steps)
 
   for edit sketch in @sketches { sketch.finish(run, @pattern) }
-}
-
-fn report_time(setup: Setup, report: Int) -> F64 {
-  claim if report == setup.reports { result == setup.duration or setup.duration.is_nan() }
-
-  setup.duration * (F64(report) / F64(setup.reports))
 }
 
 fn watch_walls(run: Run, pattern: Pattern) -> List<Wall> {

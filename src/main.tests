@@ -1109,3 +1109,113 @@ test "a plot's short step that fails is named, and doesn't stop the run" with sc
 
     """)
 }
+
+test "a typed time finds the reported one that rounding has moved" with scenarios {
+  input = """
+    region 0 0.5 density 1 velocity 0 pressure 1
+    region 0.5 1 density 0.125 velocity 0 pressure 0.1
+    ends open open
+    time 0.2
+    cells 24
+    methods lax-friedrichs lax-wendroff
+    plot velocity 0.14
+    history velocity 0.7
+    plot density 6e-2
+    canvas 24 11
+    digits 3
+    """
+  expect_ending("", input, 0, """
+    Plot of velocity at time 0.14: lax-friedrichs (*), exact (.)
+      1.55 |
+           |
+           |
+           |
+           |           .......
+           |
+           |          .   ****
+           |            **    **
+           |         .**
+           |      ****          **
+         0 |******...         ....**
+           +------------------------
+            x from 0 to 1
+
+    Plot of velocity at time 0.14: lax-wendroff (*), exact (.)
+      1.55 |            *
+           |
+           |
+           |               *
+           |           ..**.*.
+           |           *
+           |          .      *
+           |          *
+           |         .
+           |         *        *
+         0 |*********         .*****
+           +------------------------
+            x from 0 to 1
+
+    History of velocity at 0.7: lax-friedrichs (*), exact (.)
+      1.06 |
+           |              ... ......
+           |
+           |             .     *****
+           |             **** *
+           |          * *
+           |        *
+           |         *  .
+           |      *
+           |       *
+         0 |***** .....
+           +------------------------
+            time from 0 to 0.2
+
+    History of velocity at 0.7: lax-wendroff (*), exact (.)
+      1.06 |                * *****
+           |              ... .....*
+           |               *
+           |             .*
+           |
+           |
+           |             *
+           |            .
+           |            *
+           |          *
+         0 |***** ****.
+           +------------------------
+            time from 0 to 0.2
+
+    Plot of density at time 0.06: lax-friedrichs (*), exact (.)
+          1 |********..
+            |        **.
+            |
+            |
+            |          **
+            |           .
+            |            **
+            |            .
+            |             .
+            |              **
+      0.125 |              ..********
+            +------------------------
+             x from 0 to 1
+
+    Plot of density at time 0.06: lax-wendroff (*), exact (.)
+          1 |**********
+            |          *
+            |           *
+            |
+            |
+            |           .
+            |
+            |            .
+            |             *
+            |            *
+      0.125 |              **********
+            +------------------------
+             x from 0 to 1
+
+    Reached time 0.2 at step 20.
+
+    """)
+}

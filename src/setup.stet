@@ -82,6 +82,12 @@ pub fn Setup.end(self, side: Side) -> End {
   if side is :left { @left_end } else { @right_end }
 }
 
+pub fn Setup.report_time(self, report: Int) -> F64 {
+  claim if report == @reports { result == @duration or @duration.is_nan() }
+
+  @duration * (F64(report) / F64(@reports))
+}
+
 pub data Mistake { line_number: Int?, message: Text }
 
 pub fn Mistake.describe(self) -> Text {

@@ -1,5 +1,6 @@
 // Keeps the values that a picture will draw, from the steps that the run takes anyway. They can't
 // be drawn until the run is over, since their scale depends on all of them.
+import printf
 import ./exact { Pattern }
 import ./gas { Quantity, State }
 import ./grid { Grid }
@@ -43,7 +44,7 @@ pub fn start(setup: Setup) -> List<Sketch> {
   canvas = setup.pictures.canvas()
   setup.pictures.list().map(picture => {
     content: Content = match picture.kind {
-      :plot(time) => :awaited(time)
+      :plot(time) => :awaited(time.map(typed => time_meant(typed, setup)))
       :history(position) => :history(position, blank_chart(canvas.columns, setup.methods.size))
       :map => :map([])
     }
@@ -51,6 +52,25 @@ pub fn start(setup: Setup) -> List<Sketch> {
     Sketch { quantity: picture.quantity, canvas, content }
   })
 }
+
+// A reported time can seldom be typed exactly. It may have been copied from a table, and even 0.14
+// isn't 0.2 * (7 / 10) in 64-bit numbers.
+fn time_meant(typed: F64, setup: Setup) -> F64 {
+  nearest = (typed / setup.duration * F64(setup.reports)).round().to_int_clamped(0, setup.reports)
+  reported = setup.report_time(nearest)
+  if is_same_time(typed, reported) { return reported }
+
+  // With any more digits, it would be the same time.
+  for digits in 5..=13 {
+    if printf.format_double(reported, 'g', digits).to_float() == typed { return reported }
+  }
+
+  typed
+}
+
+// Times this close differ only by rounding. A step from one to the other would still smear
+// Lax-Friedrichs as much as a full one.
+fn is_same_time(time: F64, other: F64) -> Bool { time.is_near(other, 1e-13 * time) }
 
 fn blank_chart(columns: Columns, methods: Size) -> Chart {
   blank = List.filled(columns, List<F64>())
@@ -135,7 +155,9 @@ pub fn Sketch.finish(edit self, run: Run, pattern: Pattern) {
     identical(@content, old @content)
   }
 
-  if @content is :awaited(none) { @content = plot_of(@quantity, @canvas.columns, run, pattern) }
+  if @content is :awaited(time) and is_same_time(time else run.time, run.time) {
+    @content = plot_of(@quantity, @canvas.columns, run, pattern)
+  }
 }
 
 // Plots a time that was reached in the step from `earlier` to `run`.
@@ -148,6 +170,7 @@ fn plot_during(
   pattern: Pattern,
 ) -> Content {
   if time == run.time { return plot_of(quantity, columns, run, pattern) }
+  if is_same_time(time, earlier.time) { return plot_of(quantity, columns, earlier, pattern) }
   partway = earlier.cut_short_at(time) catch fault { return :unphysical(time, fault) }
   plot_of(quantity, columns, partway, pattern)
 }
