@@ -34,19 +34,21 @@ fn model_band(share: F64, bands: Int) -> Int {
   reached
 }
 
-// A place on the tube is in twentieths of its length, which puts many on a face.
+// A place on the tube is in twentieths of its length, which puts many on a face. A plot's time is
+// in twentieths of the run, which puts some on a step and most between two.
 type Place = Int where 0 <= it <= 20
-type Line = plot(Quantity) | history(Quantity, Place) | map(Quantity)
+type Line = plot(Quantity) | plot_at(Quantity, Place) | history(Quantity, Place) | map(Quantity)
 
 fn Line.quantity(self) -> Quantity {
   match self {
-    :plot(quantity) | :history(quantity, _) | :map(quantity) => quantity
+    :plot(quantity) | :plot_at(quantity, _) | :history(quantity, _) | :map(quantity) => quantity
   }
 }
 
-fn Line.words(self) -> Text {
+fn Line.words(self, duration: F64) -> Text {
   match self {
     :plot(quantity) => "plot {quantity.name}\n"
+    :plot_at(quantity, place) => "plot {quantity.name} {F64(place) / 20.0 * duration}\n"
     :history(quantity, place) => "history {quantity.name} {F64(place) / 10.0}\n"
     :map(quantity) => "map {quantity.name}\n"
   }
@@ -99,7 +101,27 @@ fn Model.points(self, line: Line) -> List<Point> {
   points
 }
 
+// A timed plot is the last step's plot, from a run that takes the same steps but ends at that time.
+fn Model.timed_plots(self, quantity: Quantity, time: F64) -> Text {
+  missing = "No plot of {quantity.name} at time {printed(time)}"
+  var run = copy (@steps.last_where(step => step.time <= time) else panic("step 0 is at time 0"))
+  if time - run.time > 1e-13 * time {
+    if run.steps == @steps.size - 1 { return "{missing}: that's after the last good step.\n\n" }
+    _ = run.step_toward(time) catch stop {
+      words = report.describe_stop(conduct(@tube), stop)
+      reason = words.cut_text(": ").1 else panic("a stop has a reason")
+      return "{missing}: after a short step to that time, {reason}.\n\n"
+    }
+  }
+
+  Model { ..self, steps: [run] }.pictures(:plot(quantity))
+}
+
 fn Model.pictures(self, line: Line) -> Text {
+  if line is :plot_at(quantity, place) {
+    return @timed_plots(quantity, F64(place) / 20.0 * @tube.duration)
+  }
+
   points = @points(line)
   values = points.map(point => point.value).sorted()
   (low, high) = (values[0], values[values.size - 1])
@@ -115,7 +137,7 @@ fn Model.pictures(self, line: Line) -> Text {
   name = line.quantity().name
   ends = (printed(low), printed(high))
   match line {
-    :plot(_) => {
+    :plot(_) | :plot_at(_, _) => {
       title = "Plot of {name} at time {printed(@steps[@steps.size - 1].time)}"
       @charts(title, "x from 0 to 2", heights, ends)
     }
@@ -195,7 +217,7 @@ fn Model.framed(self, title: Str, lines: [(Text, Text)], notes: [Text]) -> Text 
 // The report has to be the one without pictures, but for the model's just before its last line.
 fn expect_as_modeled(states: [State], settings: Str, lines: [Line], columns: Int, rows: Int) {
   plain = setup_of(states, settings + "digits 10\n")
-  asked = lines.map(line => line.words()).join("") + "canvas {columns} {rows}"
+  asked = lines.map(line => line.words(plain.duration)).join("") + "canvas {columns} {rows}"
   (bare, drawn) = (conduct(plain), conduct(setup_of(states, settings + "digits 10\n" + asked)))
   expect (drawn.probes, drawn.profile, drawn.scorecard, drawn.walls, drawn.stop)
     == (bare.probes, bare.profile, bare.scorecard, bare.walls, bare.stop)
@@ -231,6 +253,7 @@ test "pictures hold every value and nothing else, and change nothing else" (
 fn every_kind(place: Place) -> List<Line> {
   Quantity.all.flat_map(quantity => [
     Line.plot(quantity),
+    :plot_at(quantity, place),
     :history(quantity, place),
     :map(quantity),
   ])
@@ -242,6 +265,23 @@ test "ringing is drawn in full, on the smallest and the largest canvas" {
   (columns, rows) = each((10, 3), (200, 100))
   settings = "ends wall wall\ntime 0.7\ncells 50\nreports 1\nmethods lax-wendroff\n"
   expect_as_modeled(sods_gas, settings, every_kind(15), columns, rows)
+}
+
+// The shock reaches the wall at 0.57, and the unstable run stops at 0.53.
+test "plots at times in any order, before and after the cutoff or a stop" {
+  settings =
+    "ends wall wall\ntime 1\ncells 30\nreports 5\n" + each("", "courant 1.4\nmethods hll\n")
+  lines = List.filled_by(21, at => Line.plot_at(:density, 8 * at % 21))
+  expect_as_modeled(sods_gas, settings, lines, 20, 9)
+}
+
+test "a plot's short step can fail in one method, though the run goes on" {
+  states = [state(1.0, -1.0, 10.0), state(0.125, -1.0, 0.1)]
+  settings = "ends open open\ntime 0.4\ncells 10\nreports 1\nmethods hll lax-wendroff\n"
+  expect_as_modeled(states, settings, every_kind(1), 10, 5)
+
+  results = conduct(setup_of(states, settings + "plot density 0.02"))
+  expect results.stop is none and results.sketches[0].content is :unphysical(_, _)
 }
 
 test "a history leaves out the exact velocity once its cell is a vacuum" {
@@ -283,17 +323,20 @@ test "a step at the very time that a wave arrives has no exact value" {
 
 test "a stop at step 0 has no pictures" {
   (states, settings) = ([state(1.0, 1e10, 1e-10)], "ends open open\ntime 1\ncells 2\n")
-  drawn = conduct(setup_of(states, settings + "plot density\nhistory density 0\nmap density"))
+  drawn = conduct(
+    setup_of(states, settings + "plot density\nplot density 0\nhistory density 0\nmap density")
+  )
   expect drawn.stop?.step == 0
   expect render(drawn, false) == render(conduct(setup_of(states, settings)), false)
 }
 
 test "a picture's times have the tables' digits, and what it repeats from the setup has all of its own" {
   text = sod.replace("time 0.2", "time 0.2853627").replace("region 0 ", "region -0.123456789 ")
-    + "cells 2\nreports 1\nmethods hll\ndigits 3\nplot density\nhistory density 0.123456789\nmap density"
+    + "cells 2\nreports 1\nmethods hll\ndigits 3\nplot density\nplot velocity 0.123456789\nhistory density 0.123456789\nmap density"
   report = render(conduct(setup.parse(text)), false)
   expect report.contains("Plot of density at time 0.2853627:")
+  expect report.contains("Plot of velocity at time 0.1234568:")
   expect report.contains("History of density at 0.123456789:")
   expect report.contains(" time from 0 to 0.2853627\n") and report.contains("\n  0.2853627 |")
-  expect report.count(" x from -0.123456789 to 1\n") == 3
+  expect report.count(" x from -0.123456789 to 1\n") == 4
 }

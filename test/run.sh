@@ -45,10 +45,11 @@ mv out without
   echo 'canvas 200 100'
   for quantity in density velocity pressure; do
     printf 'plot %s\nhistory %s 0.45\nmap %s\n' $quantity $quantity $quantity
+    printf 'plot %s 0.1234567\nplot %s 0.14\n' $quantity $quantity
   done
 } > drawn
 expect_exit 0 "$PROGRAM" --profile drawn
-test "$(grep -Ec '^(Plot|History|Map) of ' out)" = 48
+test "$(grep -Ec '^(Plot|History|Map) of ' out)" = 78
 awk '/^Plot of/ { skip = 1 } /^Reached time/ { skip = 0 } !skip' out | cmp - without
 
 # However many times are reported, no two print alike.
