@@ -241,6 +241,7 @@ test "one slip anywhere in a setup gets it refused, by that line's number" (
   var at = Int(place) % lines.size
   var words: List<Text> = lines[at].words().map(word => "{word}")
   match slip {
+    :extra_word if words[0] == "plot" and words.size == 2 => lines[at] += " 0 1"
     :extra_word => lines[at] += " 1"
     :stray_letter(word) => {
       words[Int(word) % words.size] += "x"
