@@ -73,7 +73,9 @@ spec fn is_all_before(results: Results, stop: Stop) -> Bool {
     })
     and (if results.scorecard is some(card) { precedes(card.time, stop) })
     and (every drawn in results.sketches {
-      drawn.steps_seen == stop.step and precedes(drawn.time, stop)
+      drawn.steps_seen == stop.step
+        and precedes(drawn.time, stop)
+        and if drawn.content is :plot(time, _) { precedes(time, stop) }
     })
     and every wall in results.walls {
       every watch in wall.watches { precedes(watch.time, stop) }
@@ -173,7 +175,9 @@ fn Results.run_to_end(edit self) {
 }
 
 fn Results.add_to_sketches(edit self, earlier: Run, run: Run) {
-  proved require run.time >= 0.0 and every drawn in @sketches { drawn.steps_seen == run.steps }
+  proved require 0.0 <= earlier.time <= run.time and every drawn in @sketches {
+    drawn.steps_seen == run.steps and if run.steps > 0 { drawn.time == earlier.time }
+  }
 
   claim identical(self, Results { ..old self, sketches: @sketches })
   claim have_seen(@sketches, run.time, run.steps)
@@ -182,7 +186,7 @@ fn Results.add_to_sketches(edit self, earlier: Run, run: Run) {
 }
 
 fn Results.finish_sketches(edit self, run: Run) {
-  proved require have_seen(@sketches, run.time, run.steps)
+  proved require have_seen(@sketches, run.time, run.steps) and run.steps >= 0
 
   claim identical(self, Results { ..old self, sketches: @sketches })
   claim have_seen(@sketches, run.time, run.steps)
@@ -220,6 +224,7 @@ fn Results.record(edit self, run: Run) {
   claim @probes.size == old @probes.size + 1
   claim is_all_up_to(self, run.time, run.steps)
   claim @profile is some(snapshot) and is_picture_of(snapshot, run)
+  claim @profile is some(snapshot) and identical(snapshot.exact, @pattern.cells_at(run.time))
 
   // Each probe reads one cell, which is the same in every method and in the exact solution.
   claim @profile is some(snapshot) and every probe, position in @setup.probes {

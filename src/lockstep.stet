@@ -143,7 +143,9 @@ pub fn Run.cut_short_at(self, time: F64) -> Run {
   @followed_by(lanes, time)
 }
 
-inline fn Run.followed_by(self, take lanes: List<Lane>, time: F64) -> Run {
+fn Run.followed_by(self, take lanes: List<Lane>, time: F64) -> Run {
+  proved require is_one_lane_each(lanes, @setup) and are_physical(lanes)
+
   Run { setup: @setup, fastest_wave: @fastest_wave, lanes, time, steps: @steps + 1 }
 }
 

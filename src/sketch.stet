@@ -36,6 +36,10 @@ pub type Sketch {
   pub readonly time: F64 = 0.0,      // of the latest step
   pub readonly steps_seen: Int = 0,  // counting step 0
 }
+  // No plot is ahead of the run, and none is still awaited once its time has come.
+  claim if @content is :plot(time, _) { @steps_seen > 0 and time <= @time }
+  claim if @content is :awaited(some(time)) and @steps_seen > 0 { not (time <= @time) }
+  claim @steps_seen >= 0
 
 // Returns an empty sketch for each picture.
 pub fn start(setup: Setup) -> List<Sketch> {
@@ -89,10 +93,12 @@ spec fn is_empty(content: Content) -> Bool {
   }
 }
 
-// A map has exact values for just the steps before the cutoff.
+// A map has exact values for just the steps before the cutoff. A plot has none from then on.
 pub spec fn is_withheld_in_time(sketch: Sketch, pattern: Pattern) -> Bool {
-  if sketch.content is :map(rows) {
-    every row in rows { (row.exact is not none) == (row.time < pattern.cutoff) }
+  match sketch.content {
+    :map(rows) => every row in rows { (row.exact is not none) == (row.time < pattern.cutoff) }
+    :plot(time, chart) => time < pattern.cutoff or every values in chart.exact { values.is_empty() }
+    :awaited(_) | :unphysical(_, _) | :history(_, _) => true
   }
 }
 
@@ -100,11 +106,21 @@ pub spec fn is_withheld_in_time(sketch: Sketch, pattern: Pattern) -> Bool {
 pub fn Sketch.observe(edit self, earlier: Run, run: Run, pattern: Pattern) {
   // No step is skipped, or seen twice.
   proved require run.steps == @steps_seen
+  proved require earlier.time <= run.time and if run.steps > 0 { earlier.time == @time }
 
   claim @steps_seen == run.steps + 1 and identical(@time, run.time)
   claim if is_withheld_in_time(old self, pattern) { is_withheld_in_time(self, pattern) }
   claim if old @content is :awaited(none) | :plot(_, _) | :unphysical(_, _) {
     identical(@content, old @content)
+  }
+
+  // A plot is drawn in the step that reaches its time.
+  claim if old @content is :awaited(some(time)) {
+    if time <= run.time {
+      is_plot_during(@content, time, @quantity, @canvas.columns, earlier, run, pattern)
+    } else {
+      identical(@content, old @content)
+    }
   }
 
   // A history gains each method's value in its cell, and nothing else.
@@ -146,17 +162,44 @@ pub fn Sketch.observe(edit self, earlier: Run, run: Run, pattern: Pattern) {
 
 // Looks again at the step that turned out to be the last good one.
 pub fn Sketch.finish(edit self, run: Run, pattern: Pattern) {
-  proved require run.steps + 1 == @steps_seen
+  proved require run.steps + 1 == @steps_seen and run.time == @time and run.steps >= 0
 
   claim @steps_seen == old @steps_seen and identical(@time, old @time)
-  claim if old @content is :awaited(none) {
+  claim if is_withheld_in_time(old self, pattern) { is_withheld_in_time(self, pattern) }
+  claim if is_for_last_step(old @content, run) {
     is_plot_of(@content, @quantity, @canvas.columns, run, pattern)
   } else {
     identical(@content, old @content)
   }
 
-  if @content is :awaited(time) and is_same_time(time else run.time, run.time) {
+  if is_for_last_step(@content, run) {
     @content = plot_of(@quantity, @canvas.columns, run, pattern)
+  }
+}
+
+fn is_for_last_step(content: Content, run: Run) -> Bool {
+  content is :awaited(none) or (content is :awaited(some(time)) and is_same_time(time, run.time))
+}
+
+// A time at which a step ends has that step's values, as the tables do. Any other has those of a
+// step that is cut short there, and no plot if that step fails.
+spec fn is_plot_during(
+  content: Content,
+  time: F64,
+  quantity: Quantity,
+  columns: Columns,
+  earlier: Run,
+  run: Run,
+  pattern: Pattern,
+) -> Bool {
+  if time == run.time {
+    is_plot_of(content, quantity, columns, run, pattern)
+  } else if time.is_near(earlier.time, 1e-13 * time) {
+    is_plot_of(content, quantity, columns, earlier, pattern)
+  } else if earlier.cut_short_at(time) returns partway {
+    is_plot_of(content, quantity, columns, partway, pattern)
+  } else {
+    content is :unphysical(same, _) and identical(same, time)
   }
 }
 
@@ -169,13 +212,15 @@ fn plot_during(
   run: Run,
   pattern: Pattern,
 ) -> Content {
+  claim is_plot_during(result, time, quantity, columns, earlier, run, pattern)
+
   if time == run.time { return plot_of(quantity, columns, run, pattern) }
   if is_same_time(time, earlier.time) { return plot_of(quantity, columns, earlier, pattern) }
   partway = earlier.cut_short_at(time) catch fault { return :unphysical(time, fault) }
   plot_of(quantity, columns, partway, pattern)
 }
 
-// The plot has the run's time, and the values of that time.
+// The plot has the run's time, and the methods' and the exact values of that time.
 spec fn is_plot_of(
   content: Content,
   quantity: Quantity,
@@ -185,10 +230,7 @@ spec fn is_plot_of(
 ) -> Bool {
   content is :plot(time, chart)
     and identical(time, run.time)
-    and holds_tube(chart, quantity, columns, run, run.setup.grid.cells)
-    and if not (time < pattern.cutoff) {
-      every values in chart.exact { values.is_empty() }
-    }
+    and holds_tube(chart, quantity, columns, run, pattern.cells_at(run.time), run.setup.grid.cells)
 }
 
 // Each column has the values of just the cells whose centers are in it, up to the cell `done`.
@@ -197,13 +239,27 @@ spec fn holds_tube(
   quantity: Quantity,
   columns: Columns,
   run: Run,
+  exact: List<State>?,
   done: Int,
 ) -> Bool {
-  chart.methods.size == run.lanes.size and every method, series in chart.methods {
-    series.size == columns and every column, values in series {
-      identical(values[..], centered_in(column, columns, quantity, run.lanes[method].states, done))
+  cells = run.setup.grid.cells
+  chart.methods.size == run.lanes.size
+    and (every method, series in chart.methods {
+      series.size == columns and every column, values in series {
+        identical(
+          values[..],
+          centered_in(column, columns, quantity, run.lanes[method].states, cells, done),
+        )
+      }
+    })
+    and chart.exact.size == columns
+    and every column, values in chart.exact {
+      if exact is some(states) {
+        identical(values[..], centered_in(column, columns, quantity, states, cells, done))
+      } else {
+        values.is_empty()
+      }
     }
-  }
 }
 
 spec fn centered_in(
@@ -211,13 +267,16 @@ spec fn centered_in(
   columns: Columns,
   quantity: Quantity,
   states: [State],
+  cells: Int,
   done: Int,
 ) -> [F64] {
-  if not (0 < done <= states.size <= Int.max_value()) { return [] }
+  if not (0 < done <= cells <= Int.max_value()) { return [] }
   cell = done - 1
-  earlier = centered_in(column, columns, quantity, states, cell)
-  if scale.band_at((F64(cell) + 0.5) / F64(states.size), columns) == column {
-    earlier + [quantity.of(states[cell])]
+  earlier = centered_in(column, columns, quantity, states, cells, cell)
+  if scale.band_at((F64(cell) + 0.5) / F64(cells), columns) == column
+      and cell < states.size
+      and quantity.reading(states[cell]) is some(value) {
+    earlier + [value]
   } else {
     earlier
   }
@@ -231,7 +290,7 @@ fn plot_of(quantity: Quantity, columns: Columns, run: Run, pattern: Pattern) -> 
   var chart = blank_chart(columns, run.lanes.size)
   for cell in 0..cells {
     // The cells to the left are in their columns, and no other is yet.
-    invariant holds_tube(chart, quantity, columns, run, cell)
+    invariant holds_tube(chart, quantity, columns, run, exact, cell)
 
     column = scale.band_at((F64(cell) + 0.5) / F64(cells), columns)
     chart.add(column, quantity, run, cell, exact?.get(cell))
@@ -267,6 +326,13 @@ spec fn gains_cell(
 fn Chart.add(edit self, column: Int, quantity: Quantity, run: Run, cell: Int, exact: State?) {
   claim gains_cell(self, old self, column, quantity, run, cell)
   claim if exact is none { identical(@exact, old @exact) }
+  claim @exact.size == old @exact.size and every at, values in old @exact {
+    if at == column and exact is some(state) and quantity.reading(state) is some(value) {
+      identical(@exact[at][..], values + [value])
+    } else {
+      identical(@exact[at], values)
+    }
+  }
 
   for method, lane in run.lanes {
     @methods[method][column].push(quantity.of(lane.states[cell]))
