@@ -75,8 +75,8 @@
   who needs more can use `digits`.
 - A plot's TIME means a reported time if it's that time rounded to 5 or more significant digits, as
   0.66667 is for 2/3. The title then gives the reported time. By rule 8, this doesn't follow
-  `digits`, so 0.667 is always a time of its own. A TIME within 1e-13 of itself of a reported time,
-  or that little after any step, means that one too.
+  `digits`, so 0.667 is always a time of its own. A TIME that misses a reported time by a relative
+  1e-13 or less, or comes that little after any step, means that one too.
 - A plot's short step never stops the run. If it would leave a cell unphysical in any method, a line
   that names the cell takes the place of all of that line's plots.
 - After a stop, a line takes the place of a plot whose time is after the last good step, even if

@@ -144,6 +144,7 @@ test "an overflow isn't called a negative pressure" with scenarios {
 const sod_example: [u8] = embed "../examples/sod.tube"
 const echo_example: [u8] = embed "../examples/echo.tube"
 const blasts_example: [u8] = embed "../examples/blasts.tube"
+const rebound_example: [u8] = embed "../examples/rebound.tube"
 const breakdown_example: [u8] = embed "../examples/breakdown.tube"
 
 fn run_example(example: [u8]) -> CommandResult { run_command("", input: example.utf8_lossy()) }
@@ -181,6 +182,42 @@ test "the echo example prints the shock, its echo from the contact, and the rare
     expect rows.map(row => row.words().list()[1]) == ["compression", "compression", "rarefaction"]
     expect rows.map(row => row.ends_with("so far")) == [false, false, true]
   })
+}
+
+test "the rebound example has exact values before the reflection, and none after" with scenarios {
+  expect_ending("", rebound_example.utf8_lossy(), 0, """
+    Plot of pressure at time 0.2: godunov (*), exact (.)
+        1 |*************.
+          |             **
+          |               **
+          |                **
+          |                 .**
+          |                   ***
+          |                    .***
+          |                      .*******************.
+          |                                          *
+      0.1 |                                          ********
+          +--------------------------------------------------
+           x from 0 to 1
+
+    Plot of pressure at time 0.38: godunov (*), exact (.)
+      0.95097 |****
+              |    **
+              |      **                                      ****
+              |        **                                   *
+              |          **
+              |            **                               *
+              |              ***
+              |                ***
+              |                   ***                      *
+      0.30119 |                     ************************
+              +--------------------------------------------------
+               x from 0 to 1
+               exact is withheld from time 0.28536 on
+
+    Reached time 0.4 at step 110.
+
+    """)
 }
 
 test "the breakdown example stops" with scenarios {

@@ -1,5 +1,5 @@
-// Keeps the values that a picture will draw, from the steps that the run takes anyway. They can't
-// be drawn until the run is over, since their scale depends on all of them.
+// Keeps the values that a picture will draw, without changing the steps that the run takes. They
+// can't be drawn until the run is over, since their scale depends on all of them.
 import printf
 import ./exact { Pattern }
 import ./gas { Quantity, State }
