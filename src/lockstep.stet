@@ -11,7 +11,7 @@ part proofs/lockstep
 pub data Lane { method: Method, amounts: List<Conserved>, states: List<State> }
 
 pub type Run {
-  pub readonly setup: Setup,
+  pub readonly setup: Frozen<Setup>,  // shared, so that a step doesn't copy it
   fastest_wave: F64,
   pub readonly lanes: List<Lane>,
   pub readonly time: F64 = 0.0,
@@ -68,7 +68,7 @@ pub fn Run.new(setup: Setup, starting_waves: [Wave]) -> Run {
     fail Stop { step: 0, time: 0.0, reason: :unphysical(fault) }
   }
 
-  Run { setup, fastest_wave: waves.fastest_speed(starting_waves), lanes }
+  Run { setup: Frozen.of(setup), fastest_wave: waves.fastest_speed(starting_waves), lanes }
 }
 
 fn starting_lanes(setup: Setup) -> List<Lane> {
