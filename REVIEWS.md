@@ -67,7 +67,7 @@ These follow README.md or NOTES.md, but could mislead or hold up a class.
 - 12,000 setups with strong jumps and vacuums, and 8,000 with numbers from 1e-300 to 1e300. None
   panicked or printed a NaN. Three of the first kind hung, which led to bug 1. One of the second,
   with `muscl` and `gamma 100`, passed my limit of 3 seconds, and I didn't follow it up.
-- Sod's tube mirrored and in SI units, Lax's, Noh's and LeBlanc's problems, a contact at rest, sound
-  waves over many echoes, and partitions beside a wall.
+- Read by eye: Sod's tube mirrored, air in SI units, Noh's and LeBlanc's problems, a contact at rest,
+  sound waves over many echoes, and partitions beside a wall.
 - Plot times of 0, -0, 1e-300, the end and just past it, and words that aren't numbers. A byte-order
   mark, an empty file, a folder, a setup twice over, a report as input, and more cells than fit.
