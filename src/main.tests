@@ -1256,3 +1256,22 @@ test "a typed time finds the reported one that rounding has moved" with scenario
 
     """)
 }
+
+// The gas that is left behind thins until its pressure is too small for a 64-bit number.
+test "a lasting vacuum ends the run with its step and cell" with scenarios {
+  (tube, cell) = each(
+    ("region 0 1 density 1 velocity 5 pressure 0.01\nends wall open", "1 (x = 0.0025)"),
+    (
+      """
+        region -1 0 density 1 velocity -5 pressure 0.01
+        region 0 1 density 1 velocity 5 pressure 0.01
+        ends open open
+        cells 400
+        """,
+      "200 (x = -0.0025)",
+    ),
+  )
+
+  stop = "stopped at step 1013, time 0.79141: godunov has zero pressure in cell {cell}"
+  expect_ending("", "{tube}\ntime 1\nmethods godunov", 1, "The run {stop}.\n")
+}
