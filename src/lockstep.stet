@@ -89,6 +89,7 @@ fn starting_lanes(setup: Setup) -> List<Lane> {
 pub fn Run.step_toward(edit self, target: F64) -> Run {
   require @time < target
 
+  claim terminates
   claim identical(@setup, old @setup)
   claim if fails { identical(self, old self) } else { identical(result, old self) }
   claim if succeeds { @steps == old @steps + 1 and old @time < @time <= target }
@@ -130,6 +131,7 @@ pub fn Run.step_toward(edit self, target: F64) -> Run {
 pub fn Run.cut_short_at(self, time: F64) -> Run {
   require @time < time
 
+  claim terminates
   claim succeeds == are_physical(@lanes_at(time))
   claim if fails fault { is_first_fault(fault, @lanes_at(time)) }
   claim if succeeds {

@@ -136,3 +136,26 @@ test "the fronts join up on the brink of a vacuum" {
     WideState { density: 26, pressure: 65, mach: 4 },
   )
 }
+
+// A number from the smallest that there is, which has one bit left, to one that has them all.
+type Thinness = Int where -1074 <= it <= -1000
+
+data ThinState { density: Thinness, pressure: Thinness, mach: Notch }
+
+fn ThinState.state(self, gas: Gas) -> State {
+  still = state(F64(@density).exp2(), 0.0, F64(@pressure).exp2())
+  State { ..still, velocity: 0.25 * F64(@mach) * gas.sound_speed(still) }
+}
+
+// A setup this thin is refused, but the cells beside a vacuum get there. Gas that is closing in has
+// a middle with at least the lower of the two pressures, and gas that is parting at most the
+// higher.
+test "there's an answer however thin the gas is" (kind: AnyGas, one: ThinState, other: ThinState) {
+  (left, right) = (one.state(kind.gas), other.state(kind.gas))
+  pressure = solve(kind.gas, left, right).left.behind.pressure
+  if left.velocity >= right.velocity {
+    expect min(left.pressure, right.pressure) <= pressure < F64.infinity()
+  } else {
+    expect 0.0 <= pressure <= max(left.pressure, right.pressure)
+  }
+}
