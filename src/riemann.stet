@@ -57,6 +57,10 @@ pub fn Solution.state_at(self, speed: F64) -> State {
   left_state_at(@gas, @right.mirrored(), -speed).mirrored()
 }
 
+// A round takes at least ln(1 + gap) off the gap in the logarithm of the pressure, so about 250 of
+// them cross the whole range of 64-bit numbers.
+const most_rounds = 1000
+
 fn find_middle(gas: Gas, left: State, right: State) -> Middle {
   parting = right.velocity - left.velocity
   var pressure = min(left.pressure, right.pressure)
@@ -66,11 +70,13 @@ fn find_middle(gas: Gas, left: State, right: State) -> Middle {
   }
 
   // The mismatch in velocity rises with pressure and is concave, so from below the answer Newton's
-  // method climbs to it without passing it.
-  loop {
+  // method climbs to it without passing it. The thinnest gas has so few digits in its pressure that
+  // a far larger rise than 1e-14 can round to nothing.
+  for _ in 0..most_rounds {
     rise = -(on_left.amount + on_right.amount + parting) / (on_left.slope + on_right.slope)
-    if not (rise > 1e-14) { break }
-    pressure += rise * pressure
+    higher = pressure + rise * pressure
+    if not (rise > 1e-14 and higher > pressure) { break }
+    pressure = higher
     on_left = slowing(gas, left, pressure)
     on_right = slowing(gas, right, pressure)
   }

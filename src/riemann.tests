@@ -159,3 +159,12 @@ test "there's an answer however thin the gas is" (kind: AnyGas, one: ThinState, 
     expect 0.0 <= pressure <= max(left.pressure, right.pressure)
   }
 }
+
+// With a gamma next to 1, the mismatch in velocity is at its most curved.
+test "a slow climb through 320 powers of ten gets to its answer" {
+  dense = state(1e300, 0.0, 1e290)
+  solution = solve(Gas { gamma: 1.0 + 1e-13 }, dense, state(1e300, 0.0, 1e-30))
+  behind = solution.left.behind
+  expect (behind.pressure / 1e290).is_near(0.49487, 1e-5)
+  expect (behind.velocity / 1e-5).is_near((dense.pressure / behind.pressure).ln(), 1e-9)
+}
