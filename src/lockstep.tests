@@ -1,5 +1,6 @@
 import math
-import ./samples { AnyState, air, is_close, is_close_state, setup_of, sod, state }
+import ./riemann
+import ./samples { AnyState, air, is_close, is_close_amount, is_close_state, setup_of, sod, state }
 
 fn start(setup: Setup) -> Run { Run(setup, waves.identify(setup)) }
 
@@ -173,4 +174,69 @@ test "a run stops at the first bad step and cell of methods that are stepped by 
 
     expect run.lanes.map(lane => lane.amounts) == tubes
   }
+}
+
+// The gas outside an end is its region's if that starts out flowing in, and else the end cell's.
+test "the totals change by just what the exact solution carries through the open ends" (
+  states: [AnyState; 3],
+  method: Method,
+  is_coarse: Bool,  // then the cells at the ends start with some of the middle region too
+) {
+  (first, last, cells) = (states[0].state(), states[2].state(), if is_coarse { 2 } else { 6 })
+  lines = "ends open open\ntime 1\ncells {cells}\nmethods {method.label}"
+  var run = start(setup_of(states.map(one => one.state()), lines))
+  while run.steps < 20 {
+    before = run.step_toward(run.time + 1000.0) catch _ { return }
+    (left, right) = (before.lanes[0].states[0], before.lanes[0].states[cells - 1])
+    entering = carried(if first.velocity > 0.0 { first } else { left }, left)
+    leaving = carried(right, if last.velocity < 0.0 { last } else { right })
+    ratio = (run.time - before.time) / (3.0 / F64(cells))
+    expected = total(before.lanes[0]).plus(entering.minus(leaving).times(ratio))
+    expect is_close_amount(total(run.lanes[0]), expected, 1e-10)
+  }
+}
+
+fn carried(left: State, right: State) -> Conserved {
+  air.flux(riemann.solve(air, left, right).state_at(0.0))
+}
+
+fn total(lane: Lane) -> Conserved {
+  var sum = Conserved {}
+  for cell in lane.amounts { sum = sum.plus(cell) }
+  sum
+}
+
+// In a tube that went on, the gas behind the shock would stay as it is for good.
+test "a stream holds a wall at its shock's pressure, long after that has left" (
+  stream: AnyState,
+  is_mirrored: Bool,
+) {
+  gas = stream.state()
+  inflow = State { ..gas, velocity: (1.0 + gas.velocity.abs()) * air.sound_speed(gas) }
+  shock = riemann.solve(air, inflow, inflow.mirrored()).left
+  lines = "time 1\ncells 20\nmethods lax-friedrichs hll godunov muscl\nends "
+  var run = start(
+    if is_mirrored {
+      setup_of([inflow.mirrored()], lines + "wall open")
+    } else {
+      setup_of([inflow], lines + "open wall")
+    }
+  )
+
+  run.go_to(-4.0 / shock.head)
+  for lane in run.lanes {
+    for cell in lane.states {
+      expect (cell.pressure / shock.behind.pressure).is_near(1.0, 0.01)
+    }
+  }
+}
+
+// Thirds and sevenths don't come back unchanged from a cell's contents.
+test "a uniform stream stays exactly uniform" (stream: AnyState) {
+  gas = stream.state()
+  uneven = state(gas.density / 3.0, gas.velocity / 7.0, gas.pressure / 7.0)
+  var run = start(setup_of([uneven], "ends open open\ntime 1\ncells 4"))
+  lanes = run.lanes
+  while run.steps < 3 { _ = run.step_toward(run.time + 1000.0) }
+  expect run.lanes == lanes
 }
