@@ -34,7 +34,9 @@
   its table that starts at a wall.
 - Gas that leaves a wall bare has a vacuum listed there, from the wall to the gas's edge.
 - An open end is a place where the tube seems to go on, so that waves leave. It isn't a mouth onto a
-  room at fixed pressure.
+  room at fixed pressure. Whether it's fed with its region's starting gas is settled at the start,
+  even if the flow there turns later, or the region is thinner than the end cell. Gas at rest isn't
+  flowing inward. The gas outside doesn't shorten the steps, or give MUSCL's end cell a slope.
 - All methods take the same steps, as short as the fastest signal in any of them needs, and each
   reported time ends a step. So changing `methods` or `reports` changes the others' numbers a little,
   and many reports smear Lax-Friedrichs a lot.

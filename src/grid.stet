@@ -3,7 +3,8 @@ import ./gas { Conserved }
 
 pub type Count = Int where it >= 1
 
-// A wall reflects waves. An open end lets them out, as if the tube went on.
+// A wall reflects waves. An open end lets them out, as if the tube went on with the end
+// cell's gas, or with the starting gas where that flows in.
 pub type End = wall | open
 
 pub type Side = left | right

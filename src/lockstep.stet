@@ -180,7 +180,15 @@ fn Run.lanes_at(self, time: F64) -> List<Lane> {
 
   gas = @setup.gas
   ratio = (time - @time) / @setup.grid.cell_width()
-  step = Step { gas, left_end: @setup.left_end, right_end: @setup.right_end, ratio }
+  step = Step {
+    gas,
+    left_end: @setup.left_end,
+    right_end: @setup.right_end,
+    left_inflow: @setup.inflow(:left),
+    right_inflow: @setup.inflow(:right),
+    ratio,
+  }
+
   @lanes.map(lane => {
     lane_of(gas, lane.method, methods.advance(lane.method, step, lane.amounts, lane.states))
   })
@@ -192,6 +200,8 @@ spec fn step_lasting(duration: F64, setup: Setup) -> Step {
     gas: setup.gas,
     left_end: setup.left_end,
     right_end: setup.right_end,
+    left_inflow: setup.inflow(:left),
+    right_inflow: setup.inflow(:right),
     ratio: duration / width,
   }
 }

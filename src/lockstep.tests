@@ -154,7 +154,8 @@ test "a run stops at the first bad step and cell of methods that are stepped by 
     var stop: Stop? = none
     _ = run.step_toward(before + 1000.0) catch e { stop = e }
     ratio = ((stop?.time else run.time) - before) / 0.25
-    step = Step { gas: air, left_end: :wall, right_end: :open, ratio }
+    right_inflow = if states[1].velocity < 0 { some(states[1].state()) } else { none }
+    step = Step { gas: air, left_end: :wall, right_end: :open, right_inflow, ratio }
     var bad = List<(Int, Int)>()
     for lane, method in tube.methods {
       tubes[lane] =

@@ -17,6 +17,8 @@ pub data Step {
   gas: Gas,
   left_end: End,
   right_end: End,
+  left_inflow: State? = none,  // the gas that the tube goes on with, if that end is open
+  right_inflow: State? = none,
   ratio: F64,  // the step's duration divided by the cells' width
 }
 
@@ -75,7 +77,7 @@ fn face_fluxes(method: Method, step: Step, states: [State]) -> List<Conserved> {
     sloped_edges(step, before, state, after)
   })
 
-  List.filled_by(states.size + 1, face => {
+  var fluxes = List.filled_by(states.size + 1, face => {
     left = if face == 0 { beyond(step.left_end, edges[0].left) } else { edges[face - 1].right }
     right = if face > last { beyond(step.right_end, edges[last].right) } else { edges[face].left }
     through = flux(method, step, left, right)
@@ -85,6 +87,22 @@ fn face_fluxes(method: Method, step: Step, states: [State]) -> List<Conserved> {
     is_wall = (face == 0 and step.left_end is :wall) or (face > last and step.right_end is :wall)
     if is_wall { Conserved { momentum: through.momentum } } else { through }
   })
+
+  // Every method takes the exact flux between an inflow and the end cell.
+  if step.left_end is :open and step.left_inflow is some(inflow) {
+    fluxes[0] = flux(:godunov, step, beside(step.gas, inflow, states[0]), states[0])
+  }
+
+  if step.right_end is :open and step.right_inflow is some(inflow) {
+    fluxes[last + 1] = flux(:godunov, step, states[last], beside(step.gas, inflow, states[last]))
+  }
+
+  fluxes
+}
+
+// Filling a cell rounds its gas a little. Where that's all the difference, there must be no wave.
+fn beside(gas: Gas, inflow: State, cell: State) -> State {
+  if gas.state(gas.conserved(inflow)) == cell { cell } else { inflow }
 }
 
 // MUSCL-Hancock gives the cell a limited slope, and moves both edges on by half of the step. If

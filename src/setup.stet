@@ -82,6 +82,13 @@ pub fn Setup.end(self, side: Side) -> End {
   if side is :left { @left_end } else { @right_end }
 }
 
+// Returns the starting gas at an end, if it's moving into the tube.
+pub fn Setup.inflow(self, side: Side) -> State? {
+  state = @regions[if side is :left { 0 } else { @regions.size - 1 }].state
+  flows_in = if side is :left { state.velocity > 0.0 } else { state.velocity < 0.0 }
+  if flows_in { state } else { none }
+}
+
 pub fn Setup.report_time(self, report: Int) -> F64 {
   claim if report == @reports { result == @duration or @duration.is_nan() }
 
