@@ -21,19 +21,32 @@ pub type Watch {
   least_change: F64,  // for a reflection, in the logarithm of the pressure
   pub readonly time: F64 = 0.0,  // of the last gas that it was shown
   pressure: F64,  // at that time
-  unlisted: List<Level>,  // where the last reflection left the pressure, and each window since
+  levels: List<Level>,  // the starting pressure, and each window since
   window: Window = Window { start: 0.0 },
+}
+
+data Window { start: F64, distance: F64 = 0.0 }
+
+// The pressure over a stretch of time.
+data Level {
+  start: F64,
+  finish: F64,
+  share: F64,  // of a whole window
+  mean: F64,
+}
+
+// How far a search for reflections has got. Its whole numbers are places in `levels`.
+type Search {
+  levels: [Level],
+  least_change: F64,
+  at: Int = 0,
+  unlisted: Int = 0,  // where the last reflection left the pressure
   swing: Swing? = none,
   is_ringing: Bool = false,  // the pressure hasn't been steady since the last reflection
   found: List<Reflection> = [],
 }
 
-data Window { start: F64, distance: F64 = 0.0, mean: F64 = 0.0 }
-
-// A window that has ended.
-data Level { start: F64, mean: F64 }
-
-// A change that is under way, from this one of the unlisted levels to the last.
+// A change that is under way, from this level to the one that the search is at.
 data Swing { first: Int, is_rising: Bool }
 
 pub fn Watch.new(gas: Gas, grid: Grid, waves: [Wave], start: State) -> Watch {
@@ -42,7 +55,7 @@ pub fn Watch.new(gas: Gas, grid: Grid, waves: [Wave], start: State) -> Watch {
     window_length: max(grid.length() / 50.0, 6.0 * grid.cell_width()),
     least_change: least_change(waves),
     pressure: start.pressure,
-    unlisted: [Level { start: 0.0, mean: start.pressure }],
+    levels: [instant(0.0, start.pressure)],
   }
 }
 
@@ -62,65 +75,85 @@ pub fn Watch.observe(edit self, time: F64, state: State) {
 
   // A shock into cold gas ends the long window that it arrives in, and so isn't averaged away.
   speed = @gas.signal_speed(state)
-  @window.distance = max(@window.distance + speed * (time - @time), speed * (time - @window.start))
-  share = (time - @time) / (time - @window.start)
-  @window.mean += (0.5 * @pressure + 0.5 * state.pressure - @window.mean) * share
+  distance = max(@window.distance + speed * (time - @time), speed * (time - @window.start))
+  step = Level {
+    start: @time,
+    finish: time,
+    share: (min(distance, @window_length) - @window.distance) / @window_length,
+    mean: 0.5 * @pressure + 0.5 * state.pressure,
+  }
+
+  if @time == @window.start { @levels.push(step) } else { @levels[@levels.size - 1].extend(step) }
+
   @time = time
   @pressure = state.pressure
-  if @window.distance >= @window_length { @close_window() }
+  @window.distance = distance
+  if distance >= @window_length { @window = Window { start: time } }
 }
 
 // Returns the reflections so far, in order of time.
 pub fn Watch.reflections(self) -> List<Reflection> {
-  var ended = copy self
-  if ended.time > ended.window.start { ended.close_window() }
+  levels = @levels + [instant(@time, @pressure)]
+  var search = Search { levels, least_change: @least_change }
+  for at in 1..@levels.size {
+    // The middle of a level that is short of a window is nearer to its neighbors' middles.
+    spacing = 0.5 * (levels[at - 1].share + levels[at].share)
+    search.advance(change(levels[at - 1], levels[at]) > 0.1 * @least_change * spacing)
+  }
 
   // The last average lags behind a reflection that is still arriving.
-  if ended.swing is some(swing)
-      and change(ended.unlisted[swing.first], ended.level()) >= @least_change
-      and (@pressure > ended.level().mean) == swing.is_rising {
-    ended.unlisted.push(Level { start: @time, mean: @pressure })
+  if search.swing is some(swing)
+      and search.is_far_from(swing.first)
+      and (@pressure > levels[search.at].mean) == swing.is_rising {
+    search.advance(true)
   }
 
-  ended.close_swing(false)
-  ended.found + slow_reflections(ended.unlisted, @least_change, false)
+  search.listed(false)
 }
 
-fn Watch.level(self) -> Level { @unlisted[@unlisted.size - 1] }
+// The pressure at the start or the end, as if it held for a whole window.
+fn instant(time: F64, pressure: F64) -> Level {
+  Level { start: time, finish: time, share: 1.0, mean: pressure }
+}
 
-fn Watch.close_window(edit self) {
-  level = Level { start: @window.start, mean: @window.mean }
-  is_rising = level.mean > @level().mean
+fn Level.extend(edit self, next: Level) {
+  @finish = next.finish
+  @share += next.share
+  @mean += (next.mean - @mean) * ((next.finish - next.start) / (@finish - @start))
+}
 
-  // The middle of a window that was cut short is nearer to the middle of the one before it.
-  spacing = 0.5 + 0.5 * min(@window.distance / @window_length, 1.0)
-  is_moving = change(@level(), level) > 0.1 * @least_change * spacing
+// Goes on to the next level.
+fn Search.advance(edit self, is_moving: Bool) {
+  is_rising = @levels[@at + 1].mean > @levels[@at].mean
   if not is_moving or @swing?.is_rising != is_rising { @close_swing(true) }
-  if is_moving {
-    @swing = @swing else Swing { first: @unlisted.size - 1, is_rising }
-  } else {
-    @is_ringing = false
-  }
+  if is_moving { @swing = @swing else Swing { first: @at, is_rising } } else { @is_ringing = false }
 
-  @unlisted.push(level)
-  @window = Window { start: @time }
+  @at += 1
 }
 
-fn Watch.close_swing(edit self, is_finished: Bool) {
+// The change since this level is enough for a reflection.
+fn Search.is_far_from(self, earlier: Int) -> Bool {
+  change(@levels[earlier], @levels[@at]) >= @least_change
+}
+
+fn Search.close_swing(edit self, is_finished: Bool) {
   swing = @swing.take() else return
-  level = @level()
-  if change(@unlisted[swing.first], level) >= @least_change {
-    @found.append(slow_reflections(@unlisted[..swing.first + 1], @least_change, true))
-    @found.push(reflection_over(@unlisted[swing.first..], is_finished))
-    @is_ringing = true
+  if @is_far_from(swing.first) {
+    @found.append(slow_reflections(@levels[@unlisted..swing.first + 1], @least_change, true))
+    @found.push(reflection_over(@levels[swing.first..@at + 1], is_finished))
+    (@unlisted, @is_ringing) = (@at, true)
   } else if @is_ringing {
     // The last reflection overshot, and this is it settling.
-    @found[@found.size - 1].after = level.mean
-  } else {
-    return
+    @found[@found.size - 1].after = @levels[@at].mean
+    @unlisted = @at
   }
+}
 
-  @unlisted = [level]
+// Returns the reflections up to here. `is_finished` says whether one that lasts to here is.
+fn Search.listed(self, is_finished: Bool) -> List<Reflection> {
+  var ended = copy self
+  ended.close_swing(is_finished)
+  ended.found + slow_reflections(@levels[ended.unlisted..@at + 1], @least_change, is_finished)
 }
 
 // Finds each large enough change from a low to a high, or back. It only ends where the pressure
