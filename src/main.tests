@@ -1412,3 +1412,66 @@ test "a uniform stream stays exactly uniform, even with unstable steps" with sce
 
     """)
 }
+
+// Returns the words of each row in the table of reflections at the right wall.
+fn rows_at_right_wall(input: Str) -> List<List<Text>> {
+  output = report.render(experiment.conduct(setup.parse(input)), false)
+  (_, some(rest)) = output.cut_text("Reflections at the right wall\n") else return []
+  (section, _) = rest.cut_text("\n\n")
+  section.lines()[1..].map(line => line.words().map(word => "{word}"))
+}
+
+fn without_times(rows: [List<Text>]) -> List<Text> {
+  rows.map(row => if row.size > 2 { (row[..2] + row[3..]).join(" ") } else { row.join(" ") })
+}
+
+test "a shock that has just begun to arrive is listed up to the last pressure" {
+  expect without_times(rows_at_right_wall(sod.replace("time 0.2", "time 0.28")))[1..] == [
+    "hll compression 0.1 to 0.14447 so far",
+    "godunov compression 0.1 to 0.13815 so far",
+    "lax-wendroff none",
+    "muscl none",
+  ]
+
+  blast = """
+    region 0 0.5 density 1 velocity 0 pressure 1000
+    region 0.5 1 density 1 velocity 0 pressure 0.01
+    ends wall wall
+    time 0.0203
+    methods godunov
+    """
+  expect without_times(rows_at_right_wall(blast)) == ["godunov compression 0.01 to 0.43981 so far"]
+}
+
+test "a wall whose pressure has risen by under 2% has no reflection yet" with scenarios {
+  input = sod.replace("time 0.2", "time 0.28") + "reports 1\nmethods lax-wendroff muscl"
+  expect_ending("", input, 0, """
+    No reflection at the left wall.
+
+    No reflection at the right wall.
+
+    Reached time 0.28 at step 166.
+
+    """)
+}
+
+test "a rarefaction that is still arriving is marked" with scenarios {
+  input = """
+    region 0 0.5 density 1 velocity 0 pressure 1
+    region 0.5 1 density 0.125 velocity 0 pressure 0.1
+    ends wall open
+    time 1.2
+    reports 3
+    cells 60
+    methods godunov
+    probe 1
+    """
+  expect_ending("", input, 0, """
+    Reflections at the left wall
+      method          wave     time            pressure
+      godunov  rarefaction  0.60182  0.99299 to 0.13144  so far
+
+    Reached time 1.2 at step 184.
+
+    """)
+}
