@@ -214,3 +214,30 @@ fn snapshot_of(run: Run, pattern: Pattern, cells: [Int]) -> Snapshot {
     exact: pattern.cells_at(run.time).map(states => cells.map(cell => states[cell])),
   }
 }
+
+// Steps a closed tube, and shows the watch on its right wall after each step, with that step's
+// first and last pressure there.
+fn each_step(states: [AnyState], method: Method, visit: fn(Watch, F64, F64)) {
+  lines = "ends wall wall\ntime 1\ncells 24\nmethods {method.label}"
+  tube = setup_of(states.map(one => one.state()), lines)
+  starting = Pattern(tube).waves
+  var run = Run(tube, starting)
+  var watch = Watch(air, tube.grid, starting, run.lanes[0].states[23])
+  while run.steps < 150 {
+    earlier = run.step_toward(run.time + 1000.0) catch _ { return }
+    watch.observe(run.time, run.lanes[0].states[23])
+    visit(watch, earlier.lanes[0].states[23].pressure, run.lanes[0].states[23].pressure)
+  }
+}
+
+// Lax-Wendroff is left out, since a run can end with its ringing that far from its average.
+test "whenever a run ends, the wall is within 10% of where its rows leave it" (
+  states: [AnyState; 3],
+) {
+  var start: F64? = none
+  each_step(states, each(Method.lax_friedrichs, :hll, :godunov, :muscl), (watch, from, to) => {
+    start = start else from
+    listed = watch.reflections().last()?.after else start else from
+    expect (to / listed).ln().abs() < 0.1
+  })
+}

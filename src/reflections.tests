@@ -152,3 +152,24 @@ test "a slow change is finished once the pressure levels off, or a jump follows 
   then_jumps = found_in(10.0, 1.0, time => if time < 0.5 { 500.0 - 200.0 * time } else { 900.0 })
   expect then_jumps.map(row => row.is_finished) == [true, true]
 }
+
+type Steps = Int where 1 <= it <= 6
+
+// The pressure is steady or drifts by up to 4% in the run, and then moves by 15% or more.
+test "a change in the last few steps is listed up to the last pressure, whatever came before" (
+  drift: Notch,
+  coldness: Doublings,
+  steps: Steps,
+  size: Steps,
+  is_rising: Bool,
+) {
+  (cold, from) = (F64(4 - coldness).exp2(), 1.0 - F64(steps) / 1000.0)
+  jump = 0.15 * F64(size).powi(2) * if is_rising { 1.0 } else { -1.0 }
+  found = found_in(10.0, 1.0, time => {
+    cold * (0.005 * F64(drift) * time + jump * max((time - from) / (1.0 - from), 0.0)).exp()
+  })
+
+  last = found.last() else panic("that's a reflection")
+  expect (last.after > last.before) == is_rising and not last.is_finished
+  expect (last.after / (cold * (0.005 * F64(drift) + jump).exp())).is_near(1.0, 1e-9)
+}
