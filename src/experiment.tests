@@ -1,5 +1,6 @@
 import ./measure { Shape }
 import ./methods { Method }
+import ./reflections { Reflection }
 import ./samples { AnyState, air, is_close_state, setup_of, sod, state }
 
 const long_sod = sod.replace("time 0.2", "time 0.4")
@@ -215,29 +216,51 @@ fn snapshot_of(run: Run, pattern: Pattern, cells: [Int]) -> Snapshot {
   }
 }
 
-// Steps a closed tube, and shows the watch on its right wall after each step, with that step's
-// first and last pressure there.
-fn each_step(states: [AnyState], method: Method, visit: fn(Watch, F64, F64)) {
+// The pressure at a wall, and how many cells a signal there has crossed since the start.
+data Reading { time: F64, cells: F64, pressure: F64 }
+
+// Steps a closed tube, and after each step shows its right wall's rows and readings so far.
+fn each_step(states: [AnyState], method: Method, visit: fn([Reflection], [Reading])) {
   lines = "ends wall wall\ntime 1\ncells 24\nmethods {method.label}"
   tube = setup_of(states.map(one => one.state()), lines)
   starting = Pattern(tube).waves
-  var run = Run(tube, starting)
+  var run = Run(tube, starting), cells = 0.0
   var watch = Watch(air, tube.grid, starting, run.lanes[0].states[23])
+  var readings: List<Reading> = [
+    Reading { time: 0.0, cells, pressure: run.lanes[0].states[23].pressure },
+  ]
+
   while run.steps < 150 {
     earlier = run.step_toward(run.time + 1000.0) catch _ { return }
-    watch.observe(run.time, run.lanes[0].states[23])
-    visit(watch, earlier.lanes[0].states[23].pressure, run.lanes[0].states[23].pressure)
+    at_wall = run.lanes[0].states[23]
+    watch.observe(run.time, at_wall)
+    cells += air.signal_speed(at_wall) * (run.time - earlier.time) / tube.grid.cell_width()
+    readings.push(Reading { time: run.time, cells, pressure: at_wall.pressure })
+    visit(watch.reflections(), readings)
   }
 }
 
-// Lax-Wendroff is left out, since a run can end with its ringing that far from its average.
-test "whenever a run ends, the wall is within 10% of where its rows leave it" (
+// The pressure has already passed through its last value three times, within about 30 cells.
+fn ends_in_ringing(readings: [Reading]) -> Bool {
+  last = readings[readings.size - 1]
+  var passes = 0
+  for at in 1..readings.size - 1 {
+    if readings[at].cells > last.cells - 32.0
+        and (readings[at - 1].pressure > last.pressure) != (readings[at].pressure > last.pressure) {
+      passes += 1
+    }
+  }
+
+  passes >= 3
+}
+
+test "whenever a run ends, the wall is within 10% of where its rows leave it, or ringing" (
   states: [AnyState; 3],
+  method: Method,
 ) {
-  var start: F64? = none
-  each_step(states, each(Method.lax_friedrichs, :hll, :godunov, :muscl), (watch, from, to) => {
-    start = start else from
-    listed = watch.reflections().last()?.after else start else from
-    expect (to / listed).ln().abs() < 0.1
+  each_step(states, method, (rows, readings) => {
+    listed = rows.last()?.after else readings[0].pressure
+    gap = (readings[readings.size - 1].pressure / listed).ln().abs()
+    expect gap < 0.1 or ends_in_ringing(readings)
   })
 }

@@ -33,6 +33,8 @@ data Level {
   finish: F64,
   share: F64,  // of a whole window
   mean: F64,
+  low: F64,
+  high: F64,
 }
 
 // How far a search for reflections has got. Its whole numbers are places in `levels`.
@@ -81,6 +83,8 @@ pub fn Watch.observe(edit self, time: F64, state: State) {
     finish: time,
     share: (min(distance, @window_length) - @window.distance) / @window_length,
     mean: 0.5 * @pressure + 0.5 * state.pressure,
+    low: min(@pressure, state.pressure),
+    high: max(@pressure, state.pressure),
   }
 
   if @time == @window.start { @levels.push(step) } else { @levels[@levels.size - 1].extend(step) }
@@ -101,25 +105,36 @@ pub fn Watch.reflections(self) -> List<Reflection> {
     search.advance(change(levels[at - 1], levels[at]) > 0.1 * @least_change * spacing)
   }
 
-  // The last average lags behind a reflection that is still arriving.
-  if search.swing is some(swing)
-      and search.is_far_from(swing.first)
-      and (@pressure > levels[search.at].mean) == swing.is_rising {
-    search.advance(true)
-  }
+  // The last average lags behind a reflection that is still arriving, and may hardly show it. So
+  // the last pressure counts too, if that makes a reflection or carries one further.
+  averaged = search.listed(false)
+  if is_ripple(@pressure, @levels, @least_change) { return averaged }
+  search.advance(true)
+  latest = search.listed(false)
+  is_arriving = search.swing is some(swing) and search.is_far_from(swing.first)
+  if is_arriving or latest.size > averaged.size { latest } else { averaged }
+}
 
-  search.listed(false)
+// The pressure passed through this value in each of the three levels before the last, and yet they
+// all have much the same average.
+fn is_ripple(pressure: F64, levels: [Level], least: F64) -> Bool {
+  [first, second, third, last] = levels.last_items(4) else return false
+  [first, second, third].all(level => {
+    level.low <= pressure <= level.high and change(level, last) < 0.5 * least
+  })
 }
 
 // The pressure at the start or the end, as if it held for a whole window.
 fn instant(time: F64, pressure: F64) -> Level {
-  Level { start: time, finish: time, share: 1.0, mean: pressure }
+  Level { start: time, finish: time, share: 1.0, mean: pressure, low: pressure, high: pressure }
 }
 
 fn Level.extend(edit self, next: Level) {
   @finish = next.finish
   @share += next.share
   @mean += (next.mean - @mean) * ((next.finish - next.start) / (@finish - @start))
+  @low = min(@low, next.low)
+  @high = max(@high, next.high)
 }
 
 // Goes on to the next level.
