@@ -1475,3 +1475,22 @@ test "a rarefaction that is still arriving is marked" with scenarios {
 
     """)
 }
+
+// The wall's own pressure peaks at 1.2411 in the first, and at 1.4126 or more in the second.
+test "a short pulse on a fine grid is listed when it arrives, at close to its height" {
+  (from, to, time, least, earliest, latest) =
+    each((0.85, 0.851, 0.2, 1.18, 0.113, 0.117), (0.96, 0.961, 0.05, 1.3, 0.027, 0.029))
+  rows = rows_at_right_wall("""
+    region 0 {from} density 1 velocity 0 pressure 1
+    region {from} {to} density 1 velocity 0 pressure 3
+    region {to} 1 density 1 velocity 0 pressure 1
+    ends open wall
+    time {time}
+    cells 2000
+    methods muscl
+    """)
+
+  expect rows.map(row => row[1]) == ["compression", "rarefaction"]
+  expect rows[0][2].to_float() is some(at) and earliest <= at <= latest
+  expect rows[0][5].to_float() is some(peak) and peak >= least
+}

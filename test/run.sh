@@ -52,6 +52,15 @@ expect_exit 0 "$PROGRAM" --profile drawn
 test "$(grep -Ec '^(Plot|History|Map) of ' out)" = 78
 awk '/^Plot of/ { skip = 1 } /^Reached time/ { skip = 0 } !skip' out | cmp - without
 
+# On a fine grid, ringing and wide rarefactions add no rows to Sod's five reflections.
+{ sed 's/time 0.2/time 1.5/' sod; printf 'cells 2000\nmethods godunov muscl\n'; } > echoes
+expect_exit 0 "$PROGRAM" echoes
+for method in godunov muscl; do
+  test "$(awk -v method=$method '/^Reflections/ { printf "%s ", $4; is_listing = 1 }
+    is_listing && $1 == method { printf "%s ", $2 }' out)" \
+    = 'left rarefaction compression right compression compression rarefaction '
+done
+
 # However many times are reported, no two print alike.
 { cat sod; printf 'cells 2\nreports 50000\nprobe 0\nmethods hll\n'; } > many
 expect_exit 0 "$PROGRAM" many
