@@ -173,3 +173,45 @@ test "a change in the last few steps is listed up to the last pressure, whatever
   expect (last.after > last.before) == is_rising and not last.is_finished
   expect (last.after / (cold * (0.005 * F64(drift) + jump).exp())).is_near(1.0, 1e-9)
 }
+
+type Cells = Int where 10 <= it <= 20_000
+
+// It starts with a jump of 13% for each notch, and lasts 20 cells or more.
+data Plateau { notches: Steps, extra_steps: u8 }
+
+// Watches a pressure that has these values at time 0 and after each step. The tube has a length
+// of 1, and sound crosses it in a time of 1, at 0.8 of a cell in a step.
+fn found_on_grid(cells: Cells, pressures: [F64]) -> List<Reflection> {
+  setup = setup_of([state(1.0, 0.0, 10.0), state(1.0, 0.0, 1.0)], "ends wall wall\ntime 1")
+  grid = Grid { start: 0.0, finish: 1.0, cells }
+  states = pressures.map(pressure => state(1.4 * pressure, 0.0, pressure))
+  var watch = Watch(air, grid, waves.identify(setup), states[0])
+  for step in 1..states.size { watch.observe(0.8 * F64(step) / F64(cells), states[step]) }
+  watch.reflections()
+}
+
+// Up to 1% on either side of a jump can pass for steady, which moves its time a little too.
+test "on any grid, each rise and fall of 13% that lasts 20 cells has its own row" (
+  cells: Cells,
+  wait: Thousandths,
+  plateaus: [Plateau; 4],
+  starts_up: Bool,
+) {
+  var pressures = List.filled(wait, 1.0), jumps = List<Reflection>()
+  for at, plateau in plateaus {
+    before = pressures[pressures.size - 1]
+    factor = 1.13.powi(plateau.notches)
+    after = if (at % 2 == 0) == starts_up { before * factor } else { before / factor }
+    time = 0.8 * (F64(pressures.size) - 0.5) / F64(cells)
+    jumps.push(Reflection { time, before, after, is_finished: true })
+    pressures.grow_by(26 + Int(plateau.extra_steps), after)
+  }
+
+  found = found_on_grid(cells, pressures)
+  expect found.size == jumps.size
+  for at, jump in jumps {
+    expect found[at].time.is_near(jump.time, 1.0 / F64(cells) + 0.002)
+    expect (found[at].before / jump.before).is_near(1.0, 0.011)
+    expect (found[at].after / jump.after).is_near(1.0, 0.011)
+  }
+}
