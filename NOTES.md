@@ -24,7 +24,8 @@
 11. Every value in a plot, the methods' and the exact ones alike, is for the time in its title.
 12. A plot at a reported time draws the very values that the tables have for that time.
 13. No step hangs, however thin the gas gets.
-14. A large enough change at a wall is listed, whenever the run ends.
+14. A large enough change at a wall is listed, whenever the run ends, unless it's briefer than the
+    limit in README.md.
 
 ## Other rules that a user would notice
 - One method's fault stops them all, which keeps every method at the same time.

@@ -4,6 +4,9 @@
 // The pressure is averaged over short windows of time, which evens out a method's ripples. A
 // reflection is a series of windows in which that average keeps moving the same way. A rarefaction
 // can spread until no one window shows it, so the stretches between those series are searched too.
+//
+// On a fine grid a window could hide a whole pulse, so it's kept in pieces of a few cells each.
+// Where the pressure turns, those take the window's place.
 import ./gas { Gas, State }
 import ./grid { Grid }
 import ./waves { Wave }
@@ -18,14 +21,18 @@ pub data Reflection {
 pub type Watch {
   gas: Gas,
   window_length: F64,  // a window lasts until a signal in the gas at the wall has gone this far
-  least_change: F64,  // for a reflection, in the logarithm of the pressure
+  piece_length: F64,
+  least_change: F64,             // for a reflection, in the logarithm of the pressure
   pub readonly time: F64 = 0.0,  // of the last gas that it was shown
-  pressure: F64,  // at that time
-  levels: List<Level>,  // the starting pressure, and each window since
-  window: Window = Window { start: 0.0 },
+  pressure: F64,                 // at that time
+  pieces: List<Piece>,           // the starting pressure, and all that has come since
+  window: Window = Window { number: 1, start: 0.0 },
 }
 
-data Window { start: F64, distance: F64 = 0.0 }
+// Its next piece starts once its distance has reached `next_piece`.
+data Window { number: Int, start: F64, distance: F64 = 0.0, next_piece: F64 = 0.0 }
+
+data Piece { window: Int, level: Level }
 
 // The pressure over a stretch of time.
 data Level {
@@ -52,12 +59,15 @@ type Search {
 data Swing { first: Int, is_rising: Bool }
 
 pub fn Watch.new(gas: Gas, grid: Grid, waves: [Wave], start: State) -> Watch {
+  // A window is cut into equal pieces that are as near to 6 cells as they can be.
+  window_length = max(grid.length() / 50.0, 6.0 * grid.cell_width())
   Watch {
     gas,
-    window_length: max(grid.length() / 50.0, 6.0 * grid.cell_width()),
+    window_length,
+    piece_length: window_length / max((F64(grid.cells) / (50.0 * 6.0)).round(), 1.0),
     least_change: least_change(waves),
     pressure: start.pressure,
-    levels: [instant(0.0, start.pressure)],
+    pieces: [Piece { window: 0, level: instant(0.0, start.pressure) }],
   }
 }
 
@@ -87,19 +97,25 @@ pub fn Watch.observe(edit self, time: F64, state: State) {
     high: max(@pressure, state.pressure),
   }
 
-  if @time == @window.start { @levels.push(step) } else { @levels[@levels.size - 1].extend(step) }
+  if @window.distance >= @window.next_piece {
+    @pieces.push(Piece { window: @window.number, level: step })
+    @window.next_piece = ((@window.distance / @piece_length).floor() + 1.0) * @piece_length
+  } else {
+    @pieces[@pieces.size - 1].level.extend(step)
+  }
 
   @time = time
   @pressure = state.pressure
   @window.distance = distance
-  if distance >= @window_length { @window = Window { start: time } }
+  if distance >= @window_length { @window = Window { number: @window.number + 1, start: time } }
 }
 
 // Returns the reflections so far, in order of time.
 pub fn Watch.reflections(self) -> List<Reflection> {
-  levels = @levels + [instant(@time, @pressure)]
+  averages = @levels()
+  levels = averages + [instant(@time, @pressure)]
   var search = Search { levels, least_change: @least_change }
-  for at in 1..@levels.size {
+  for at in 1..averages.size {
     // The middle of a level that is short of a window is nearer to its neighbors' middles.
     spacing = 0.5 * (levels[at - 1].share + levels[at].share)
     search.advance(change(levels[at - 1], levels[at]) > 0.1 * @least_change * spacing)
@@ -108,7 +124,7 @@ pub fn Watch.reflections(self) -> List<Reflection> {
   // The last average lags behind a reflection that is still arriving, and may hardly show it. So
   // the last pressure counts too, if that makes a reflection or carries one further.
   averaged = search.listed(false)
-  if is_ripple(@pressure, @levels, @least_change) { return averaged }
+  if is_ripple(@pressure, averages, @least_change) { return averaged }
   search.advance(true)
   latest = search.listed(false)
   is_arriving = search.swing is some(swing) and search.is_far_from(swing.first)
@@ -122,6 +138,38 @@ fn is_ripple(pressure: F64, levels: [Level], least: F64) -> Bool {
   [first, second, third].all(level => {
     level.low <= pressure <= level.high and change(level, last) < 0.5 * least
   })
+}
+
+// Returns a level for each window, or for each of its pieces if the pressure turns in or beside it.
+fn Watch.levels(self) -> List<Level> {
+  windows = @pieces.chunks_by(piece => piece.window)
+  var levels = List<Level>(), nearby = List<F64>()
+  for at, pieces in windows {
+    nearby.clear()
+    for window in windows[max(at - 1, 0)..min(at + 2, windows.size)] {
+      for piece in window { nearby.push(piece.level.mean) }
+    }
+
+    if at == windows.size - 1 { nearby.push(@pressure) }
+    is_split = pieces.size > 1 and rises_and_falls(nearby, 0.1 * @least_change)
+    levels.push(pieces[0].level)
+    for piece in pieces[1..] {
+      if is_split { levels.push(piece.level) } else { levels[levels.size - 1].extend(piece.level) }
+    }
+  }
+
+  levels
+}
+
+// Each has to be by more than `least`, in the logarithm of the pressure.
+fn rises_and_falls(pressures: [F64], least: F64) -> Bool {
+  var low = pressures[0], high = pressures[0], rise = 1.0, fall = 1.0
+  for pressure in pressures {
+    (low, high) = (min(low, pressure), max(high, pressure))
+    (rise, fall) = (max(rise, pressure / low), max(fall, high / pressure))
+  }
+
+  min(rise, fall).ln() > least
 }
 
 // The pressure at the start or the end, as if it held for a whole window.
