@@ -1,3 +1,4 @@
+import math
 import ./samples { Notch, air, setup_of, state }
 
 // Watches this history of pressure for a time of 1, in a tube with these starting pressures.
@@ -214,4 +215,22 @@ test "on any grid, each rise and fall of 13% that lasts 20 cells has its own row
     expect (found[at].before / jump.before).is_near(1.0, 0.011)
     expect (found[at].after / jump.after).is_near(1.0, 0.011)
   }
+}
+
+// A shock triples the pressure, which then halves in 600 steps, with a ripple on it.
+fn found_in_rippling_fall(cells: Cells, period: F64, height: F64, sign: F64) -> List<Reflection> {
+  found_on_grid(cells, List.filled_by(900, step => {
+    since = min(F64(step - 100), 600.0)
+    ripple = height * (math.tau * since / period).sin()
+    if since < 0.0 {
+      1.0
+    } else {
+      (sign * (3.0.ln() - 2.0.ln() * since / 600.0 + ripple)).exp()
+    }
+  }))
+}
+
+test "a long fall that ripples isn't taken for the shock before it settling" {
+  found = found_in_rippling_fall(200, 24.0, 0.04, 1.0)
+  expect found[0].after > 2.9 and found[1].after < found[1].before
 }
