@@ -234,3 +234,19 @@ test "a long fall that ripples isn't taken for the shock before it settling" {
   found = found_in_rippling_fall(200, 24.0, 0.04, 1.0)
   expect found[0].after > 2.9 and found[1].after < found[1].before
 }
+
+type Period = Int where 4 <= it <= 60
+
+// The highest lasting pressure is 3 and the last is 1.5, or upside down, a third and two thirds.
+test "however a long change ripples, it isn't taken for the reflection before it settling" (
+  cells: Cells,
+  period: Period,
+  height: Steps,
+  is_upside_down: Bool,
+) {
+  sign = if is_upside_down { -1.0 } else { 1.0 }
+  found = found_in_rippling_fall(cells, F64(period), 0.01 * F64(height), sign)
+  expect found.any(row => sign * row.after.ln() > 2.6.ln())
+  expect found.any(row => sign * (row.after / row.before).ln() < 0.0)
+  expect found.last() is some(last) and (sign * last.after.ln()).is_near(1.5.ln(), 0.1)
+}
