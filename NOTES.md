@@ -69,6 +69,8 @@
   Echoes from a contact are listed when they reach a wall. Slow or small changes that add up to as
   much get a row of their own, so a very wide rarefaction can be listed in parts. A method's own
   ringing is listed too, if it's large enough.
+- A reflection that overshoots ends at the pressure that it settles at. But if that is back from its
+  peak by enough for a reflection, it ends at the peak, and the way back has a row of its own.
 - A picture's scales are cut into equal bands. A value on a boundary, or within a billionth of a
   band below it, goes in the higher band, and the very top goes in the last.
 - If a line's values span under 1e-10 of the highest, all are drawn as if halfway up, and the labels

@@ -51,7 +51,7 @@ type Search {
   at: Int = 0,
   unlisted: Int = 0,  // where the last reflection left the pressure
   swing: Swing? = none,
-  is_ringing: Bool = false,  // the pressure hasn't been steady since the last reflection
+  peak: Int? = none,  // the furthest that the last reflection went, until the pressure is steady
   found: List<Reflection> = [],
 }
 
@@ -189,7 +189,7 @@ fn Level.extend(edit self, next: Level) {
 fn Search.advance(edit self, is_moving: Bool) {
   is_rising = @levels[@at + 1].mean > @levels[@at].mean
   if not is_moving or @swing?.is_rising != is_rising { @close_swing(true) }
-  if is_moving { @swing = @swing else Swing { first: @at, is_rising } } else { @is_ringing = false }
+  if is_moving { @swing = @swing else Swing { first: @at, is_rising } } else { @peak = none }
 
   @at += 1
 }
@@ -204,12 +204,25 @@ fn Search.close_swing(edit self, is_finished: Bool) {
   if @is_far_from(swing.first) {
     @found.append(slow_reflections(@levels[@unlisted..swing.first + 1], @least_change, true))
     @found.push(reflection_over(@levels[swing.first..@at + 1], is_finished))
-    (@unlisted, @is_ringing) = (@at, true)
-  } else if @is_ringing {
-    // The last reflection overshot, and this is it settling.
-    @found[@found.size - 1].after = @levels[@at].mean
+    (@unlisted, @peak) = (@at, @at)
+  } else if @peak is some(peak) {
+    @settle(peak)
+  }
+}
+
+// The last reflection overshot, and this is it settling. But if small swings have taken it back by
+// enough for a reflection, it ends at its peak, and they're left to be listed.
+fn Search.settle(edit self, peak: Int) {
+  last = @found[@found.size - 1]
+  if (@levels[@at].mean > @levels[peak].mean) == (last.after > last.before) {
+    (@unlisted, @peak) = (@at, @at)
+  } else if @is_far_from(peak) {
+    (@unlisted, @peak) = (peak, none)
+  } else {
     @unlisted = @at
   }
+
+  @found[@found.size - 1].after = @levels[@unlisted].mean
 }
 
 // Returns the reflections up to here. `is_finished` says whether one that lasts to here is.
