@@ -1494,3 +1494,24 @@ test "a short pulse on a fine grid is listed when it arrives, at close to its he
   expect rows[0][2].to_float() is some(at) and earliest <= at <= latest
   expect rows[0][5].to_float() is some(peak) and peak >= least
 }
+
+// The wall reads 1.3948 for the whole second half of the run.
+test "a reflection that ended long ago isn't marked" with scenarios {
+  input = """
+    region 0 0.3 density 1 velocity 0 pressure 10
+    region 0.3 1 density 1 velocity 0 pressure 1
+    ends wall open
+    time 5
+    methods godunov
+    """
+  expect_ending("", input, 0, """
+    Reflections at the left wall
+      method          wave     time          pressure
+      godunov  rarefaction  0.10384  9.9769 to 2.5407
+      godunov  rarefaction  0.55399  2.4793 to 1.5906
+      godunov  rarefaction  0.90703  1.5906 to 1.3948
+
+    Reached time 5 at step 4759.
+
+    """)
+}
