@@ -250,3 +250,24 @@ test "however a long change ripples, it isn't taken for the reflection before it
   expect found.any(row => sign * (row.after / row.before).ln() < 0.0)
   expect found.last() is some(last) and (sign * last.after.ln()).is_near(1.5.ln(), 0.1)
 }
+
+// The pressure comes to rest anywhere from the start of the run to its last steps. It then creeps,
+// either way, by too little to show in a table of 5 digits.
+test "no row is marked once the pressure has come to rest, however it got there" (
+  quarters: [(Notch, Bool); 4],
+  rest: Thousandths,
+  creep: Notch,
+) {
+  from = F64(rest + 8) / 1000.0
+  found = found_in(10.0, 1.0, time => {
+    pressure_after(quarters, min(time / from, 1.0)) * (1.0 + 1e-6 * F64(creep) * time)
+  })
+
+  expect found.all(row => row.is_finished)
+}
+
+test "a row is marked if its last pace would add 0.1% in as long a run again" {
+  (sign, (pace, is_finished)) = (each(1.0, -1.0), each((0.0009, true), (0.0011, false)))
+  found = found_in(10.0, 1.0, time => 400.0 * (sign * (0.4 * min(time, 0.5) + pace * time)).exp())
+  expect found.map(row => row.is_finished) == [is_finished]
+}
