@@ -26,6 +26,7 @@
 13. No step hangs, however thin the gas gets.
 14. A large enough change at a wall is listed, whenever the run ends, unless it's briefer than the
     limit in README.md.
+15. `so far` marks only a pressure that was still changing at the end.
 
 ## Other rules that a user would notice
 - One method's fault stops them all, which keeps every method at the same time.

@@ -25,7 +25,8 @@ pub type Watch {
   least_change: F64,             // for a reflection, in the logarithm of the pressure
   pub readonly time: F64 = 0.0,  // of the last gas that it was shown
   pressure: F64,                 // at that time
-  pieces: List<Piece>,           // the starting pressure, and all that has come since
+  last_step: Level,
+  pieces: List<Piece>,  // the starting pressure, and all that has come since
   window: Window = Window { number: 1, start: 0.0 },
 }
 
@@ -67,6 +68,7 @@ pub fn Watch.new(gas: Gas, grid: Grid, waves: [Wave], start: State) -> Watch {
     piece_length: window_length / max((F64(grid.cells) / (50.0 * 6.0)).round(), 1.0),
     least_change: least_change(waves),
     pressure: start.pressure,
+    last_step: instant(0.0, start.pressure),
     pieces: [Piece { window: 0, level: instant(0.0, start.pressure) }],
   }
 }
@@ -106,12 +108,15 @@ pub fn Watch.observe(edit self, time: F64, state: State) {
 
   @time = time
   @pressure = state.pressure
+  @last_step = step
   @window.distance = distance
   if distance >= @window_length { @window = Window { number: @window.number + 1, start: time } }
 }
 
 // Returns the reflections so far, in order of time.
 pub fn Watch.reflections(self) -> List<Reflection> {
+  claim if not @is_changing() { are_finished(result) }
+
   averages = @levels()
   levels = averages + [instant(@time, @pressure)]
   var search = Search { levels, least_change: @least_change }
@@ -123,10 +128,10 @@ pub fn Watch.reflections(self) -> List<Reflection> {
 
   // The last average lags behind a reflection that is still arriving, and may hardly show it. So
   // the last pressure counts too, if that makes a reflection or carries one further.
-  averaged = search.listed(false)
+  averaged = search.listed(not @is_changing())
   if is_ripple(@pressure, averages, @least_change) { return averaged }
   search.advance(true)
-  latest = search.listed(false)
+  latest = search.listed(not @is_changing())
   is_arriving = search.swing is some(swing) and search.is_far_from(swing.first)
   if is_arriving or latest.size > averaged.size { latest } else { averaged }
 }
@@ -138,6 +143,17 @@ fn is_ripple(pressure: F64, levels: [Level], least: F64) -> Bool {
   [first, second, third].all(level => {
     level.low <= pressure <= level.high and change(level, last) < 0.5 * least
   })
+}
+
+spec fn are_finished(reflections: [Reflection]) -> Bool {
+  every reflection in reflections { reflection.is_finished }
+}
+
+// At the last step's pace, as long a run again would move the pressure by a hundredth of the least
+// change. A slow change can creep on for ever, by amounts that nobody could see.
+fn Watch.is_changing(self) -> Bool {
+  step = @last_step
+  (step.high / step.low).ln() > 0.01 * @least_change * ((step.finish - step.start) / step.finish)
 }
 
 // Returns a level for each window, or for each of its pieces if the pressure turns in or beside it.
@@ -187,6 +203,8 @@ fn Level.extend(edit self, next: Level) {
 
 // Goes on to the next level.
 fn Search.advance(edit self, is_moving: Bool) {
+  claim if are_finished(old @found) { are_finished(@found) }
+
   is_rising = @levels[@at + 1].mean > @levels[@at].mean
   if not is_moving or @swing?.is_rising != is_rising { @close_swing(true) }
   if is_moving { @swing = @swing else Swing { first: @at, is_rising } } else { @peak = none }
@@ -200,6 +218,8 @@ fn Search.is_far_from(self, earlier: Int) -> Bool {
 }
 
 fn Search.close_swing(edit self, is_finished: Bool) {
+  claim if is_finished and are_finished(old @found) { are_finished(@found) }
+
   swing = @swing.take() else return
   if @is_far_from(swing.first) {
     @found.append(slow_reflections(@levels[@unlisted..swing.first + 1], @least_change, true))
@@ -227,6 +247,8 @@ fn Search.settle(edit self, peak: Int) {
 
 // Returns the reflections up to here. `is_finished` says whether one that lasts to here is.
 fn Search.listed(self, is_finished: Bool) -> List<Reflection> {
+  claim if is_finished and are_finished(@found) { are_finished(result) }
+
   var ended = copy self
   ended.close_swing(is_finished)
   ended.found + slow_reflections(@levels[ended.unlisted..@at + 1], @least_change, is_finished)
@@ -235,6 +257,8 @@ fn Search.listed(self, is_finished: Bool) -> List<Reflection> {
 // Finds each large enough change from a low to a high, or back. It only ends where the pressure
 // turns back by as much. `is_finished` says whether one that lasts to the end of the levels is.
 fn slow_reflections(levels: [Level], least: F64, is_finished: Bool) -> List<Reflection> {
+  claim if is_finished { are_finished(result) }
+
   var found = List<Reflection>(), from = 0, to = 0
   for at, level in levels {
     size = change(levels[from], levels[to])
