@@ -1,10 +1,7 @@
 # Notes
 
 ## Open questions
-- **Should a plot between two steps be a blend of them instead?** Rule 9 forbids ending a step at a
-  plot's time, so a copy of the run takes one short step to it. That shows what each method itself
-  computes, but a short step smears Lax-Friedrichs as much as a full one, and in rare cases it fails
-  where the full one didn't. A blend would do neither, but would draw values that no method computed.
+None.
 
 ## Rules that must always hold
 1. Every method is compared on identical cells at identical times.
@@ -85,6 +82,10 @@
   0.66667 is for 2/3. The title then gives the reported time. By rule 8, this doesn't follow
   `digits`, so 0.667 is always a time of its own. A TIME that misses a reported time by a relative
   1e-13 or less, or comes that little after any step, means that one too.
+- A plot's TIME past the end is refused, even if it rounds the last reported time, as 0.12346 does
+  with `time 0.123456`.
+- A plot between two steps is never a blend of them, since a class should see only values that a
+  method computed.
 - A plot's short step never stops the run. If it would leave a cell unphysical in any method, a line
   that names the cell takes the place of all of that line's plots.
 - After a stop, a line takes the place of a plot whose time is after the last good step, even if

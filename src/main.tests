@@ -1515,3 +1515,9 @@ test "a reflection that ended long ago isn't marked" with scenarios {
 
     """)
 }
+
+test "a plot's time past the end is refused, though it rounds the last reported time" {
+  tube = sod.replace("time 0.2", "time 0.123456")
+  expect setup.parse(tube + "plot density 0.123456") succeeds
+  expect setup.parse(tube + "plot density 0.12346") fails setup.Mistake { line_number: some(5), .. }
+}
