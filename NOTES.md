@@ -21,8 +21,8 @@ None.
 11. Every value in a plot, the methods' and the exact ones alike, is for the time in its title.
 12. A plot at a reported time draws the very values that the tables have for that time.
 13. No step hangs, however thin the gas gets.
-14. A large enough change at a wall is listed, whenever the run ends, unless it's briefer than the
-    limit in README.md.
+14. A large enough change at a wall is listed, whenever the run ends, unless it's briefer than
+    the limit in README.md.
 15. `so far` marks only a pressure that was still changing at the end.
 
 ## Other rules that a user would notice

@@ -150,7 +150,7 @@ spec fn are_finished(reflections: [Reflection]) -> Bool {
 }
 
 // At the last step's pace, as long a run again would move the pressure by a hundredth of the least
-// change. A slow change can creep on for ever, by amounts that nobody could see.
+// change. A slow change can creep on forever, by amounts that nobody could see.
 fn Watch.is_changing(self) -> Bool {
   step = @last_step
   (step.high / step.low).ln() > 0.01 * @least_change * ((step.finish - step.start) / step.finish)
@@ -208,7 +208,6 @@ fn Search.advance(edit self, is_moving: Bool) {
   is_rising = @levels[@at + 1].mean > @levels[@at].mean
   if not is_moving or @swing?.is_rising != is_rising { @close_swing(true) }
   if is_moving { @swing = @swing else Swing { first: @at, is_rising } } else { @peak = none }
-
   @at += 1
 }
 
@@ -277,7 +276,7 @@ fn slow_reflections(levels: [Level], least: F64, is_finished: Bool) -> List<Refl
   found
 }
 
-// Its time is the mean of the windows' starts, each weighted by how far it moved the pressure.
+// Its time is the mean of the levels' starts, each weighted by how far it moved the pressure.
 fn reflection_over(levels: [Level], is_finished: Bool) -> Reflection {
   (before, after) = (levels[0].mean, levels[levels.size - 1].mean)
   var time = 0.0
