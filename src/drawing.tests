@@ -8,7 +8,7 @@ import ./grid { End }
 import ./lockstep { Run }
 import ./methods { Method }
 import ./report { render }
-import ./samples { AnyState, air, setup_of, sod, state }
+import ./samples { AnyState, air, setup_of, sod_high, sod_low, sod_until, state }
 
 fn good_steps(tube: Setup) -> List<Run> {
   var run = Run(tube, Pattern(tube).waves)
@@ -259,12 +259,10 @@ fn every_kind(place: Place) -> List<Line> {
   ])
 }
 
-const sods_gas = [state(1.0, 0.0, 1.0), state(0.125, 0.0, 0.1)]
-
 test "ringing is drawn in full, on the smallest and the largest canvas" {
   (columns, rows) = each((10, 3), (200, 100))
   settings = "ends wall wall\ntime 0.7\ncells 50\nreports 1\nmethods lax-wendroff\n"
-  expect_as_modeled(sods_gas, settings, every_kind(15), columns, rows)
+  expect_as_modeled([sod_high, sod_low], settings, every_kind(15), columns, rows)
 }
 
 // The shock reaches the wall at 0.57, and the unstable run stops at 0.53.
@@ -272,7 +270,7 @@ test "plots at times in any order, before and after the cutoff or a stop" {
   settings =
     "ends wall wall\ntime 1\ncells 30\nreports 5\n" + each("", "courant 1.4\nmethods hll\n")
   lines = List.filled_by(21, at => Line.plot_at(:density, 8 * at % 21))
-  expect_as_modeled(sods_gas, settings, lines, 20, 9)
+  expect_as_modeled([sod_high, sod_low], settings, lines, 20, 9)
 }
 
 test "a plot's short step can fail in one method, though the run goes on" {
@@ -296,7 +294,13 @@ test "gas at rest, or all but at rest, is drawn halfway up" {
 }
 
 test "a run that stalls at its first step draws time 0" {
-  expect_as_modeled(sods_gas, "ends wall wall\ntime 1e30\ncells 5\n", every_kind(20), 10, 5)
+  expect_as_modeled(
+    [sod_high, sod_low],
+    "ends wall wall\ntime 1e30\ncells 5\n",
+    every_kind(20),
+    10,
+    5,
+  )
 }
 
 // The cold gas leaves so fast that the vacuum covers the last column's middle.
@@ -331,7 +335,7 @@ test "a stop at step 0 has no pictures" {
 }
 
 test "a picture's times have the tables' digits, and what it repeats from the setup has all of its own" {
-  text = sod.replace("time 0.2", "time 0.2853627").replace("region 0 ", "region -0.123456789 ")
+  text = sod_until(0.2853627).replace("region 0 ", "region -0.123456789 ")
     + "cells 2\nreports 1\nmethods hll\ndigits 3\nplot density\nplot velocity 0.123456789\nhistory density 0.123456789\nmap density"
   report = render(conduct(setup.parse(text)), false)
   expect report.contains("Plot of density at time 0.2853627:")

@@ -1,10 +1,8 @@
 import ./riemann
 import ./samples {
-  AnyGas, AnyState, is_close, is_close_amount, is_close_state, setup_of, sod, state,
+  AnyGas, AnyState, is_close, is_close_amount, is_close_state, setup_of, sod, sod_high, sod_low,
+  state,
 }
-
-const high = state(1.0, 0.0, 1.0)
-const low = state(0.125, 0.0, 0.1)
 
 fn horizon(states: [State], ends: Str) -> Horizon {
   Pattern(setup_of(states, "ends {ends}\ntime 1")).horizon
@@ -12,18 +10,18 @@ fn horizon(states: [State], ends: Str) -> Horizon {
 
 test "the first wave to reach an end stops the comparison, even at an open end" {
   ends = each("wall wall", "open open")
-  expect horizon([high, low], ends).cause == :reaches_end(2, :right)
-  expect horizon([low, high], ends).cause == :reaches_end(0, :left)
-  expect is_close(horizon([high, low], ends).time, 1.0 / 1.75216, 1e-5)
+  expect horizon([sod_high, sod_low], ends).cause == :reaches_end(2, :right)
+  expect horizon([sod_low, sod_high], ends).cause == :reaches_end(0, :left)
+  expect is_close(horizon([sod_high, sod_low], ends).time, 1.0 / 1.75216, 1e-5)
 
   // With more room for the shock, the rarefaction's head arrives first.
-  expect horizon([high, low, low], ends).cause == :reaches_end(0, :left)
-  expect is_close(horizon([high, low, low], ends).time, 1.0 / 1.18322, 1e-5)
+  expect horizon([sod_high, sod_low, sod_low], ends).cause == :reaches_end(0, :left)
+  expect is_close(horizon([sod_high, sod_low, sod_low], ends).time, 1.0 / 1.18322, 1e-5)
 }
 
 test "two waves that meet stop the comparison" {
-  expect horizon([high, low, high], "wall wall").cause == :meets_next(2)
-  expect is_close(horizon([high, low, high], "wall wall").time, 0.5 / 1.75216, 1e-5)
+  expect horizon([sod_high, sod_low, sod_high], "wall wall").cause == :meets_next(2)
+  expect is_close(horizon([sod_high, sod_low, sod_high], "wall wall").time, 0.5 / 1.75216, 1e-5)
 }
 
 test "gas that starts out moving at a wall is never compared" {
@@ -33,8 +31,8 @@ test "gas that starts out moving at a wall is never compared" {
 }
 
 test "a contact at rest is compared forever" {
-  expect horizon([high, state(3.0, 0.0, 1.0)], "wall wall").cause == :nothing
-  expect Pattern(setup_of([high, state(3.0, 0.0, 1.0)], "ends open open\ntime 1")).cutoff
+  expect horizon([sod_high, state(3.0, 0.0, 1.0)], "wall wall").cause == :nothing
+  expect Pattern(setup_of([sod_high, state(3.0, 0.0, 1.0)], "ends open open\ntime 1")).cutoff
     == F64.infinity()
 }
 

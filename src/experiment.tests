@@ -1,12 +1,10 @@
 import ./measure { Shape }
 import ./methods { Method }
 import ./reflections { Reflection }
-import ./samples { AnyState, air, is_close_state, setup_of, sod, state }
-
-const long_sod = sod.replace("time 0.2", "time 0.4")
+import ./samples { AnyState, air, is_close_state, setup_of, sod, sod_until, state }
 
 test "probes are read at evenly spaced times, and have exact values until the horizon" {
-  results = conduct(setup.parse(long_sod + "cells 50\nreports 4\nprobe 0.75\nprobe 0"))
+  results = conduct(setup.parse(sod_until(0.4) + "cells 50\nreports 4\nprobe 0.75\nprobe 0"))
   expect results.stop is none
   expect results.probes.map(snapshot => snapshot.time.round_to(9)) == [0.0, 0.1, 0.2, 0.3, 0.4]
   expect results.probes.map(snapshot => snapshot.exact is not none)
@@ -42,8 +40,8 @@ fn Score.shape(self, wave: Int) -> Shape {
 }
 
 test "the methods are scored at the last reported time before the horizon" {
-  expect scorecard(long_sod + "cells 50\nreports 4").time == 0.2
-  expect conduct(setup.parse(long_sod + "cells 50\nreports 1")).scorecard is none
+  expect scorecard(sod_until(0.4) + "cells 50\nreports 4").time == 0.2
+  expect conduct(setup.parse(sod_until(0.4) + "cells 50\nreports 1")).scorecard is none
 }
 
 test "on Sod's tube, the methods rank as the textbooks say" {
@@ -70,7 +68,7 @@ test "Godunov keeps a contact at rest sharp, and HLL doesn't" {
 // shock reflects late, by up to the time that it takes to cross two cells.
 test "every method sees Sod's shock reflect at the right time and strength" {
   cells = each(200, 500)
-  results = conduct(setup.parse(long_sod + "cells {cells}"))
+  results = conduct(setup.parse(sod_until(0.4) + "cells {cells}"))
   [left, right] = results.walls[..] else panic("there are two walls")
   expect (left.side, right.side) == (:left, :right)
   for watch in right.watches {
@@ -95,13 +93,13 @@ test "a shock that hits the wall just before the run ends is dated then" {
 
 // By then each fan is so wide that the pressure falls by less than 1% in a window.
 test "Sod's rarefactions are still listed after many round trips" {
-  results = conduct(setup.parse(sod.replace("time 0.2", "time 12") + "methods godunov"))
+  results = conduct(setup.parse(sod_until(12.0) + "methods godunov"))
   late = results.walls[1].watches[0].reflections().filter(found => 9.4 < found.time < 11.0)
   expect late.any(found => found.before > 1.25 * found.after)
 }
 
 test "a wave leaves through an open end, and doesn't come back" {
-  results = conduct(setup.parse(long_sod.replace("wall wall", "wall open") + "probe 0.97"))
+  results = conduct(setup.parse(sod_until(0.4, ends: "wall open") + "probe 0.97"))
   expect results.walls.map(wall => wall.side) == [:left]
   for states in results.probes[10].methods { expect states[0].pressure.is_near(0.30313, 0.02) }
 }
@@ -149,10 +147,8 @@ test "every result comes from the steps before the stop" (
 }
 
 test "a run that stops after scores and reflections shows only what came before" {
-  tube = setup.parse(
-    sod.replace("time 0.2", "time 3")
-      + "cells 20\nreports 15\ncourant 1.5\nmethods hll godunov\nprobe 1"
-  )
+  tube =
+    setup.parse(sod_until(3.0) + "cells 20\nreports 15\ncourant 1.5\nmethods hll godunov\nprobe 1")
   results = conduct(tube)
   expect results.stop is some(Stop { step: 49, .. }) and results.scorecard is not none
   expect results.walls[1].watches.all(watch => not watch.reflections().is_empty())

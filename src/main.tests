@@ -1,7 +1,7 @@
 // These tests run the real main on a simulated machine.
 import tasks
 import server/scenarios { CommandResult, run_command, start_command }
-import ./samples { sod }
+import ./samples { sod, sod_until }
 
 fn with_tool(scene: fn()) {
   scenarios.run(main, autostart: false, files: [("sod", sod)], scene)
@@ -28,7 +28,7 @@ test "the waves of Sod's tube are named" with scenarios {
 }
 
 test "a probe's exact history is withheld after the shock reaches the wall" with scenarios {
-  input = sod.replace("time 0.2", "time 0.4") + "reports 4\nprobe 0.8\nmethods hll godunov"
+  input = sod_until(0.4) + "reports 4\nprobe 0.8\nmethods hll godunov"
   with_tool(() => {
     result = run_command("", input: input)
     expect result.exit_code == 0
@@ -66,7 +66,7 @@ test "a report at the very time that a wave arrives is withheld" with scenarios 
 
 // The shock arrives at 0.2853628.
 test "a time that is scored doesn't print as the time of the arrival" with scenarios {
-  input = sod.replace("time 0.2", "time 0.28536") + "cells 10\nreports 1"
+  input = sod_until(0.28536) + "cells 10\nreports 1"
   with_tool(() => {
     output = run_command("", input: input).stdout
     expect output.contains("error at time 0.28536\n")
@@ -76,7 +76,7 @@ test "a time that is scored doesn't print as the time of the arrival" with scena
 
 test "a run with no reported time before the horizon has no scores" with scenarios {
   with_tool(() => {
-    output = run_command("", input: sod.replace("time 0.2", "time 0.3") + "reports 1").stdout
+    output = run_command("", input: sod_until(0.3) + "reports 1").stdout
     expect output.contains("is withheld from time 0.28536 on.\nTo get one, ask for a shorter time")
     expect not ["error", "Smearing", "Overshoot"].any(word => output.contains(word))
   })
@@ -97,8 +97,7 @@ test "--profile prints every cell" with scenarios {
 }
 
 test "negative pressure ends the run with 1, and names the step and the cell" with scenarios {
-  input =
-    sod.replace("time 0.2", "time 0.4") + "cells 10\ncourant 9\nreports 1\nmethods lax-friedrichs"
+  input = sod_until(0.4) + "cells 10\ncourant 9\nreports 1\nmethods lax-friedrichs"
   stop = "stopped at step 1, time 0.4: lax-friedrichs has negative pressure (-0.602)"
     + " in cell 5 (x = 0.45)"
   with_tool(() => {
@@ -465,8 +464,7 @@ test "7 digits show a sound wave" with scenarios {
 }
 
 test "with 3 digits, times and positions still have what they need" with scenarios {
-  input = sod.replace("wall wall", "open open").replace("time 0.2", "time 0.285")
-    + "reports 1\ncells 64\nmethods godunov\nprobe 0.75\n"
+  input = sod_until(0.285, ends: "open open") + "reports 1\ncells 64\nmethods godunov\nprobe 0.75\n"
   with_tool(() => {
     expect run_command("", input: input + "digits 3").stdout.contains("""
         shock 3              0.5              1.75  0.266 to 0.125  0.927 to 0  0.303 to 0.1
@@ -493,11 +491,7 @@ fn expect_ending(arguments: Str, input: Str, exit_code: Int, ending: Str) {
 }
 
 test "plots show Lax-Friedrichs's smearing and Lax-Wendroff's ringing on one scale" with scenarios {
-  input = """
-    region 0 0.5 density 1 velocity 0 pressure 1
-    region 0.5 1 density 0.125 velocity 0 pressure 0.1
-    ends open open
-    time 0.2
+  input = sod_until(0.2, ends: "open open") + """
     reports 1
     cells 100
     methods lax-friedrichs lax-wendroff
@@ -559,11 +553,7 @@ test "a canvas that is too small is refused" with scenarios {
 }
 
 test "pictures come in the setup's order, and say when exact values are withheld" with scenarios {
-  input = """
-    region 0 0.5 density 1 velocity 0 pressure 1
-    region 0.5 1 density 0.125 velocity 0 pressure 0.1
-    ends wall wall
-    time 0.6
+  input = sod_until(0.6) + """
     reports 1
     cells 50
     methods godunov muscl
@@ -678,11 +668,7 @@ test "a history outside the tube is refused" with scenarios {
 }
 
 test "a map shows a reflection, after its exact rows are withheld" with scenarios {
-  input = """
-    region 0 0.5 density 1 velocity 0 pressure 1
-    region 0.5 1 density 0.125 velocity 0 pressure 0.1
-    ends wall wall
-    time 0.8
+  input = sod_until(0.8) + """
     reports 2
     cells 60
     methods muscl
@@ -870,11 +856,7 @@ test "an exact vacuum has no mark and a blank shade for its velocity" with scena
 }
 
 test "a plot can be for an earlier time" with scenarios {
-  input = """
-    region 0 0.5 density 1 velocity 0 pressure 1
-    region 0.5 1 density 0.125 velocity 0 pressure 0.1
-    ends open open
-    time 0.2
+  input = sod_until(0.2, ends: "open open") + """
     reports 2
     cells 20
     methods godunov
@@ -939,11 +921,7 @@ test "a plot at time 0 draws the starting cells" with scenarios {
 }
 
 test "a plot from before a stop is kept" with scenarios {
-  input = """
-    region 0 0.5 density 1 velocity 0 pressure 1
-    region 0.5 1 density 0.125 velocity 0 pressure 0.1
-    ends open open
-    time 0.5
+  input = sod_until(0.5, ends: "open open") + """
     reports 5
     cells 30
     courant 1.4
@@ -992,11 +970,7 @@ test "a plot's time is refused by its line, wherever the time line comes" with s
 }
 
 test "plots come in the setup's order, and exact values go by each one's own time" with scenarios {
-  input = """
-    region 0 0.5 density 1 velocity 0 pressure 1
-    region 0.5 1 density 0.125 velocity 0 pressure 0.1
-    ends open wall
-    time 0.45
+  input = sod_until(0.45, ends: "open wall") + """
     reports 3
     cells 40
     methods hll muscl
@@ -1116,7 +1090,7 @@ test "plots come in the setup's order, and exact values go by each one's own tim
 
 // The last good step is at 0.25, and the next would have reached 0.26667.
 test "a plot after the last good step is named, and not drawn" with scenarios {
-  input = sod.replace("wall wall", "open open").replace("time 0.2", "time 0.5")
+  input = sod_until(0.5, ends: "open open")
     + "reports 5\ncells 30\ncourant 1.4\nmethods hll\nplot density 0.26\nplot velocity 0.5"
   expect_ending("", input, 1, """
     No plot of density at time 0.26: that's after the last good step.
@@ -1148,11 +1122,7 @@ test "a plot's short step that fails is named, and doesn't stop the run" with sc
 }
 
 test "a typed time finds the reported one that rounding has moved" with scenarios {
-  input = """
-    region 0 0.5 density 1 velocity 0 pressure 1
-    region 0.5 1 density 0.125 velocity 0 pressure 0.1
-    ends open open
-    time 0.2
+  input = sod_until(0.2, ends: "open open") + """
     cells 24
     methods lax-friedrichs lax-wendroff
     plot velocity 0.14
@@ -1426,7 +1396,7 @@ fn without_times(rows: [List<Text>]) -> List<Text> {
 }
 
 test "a shock that has just begun to arrive is listed up to the last pressure" {
-  expect without_times(rows_at_right_wall(sod.replace("time 0.2", "time 0.28")))[1..] == [
+  expect without_times(rows_at_right_wall(sod_until(0.28)))[1..] == [
     "hll compression 0.1 to 0.14447 so far",
     "godunov compression 0.1 to 0.13815 so far",
     "lax-wendroff none",
@@ -1444,7 +1414,7 @@ test "a shock that has just begun to arrive is listed up to the last pressure" {
 }
 
 test "a wall whose pressure has risen by under 2% has no reflection yet" with scenarios {
-  input = sod.replace("time 0.2", "time 0.28") + "reports 1\nmethods lax-wendroff muscl"
+  input = sod_until(0.28) + "reports 1\nmethods lax-wendroff muscl"
   expect_ending("", input, 0, """
     No reflection at the left wall.
 
@@ -1456,11 +1426,7 @@ test "a wall whose pressure has risen by under 2% has no reflection yet" with sc
 }
 
 test "a rarefaction that is still arriving is marked" with scenarios {
-  input = """
-    region 0 0.5 density 1 velocity 0 pressure 1
-    region 0.5 1 density 0.125 velocity 0 pressure 0.1
-    ends wall open
-    time 1.2
+  input = sod_until(1.2, ends: "wall open") + """
     reports 3
     cells 60
     methods godunov
@@ -1517,7 +1483,7 @@ test "a reflection that ended long ago isn't marked" with scenarios {
 }
 
 test "a plot's time past the end is refused, though it rounds the last reported time" {
-  tube = sod.replace("time 0.2", "time 0.123456")
+  tube = sod_until(0.123456)
   expect setup.parse(tube + "plot density 0.123456") succeeds
   expect setup.parse(tube + "plot density 0.12346") fails setup.Mistake { line_number: some(5), .. }
 }

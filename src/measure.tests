@@ -1,5 +1,5 @@
 import ./exact { Pattern }
-import ./samples { AnyState, Notch, is_close, setup_of, sod, state }
+import ./samples { AnyState, Notch, setup_of, sod, state }
 import ./setup
 
 // Measures these densities against contacts at rest, between regions of equal length.

@@ -1,7 +1,9 @@
 import ./experiment { conduct }
 import ./grid { End }
 import ./methods { Method }
-import ./samples { AnyState, Notch, air, setup_of, sod, state }
+import ./samples {
+  AnyState, Notch, air, region_line, setup_of, sod, sod_high, sod_low, sod_until, state,
+}
 import ./riemann
 
 // Returns the words of each row of the table with this title, headings first.
@@ -116,8 +118,7 @@ test "as printed, each exact value is dated before the event, and each withheld 
 fn report_on(states: [State], lines: Str) -> Text { render(conduct(setup_of(states, lines)), true) }
 
 test "the two waves that meet are named" {
-  high = state(1.0, 0.0, 1.0)
-  expect report_on([high, state(0.125, 0.0, 0.1), high], "ends wall wall\ntime 0.1\ncells 3")
+  expect report_on([sod_high, sod_low, sod_high], "ends wall wall\ntime 0.1\ncells 3")
     .contains("holds until time 0.28536, when shock 3 meets shock 4.\n")
 }
 
@@ -145,14 +146,13 @@ test "a run that stops before it starts shows no result" {
 }
 
 test "a run that stalls says so" {
-  expect render(conduct(setup.parse(sod.replace("time 0.2", "time 1e30"))), false).ends_with(
+  expect render(conduct(setup.parse(sod_until(1e30))), false).ends_with(
     "stopped at step 1, time 0: the steps are too short ever to reach the next reported time.\n"
   )
 }
 
 test "a reflection is printed with its own method, time and pressures" {
-  results =
-    conduct(setup.parse(sod.replace("time 0.2", "time 0.4") + "cells 50\nmethods muscl hll"))
+  results = conduct(setup.parse(sod_until(0.4) + "cells 50\nmethods muscl hll"))
   rows = table_in(render(results, false), "Reflections at the right wall")
   expect rows[1..].map(row => row[..2].join(" ")) == ["muscl compression", "hll compression"]
   for method, watch in results.walls[1].watches {
@@ -162,8 +162,7 @@ test "a reflection is printed with its own method, time and pressures" {
 }
 
 test "advice and footnotes come only where they apply" {
-  scored =
-    render(conduct(setup.parse(sod.replace("time 0.2", "time 0.4") + "methods muscl")), false)
+  scored = render(conduct(setup.parse(sod_until(0.4) + "methods muscl")), false)
   expect not ["To get one", "(+", "(-"].any(note => scored.contains(note))
 
   at_a_wall = report_on([state(1.0, 1.0, 1.0)], "ends wall wall\ntime 0.1\ncells 4\nmethods hll")
@@ -176,7 +175,7 @@ test "advice and footnotes come only where they apply" {
 expect number(-0.0, 5) == "0" and Style { digits: 5, time_digits: 5 }.place(-0.0) == "0"
 
 test "every time in a report has the digits that the closest two need" {
-  tube = setup.parse(sod.replace("time 0.2", "time 0.2853627") + "cells 2\nreports 1\nprobe 0")
+  tube = setup.parse(sod_until(0.2853627) + "cells 2\nreports 1\nprobe 0")
   report = render(conduct(tube), true)
   for phrase in ["Profile at time", "Reached time", "Smearing at time", "Overshoot at time"] {
     expect report.contains("{phrase} 0.2853627")
@@ -267,8 +266,8 @@ test "the report names the first wave at a wall, or else an event that its waves
   var text = "ends {ends.0.name} {ends.1.name}\ntime 1e-3\ncells 1\nreports 1\nmethods hll\n"
   for at, region in regions {
     gas = region.state()
-    text.add("region {F64(at) * length} {F64(at + 1) * length} density {gas.density}")
-    text.add(" velocity {gas.velocity * speed} pressure {gas.pressure * speed * speed}\n")
+    scaled = state(gas.density, gas.velocity * speed, gas.pressure * speed * speed)
+    text.add(region_line(F64(at) * length, F64(at + 1) * length, scaled))
   }
 
   tube = setup.parse(text)
@@ -297,7 +296,7 @@ test "the report names the first wave at a wall, or else an event that its waves
 test "reflections, positions and a stop have the setup's digits" {
   (digits, position) = each((3, "0.16666667"), (9, "0.166666667"), (10, "0.1666666667"))
   lines = "cells 3\nreports 1\nprobe 0.123456789012\nmethods hll\ndigits {digits}\n"
-  results = conduct(setup.parse(sod.replace("time 0.2", "time 1") + lines))
+  results = conduct(setup.parse(sod_until(1.0) + lines))
   report = render(results, true)
   expect report.contains("Probe at 0.123456789012, in cell 1 (x = {position})")
   expect table_in(report, "Profile")[1][1] == position
@@ -307,7 +306,7 @@ test "reflections, positions and a stop have the setup's digits" {
   expect [row[2], row[3], row[5]][..]
     == [found.time, found.before, found.after].map(value => number(value, digits))
 
-  unstable = conduct(setup.parse(sod.replace("time 0.2", "time 9") + lines + "courant 9"))
+  unstable = conduct(setup.parse(sod_until(9.0) + lines + "courant 9"))
   some(stop) = unstable.stop else panic("that Courant number is unstable")
   :unphysical(fault) = stop.reason else panic("it doesn't stall")
   expect describe_stop(unstable, stop)

@@ -1,10 +1,12 @@
-import ./samples { AnyGas, AnyState, Notch, air, is_close, is_close_amount, is_close_state, state }
+import ./samples {
+  AnyGas, AnyState, Notch, air, is_close, is_close_amount, is_close_state, sod_high, sod_low, state,
+}
 
 // The five problems of Toro's "Riemann Solvers and Numerical Methods for Fluid Dynamics",
 // chapter 4. The answer is the middle's pressure and velocity, and then its left and right
 // densities.
 table Published | left: State                      | right: State                     | answer: [F64; 4] {
-  sod           | state(1.0, 0.0, 1.0)             | state(0.125, 0.0, 0.1)           | [0.30313, 0.92745, 0.42632, 0.26557]
+  sod           | sod_high                         | sod_low                          | [0.30313, 0.92745, 0.42632, 0.26557]
   parting       | state(1.0, -2.0, 0.4)            | state(1.0, 2.0, 0.4)             | [0.00189, 0.0, 0.02185, 0.02185]
   left_blast    | state(1.0, 0.0, 1000.0)          | state(1.0, 0.0, 0.01)            | [460.894, 19.5975, 0.57506, 5.99924]
   right_blast   | state(1.0, 0.0, 0.01)            | state(1.0, 0.0, 100.0)           | [46.095, -6.19633, 5.99242, 0.57511]

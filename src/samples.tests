@@ -4,14 +4,20 @@ import ./setup { Setup }
 
 pub const air = Gas { gamma: 1.4 }
 
-// Sod's shock tube, to which a test can add lines.
-pub const sod = """
-  region 0 0.5 density 1 velocity 0 pressure 1
-  region 0.5 1 density 0.125 velocity 0 pressure 0.1
-  ends wall wall
-  time 0.2
+// The gas on the left and the right of Sod's partition.
+pub const sod_high = state(1.0, 0.0, 1.0)
+pub const sod_low = state(0.125, 0.0, 0.1)
 
-  """
+// Sod's shock tube in four lines, to which a test can add more.
+pub const sod = sod_until(0.2)
+
+pub fn sod_until(time: F64, ends: Str = "wall wall") -> Text {
+  region_line(0.0, 0.5, sod_high) + region_line(0.5, 1.0, sod_low) + "ends {ends}\ntime {time}\n"
+}
+
+pub fn region_line(from: F64, to: F64, gas: State) -> Text {
+  "region {from} {to} density {gas.density} velocity {gas.velocity} pressure {gas.pressure}\n"
+}
 
 pub fn state(density: F64, velocity: F64, pressure: F64) -> State {
   State { density, velocity, pressure }
@@ -20,11 +26,7 @@ pub fn state(density: F64, velocity: F64, pressure: F64) -> State {
 // Makes a tube that starts at 0, and has a region of length 1 for each state.
 pub fn setup_of(states: [State], other_lines: Str) -> Setup {
   var text = ""
-  for at, region in states {
-    text.add("region {at} {at + 1} density {region.density} velocity {region.velocity}")
-    text.add(" pressure {region.pressure}\n")
-  }
-
+  for at, gas in states { text.add(region_line(F64(at), F64(at + 1), gas)) }
   setup.parse(text + other_lines)
 }
 

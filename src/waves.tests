@@ -1,12 +1,13 @@
-import ./samples { AnyGas, AnyState, Notch, air, is_close, is_close_state, setup_of, state }
+import ./samples {
+  AnyGas, AnyState, Notch, air, is_close, is_close_state, setup_of, sod_high, sod_low, state,
+}
 
 fn kinds(states: [State], ends: Str = "open open") -> List<Kind> {
   identify(setup_of(states, "ends {ends}\ntime 1")).map(wave => wave.kind)
 }
 
 test "the shock runs into the low pressure, and the rarefaction into the high" {
-  high = state(1.0, 0.0, 1.0)
-  low = state(0.125, 0.0, 0.1)
+  (high, low) = (sod_high, sod_low)
   expect kinds([high, low], "wall wall") == [:rarefaction, :contact, :shock]
   expect kinds([low, high], "wall wall") == [:shock, :contact, :rarefaction]
   expect kinds([low, high, low]) == [:shock, :contact, :rarefaction, :rarefaction, :contact, :shock]
