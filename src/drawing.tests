@@ -7,22 +7,9 @@ import ./gas { Quantity, State }
 import ./grid { End }
 import ./lockstep { Run }
 import ./methods { Method }
+import ./replay { Replay }
 import ./report { render }
 import ./samples { AnyState, air, setup_of, sod_high, sod_low, sod_until, state }
-
-fn good_steps(tube: Setup) -> List<Run> {
-  var run = Run(tube, Pattern(tube).waves)
-  var steps: List<Run> = [run]
-  for report in 1..=tube.reports {
-    target = F64(report) / F64(tube.reports) * tube.duration
-    while run.time < target {
-      _ = run.step_toward(target) catch _ { return steps }
-      steps.push(run)
-    }
-  }
-
-  steps
-}
 
 // Counts the boundaries that the share has reached.
 fn model_band(share: F64, bands: Int) -> Int {
@@ -222,7 +209,7 @@ fn expect_as_modeled(states: [State], settings: Str, lines: [Line], columns: Int
   expect (drawn.probes, drawn.profile, drawn.scorecard, drawn.walls, drawn.stop)
     == (bare.probes, bare.profile, bare.scorecard, bare.walls, bare.stop)
 
-  model = Model { tube: plain, pattern: Pattern(plain), steps: good_steps(plain), columns, rows }
+  model = Model { tube: plain, pattern: Pattern(plain), steps: Replay(plain).steps, columns, rows }
   report = render(bare, true)
   last_line = report.lines().last() else panic("a report isn't empty")
   pictures = lines.map(line => model.pictures(line)).join("")

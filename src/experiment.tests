@@ -1,6 +1,7 @@
 import ./measure { Shape }
 import ./methods { Method }
 import ./reflections { Reflection }
+import ./replay { Replay, take_full_step }
 import ./samples { AnyState, air, is_close_state, setup_of, sod, sod_until, state }
 
 test "probes are read at evenly spaced times, and have exact values until the horizon" {
@@ -158,22 +159,7 @@ test "a run that stops after scores and reflections shows only what came before"
 fn expect_as_replayed(tube: Setup) {
   results = conduct(tube)
   pattern = Pattern(tube)
-  var run = Run(tube, pattern.waves), stop: Stop? = none
-  var reported: List<Run> = [run], taken: List<Run> = [run]
-  {
-    for report in 1..=tube.reports {
-      target = F64(report) / F64(tube.reports) * tube.duration
-      while run.time < target {
-        _ = run.step_toward(target)
-        taken.push(run)
-      }
-
-      reported.push(run)
-    }
-  } catch e {
-    stop = e
-  }
-
+  Replay { steps, reported, stop } = Replay(tube)
   expect results.stop == stop
   expect results.probes.size == reported.size
   probed = tube.probes.map(position => tube.grid.cell_at(position))
@@ -196,8 +182,8 @@ fn expect_as_replayed(tube: Setup) {
     == [(:left, 0), (:right, tube.grid.cells - 1)]
   for wall in results.walls {
     for lane in 0..tube.methods.size {
-      var watch = Watch(tube.gas, tube.grid, pattern.waves, taken[0].lanes[lane].states[wall.cell])
-      for then in taken[1..] { watch.observe(then.time, then.lanes[lane].states[wall.cell]) }
+      var watch = Watch(tube.gas, tube.grid, pattern.waves, steps[0].lanes[lane].states[wall.cell])
+      for then in steps[1..] { watch.observe(then.time, then.lanes[lane].states[wall.cell]) }
       expect wall.watches[lane] == watch
     }
   }
@@ -227,7 +213,7 @@ fn each_step(states: [AnyState], method: Method, visit: fn([Reflection], [Readin
   ]
 
   while run.steps < 150 {
-    earlier = run.step_toward(run.time + 1000.0) catch _ { return }
+    earlier = take_full_step(edit run) catch _ { return }
     at_wall = run.lanes[0].states[23]
     watch.observe(run.time, at_wall)
     cells += air.signal_speed(at_wall) * (run.time - earlier.time) / tube.grid.cell_width()

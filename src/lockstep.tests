@@ -1,8 +1,7 @@
 import math
+import ./replay { start, take_full_step }
 import ./riemann
 import ./samples { AnyState, air, is_close, is_close_amount, is_close_state, setup_of, sod, state }
-
-fn start(setup: Setup) -> Run { Run(setup, waves.identify(setup)) }
 
 fn Run.go_to(edit self, time: F64) {
   while @time < time { _ = @step_toward(time) }
@@ -44,7 +43,7 @@ test "no step lets a signal in any method cross more of a cell than the Courant 
   var run = start(setup_of(states.map(one => one.state()), lines))
   while run.steps < 20 {
     before = run
-    _ = run.step_toward(run.time + 1000.0)
+    _ = take_full_step(edit run)
     for lane in before.lanes {
       for cell in lane.states {
         speed = cell.velocity.abs() + (1.4 * cell.pressure / cell.density).sqrt()
@@ -89,7 +88,7 @@ test "the sturdy methods get through any start" (states: [AnyState; 3], has_wall
   ends = if has_walls { "wall wall" } else { "open open" }
   lines = "ends {ends}\ntime 1\ncells 20\nmethods lax-friedrichs hll godunov"
   var run = start(setup_of(states.map(one => one.state()), lines))
-  while run.steps < 40 { _ = run.step_toward(run.time + 1000.0) }
+  while run.steps < 40 { _ = take_full_step(edit run) }
 }
 
 // At the partition, Lax-Friedrichs moves half of the difference in mass, and a push of 0.45 times
@@ -152,7 +151,7 @@ test "a run stops at the first bad step and cell of methods that are stepped by 
   for number in 1..=12 {
     before = run.time
     var stop: Stop? = none
-    _ = run.step_toward(before + 1000.0) catch e { stop = e }
+    _ = take_full_step(edit run) catch e { stop = e }
     ratio = ((stop?.time else run.time) - before) / 0.25
     right_inflow = if states[1].velocity < 0 { some(states[1].state()) } else { none }
     step = Step { gas: air, left_end: :wall, right_end: :open, right_inflow, ratio }
@@ -187,7 +186,7 @@ test "the totals change by just what the exact solution carries through the open
   lines = "ends open open\ntime 1\ncells {cells}\nmethods {method.label}"
   var run = start(setup_of(states.map(one => one.state()), lines))
   while run.steps < 20 {
-    before = run.step_toward(run.time + 1000.0) catch _ { return }
+    before = take_full_step(edit run) catch _ { return }
     (left, right) = (before.lanes[0].states[0], before.lanes[0].states[cells - 1])
     entering = carried(if first.velocity > 0.0 { first } else { left }, left)
     leaving = carried(right, if last.velocity < 0.0 { last } else { right })
@@ -238,6 +237,6 @@ test "a uniform stream stays exactly uniform" (stream: AnyState) {
   uneven = state(gas.density / 3.0, gas.velocity / 7.0, gas.pressure / 7.0)
   var run = start(setup_of([uneven], "ends open open\ntime 1\ncells 4"))
   lanes = run.lanes
-  while run.steps < 3 { _ = run.step_toward(run.time + 1000.0) }
+  while run.steps < 3 { _ = take_full_step(edit run) }
   expect run.lanes == lanes
 }
