@@ -1,7 +1,9 @@
 import math
 import ./replay { start, take_full_step }
 import ./riemann
-import ./samples { AnyState, air, is_close, is_close_amount, is_close_state, setup_of, sod, state }
+import ./samples {
+  AnyState, air, is_close, is_close_amount, is_close_state, setup_of, sod, state, total,
+}
 
 fn Run.go_to(edit self, time: F64) {
   while @time < time { _ = @step_toward(time) }
@@ -191,19 +193,13 @@ test "the totals change by just what the exact solution carries through the open
     entering = carried(if first.velocity > 0.0 { first } else { left }, left)
     leaving = carried(right, if last.velocity < 0.0 { last } else { right })
     ratio = (run.time - before.time) / (3.0 / F64(cells))
-    expected = total(before.lanes[0]).plus(entering.minus(leaving).times(ratio))
-    expect is_close_amount(total(run.lanes[0]), expected, 1e-10)
+    expected = total(before.lanes[0].amounts).plus(entering.minus(leaving).times(ratio))
+    expect is_close_amount(total(run.lanes[0].amounts), expected, 1e-10)
   }
 }
 
 fn carried(left: State, right: State) -> Conserved {
   air.flux(riemann.solve(air, left, right).state_at(0.0))
-}
-
-fn total(lane: Lane) -> Conserved {
-  var sum = Conserved {}
-  for cell in lane.amounts { sum = sum.plus(cell) }
-  sum
 }
 
 // In a tube that went on, the gas behind the shock would stay as it is for good.

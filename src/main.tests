@@ -1,7 +1,7 @@
 // These tests run the real main on a simulated machine.
 import tasks
 import server/scenarios { CommandResult, run_command, start_command }
-import ./samples { sod, sod_until }
+import ./samples { sod, sod_until, table_in }
 
 fn with_tool(scene: fn()) {
   scenarios.run(main, autostart: false, files: [("sod", sod)], scene)
@@ -1383,12 +1383,9 @@ test "a uniform stream stays exactly uniform, even with unstable steps" with sce
     """)
 }
 
-// Returns the words of each row in the table of reflections at the right wall.
 fn rows_at_right_wall(input: Str) -> List<List<Text>> {
   output = report.render(experiment.conduct(setup.parse(input)), false)
-  (_, some(rest)) = output.cut_text("Reflections at the right wall\n") else return []
-  (section, _) = rest.cut_text("\n\n")
-  section.lines()[1..].map(line => line.words().map(word => "{word}"))
+  table_in(output, "Reflections at the right wall")[1..]
 }
 
 fn without_times(rows: [List<Text>]) -> List<Text> {

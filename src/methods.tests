@@ -1,4 +1,4 @@
-import ./samples { AnyState, air, is_close, is_close_amount, state }
+import ./samples { AnyState, air, is_close, is_close_amount, state, total }
 
 fn step_between(left_end: End, right_end: End) -> Step {
   Step { gas: air, left_end, right_end, ratio: 0.001 }
@@ -6,12 +6,6 @@ fn step_between(left_end: End, right_end: End) -> Step {
 
 fn advanced(method: Method, step: Step, states: [State]) -> List<Conserved> {
   advance(method, step, states.map(one => air.conserved(one)), states)
-}
-
-fn total(cells: [Conserved]) -> Conserved {
-  var sum = Conserved {}
-  for cell in cells { sum = sum.plus(cell) }
-  sum
 }
 
 type Cells = List<AnyState> where it.size > 0

@@ -1,16 +1,23 @@
 import math
 import ./samples { Notch, air, setup_of, state }
 
+// Shows a watch the gas at each time, the first of which is 0. The tube starts out with these two
+// pressures, whose waves set how large a reflection has to be.
+fn found_by_watch(grid: Grid, left: F64, right: F64, history: [(F64, State)]) -> List<Reflection> {
+  setup = setup_of([state(1.0, 0.0, left), state(2.0, 0.0, right)], "ends wall wall\ntime 1")
+  var watch = Watch(air, grid, waves.identify(setup), history[0].1)
+  for (time, at_wall) in history[1..] { watch.observe(time, at_wall) }
+  watch.reflections()
+}
+
+const usual_grid = Grid { start: 0.0, finish: 2.0, cells: 200 }
+
 // Watches this history of pressure for a time of 1, in a tube with these starting pressures.
 fn found_in(left: F64, right: F64, pressure_at: fn(F64) -> F64) -> List<Reflection> {
-  setup = setup_of([state(1.0, 0.0, left), state(2.0, 0.0, right)], "ends wall wall\ntime 1")
-  var watch = Watch(air, setup.grid, waves.identify(setup), state(1.0, 0.0, pressure_at(0.0)))
-  for step in 1..=1000 {
+  found_by_watch(usual_grid, left, right, List.filled_by(1001, step => {
     time = F64(step) / 1000.0
-    watch.observe(time, state(1.0, 0.0, pressure_at(time)))
-  }
-
-  watch.reflections()
+    (time, state(1.0, 0.0, pressure_at(time)))
+  }))
 }
 
 fn Reflection.is_about(self, time: F64, before: F64, after: F64) -> Bool {
@@ -137,10 +144,12 @@ test "a small jump counts only where the starting waves are small too" {
 }
 
 test "a huge pressure for a long time doesn't overflow" {
-  setup = setup_of([state(1.0, 0.0, 9.0), state(1.0, 0.0, 1.0)], "ends wall wall\ntime 1")
-  var watch = Watch(air, setup.grid, waves.identify(setup), state(1.0, 0.0, 1e200))
-  for step in 1..=3 { watch.observe(F64(step) * 1e200, state(1.0, 0.0, 3e200)) }
-  expect watch.reflections().map(found => (found.time, found.after)) == [(0.5e200, 3e200)]
+  history = List.filled_by(4, step => {
+    (F64(step) * 1e200, state(1.0, 0.0, if step == 0 { 1e200 } else { 3e200 }))
+  })
+
+  found = found_by_watch(usual_grid, 9.0, 1.0, history)
+  expect found.map(row => (row.time, row.after)) == [(0.5e200, 3e200)]
 }
 
 test "how weak the starting waves are doesn't depend on the unit of pressure" {
@@ -155,13 +164,14 @@ test "a slow change is finished once the pressure levels off, or a jump follows 
 }
 
 type Steps = Int where 1 <= it <= 6
+type JumpSize = Int where 1 <= it <= 6
 
 // The pressure is steady or drifts by up to 4% in the run, and then moves by 15% or more.
 test "a change in the last few steps is listed up to the last pressure, whatever came before" (
   drift: Notch,
   coldness: Doublings,
   steps: Steps,
-  size: Steps,
+  size: JumpSize,
   is_rising: Bool,
 ) {
   (cold, from) = (F64(4 - coldness).exp2(), 1.0 - F64(steps) / 1000.0)
@@ -177,18 +187,16 @@ test "a change in the last few steps is listed up to the last pressure, whatever
 
 type Cells = Int where 10 <= it <= 20_000
 
-// It starts with a jump of 13% for each notch, and lasts 20 cells or more.
-data Plateau { notches: Steps, extra_steps: u8 }
+// It starts with a jump of 13%, compounded `size` times, and lasts 20 cells or more.
+data Plateau { size: JumpSize, extra_steps: u8 }
 
 // Watches a pressure that has these values at time 0 and after each step. The tube has a length
 // of 1, and sound crosses it in a time of 1, at 0.8 of a cell in a step.
 fn found_on_grid(cells: Cells, pressures: [F64]) -> List<Reflection> {
-  setup = setup_of([state(1.0, 0.0, 10.0), state(1.0, 0.0, 1.0)], "ends wall wall\ntime 1")
   grid = Grid { start: 0.0, finish: 1.0, cells }
-  states = pressures.map(pressure => state(1.4 * pressure, 0.0, pressure))
-  var watch = Watch(air, grid, waves.identify(setup), states[0])
-  for step in 1..states.size { watch.observe(0.8 * F64(step) / F64(cells), states[step]) }
-  watch.reflections()
+  found_by_watch(grid, 10.0, 1.0, List.filled_by(pressures.size, step => {
+    (0.8 * F64(step) / F64(cells), state(1.4 * pressures[step], 0.0, pressures[step]))
+  }))
 }
 
 // Up to 1% on either side of a jump can pass for steady, which moves its time a little too.
@@ -201,7 +209,7 @@ test "on any grid, each rise and fall of 13% that lasts 20 cells has its own row
   var pressures = List.filled(wait, 1.0), jumps = List<Reflection>()
   for at, plateau in plateaus {
     before = pressures[pressures.size - 1]
-    factor = 1.13.powi(plateau.notches)
+    factor = 1.13.powi(plateau.size)
     after = if (at % 2 == 0) == starts_up { before * factor } else { before / factor }
     time = 0.8 * (F64(pressures.size) - 0.5) / F64(cells)
     jumps.push(Reflection { time, before, after, is_finished: true })
@@ -236,12 +244,13 @@ test "a long fall that ripples isn't taken for the shock before it settling" {
 }
 
 type Period = Int where 4 <= it <= 60
+type RipplePercent = Int where 1 <= it <= 6
 
 // The highest lasting pressure is 3 and the last is 1.5, or upside down, a third and two thirds.
 test "however a long change ripples, it isn't taken for the reflection before it settling" (
   cells: Cells,
   period: Period,
-  height: Steps,
+  height: RipplePercent,
   is_upside_down: Bool,
 ) {
   sign = if is_upside_down { -1.0 } else { 1.0 }

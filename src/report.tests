@@ -2,16 +2,9 @@ import ./experiment { conduct }
 import ./grid { End }
 import ./methods { Method }
 import ./samples {
-  AnyState, Notch, air, region_line, setup_of, sod, sod_high, sod_low, sod_until, state,
+  AnyState, Notch, air, region_line, setup_of, sod, sod_high, sod_low, sod_until, state, table_in,
 }
 import ./riemann
-
-// Returns the words of each row of the table with this title, headings first.
-fn table_in(report: Str, title: Str) -> List<List<Text>> {
-  (_, some(rest)) = report.cut_text("\n{title}") else return []
-  (section, _) = rest.cut_text("\n\n")
-  section.lines()[1..].map(line => line.words().map(word => "{word}"))
-}
 
 fn shows(word: Str, value: F64) -> Bool {
   word.to_float() is some(printed) and printed.is_near(value, 5.1e-5 * value.abs())

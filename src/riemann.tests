@@ -95,10 +95,13 @@ test "a thin, hot gas pushes a dense one at the right speed" {
 // Density and pressure each span a factor of 10^77.
 data WideState { density: i8, pressure: i8, mach: Notch }
 
-fn WideState.state(self, gas: Gas) -> State {
-  still = state(F64(@density).exp2(), 0.0, F64(@pressure).exp2())
-  State { ..still, velocity: 0.25 * F64(@mach) * gas.sound_speed(still) }
+// The density and the pressure are these powers of 2, and `mach` is in quarters.
+fn state_of_powers(gas: Gas, density: Int, pressure: Int, mach: Notch) -> State {
+  still = state(F64(density).exp2(), 0.0, F64(pressure).exp2())
+  State { ..still, velocity: 0.25 * F64(mach) * gas.sound_speed(still) }
 }
+
+fn WideState.state(self, gas: Gas) -> State { state_of_powers(gas, @density, @pressure, @mach) }
 
 // Each error is measured against that front's own speeds, which the other side's may dwarf.
 test "each front joins its two sides, however unlike the regions are" (
@@ -144,16 +147,12 @@ type Thinness = Int where -1074 <= it <= -1000
 
 data ThinState { density: Thinness, pressure: Thinness, mach: Notch }
 
-fn ThinState.state(self, gas: Gas) -> State {
-  still = state(F64(@density).exp2(), 0.0, F64(@pressure).exp2())
-  State { ..still, velocity: 0.25 * F64(@mach) * gas.sound_speed(still) }
-}
-
 // A setup this thin is refused, but the cells beside a vacuum get there. Gas that is closing in has
 // a middle with at least the lower of the two pressures, and gas that is parting at most the
 // higher.
-test "there's an answer however thin the gas is" (kind: AnyGas, one: ThinState, other: ThinState) {
-  (left, right) = (one.state(kind.gas), other.state(kind.gas))
+test "there's an answer however thin the gas is" (kind: AnyGas, sides: [ThinState; 2]) {
+  states = sides.map(side => state_of_powers(kind.gas, side.density, side.pressure, side.mach))
+  (left, right) = (states[0], states[1])
   pressure = solve(kind.gas, left, right).left.behind.pressure
   if left.velocity >= right.velocity {
     expect min(left.pressure, right.pressure) <= pressure < F64.infinity()

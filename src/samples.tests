@@ -47,6 +47,19 @@ pub fn is_close_amount(found: Conserved, expected: Conserved, tolerance: F64) ->
     and is_close(found.energy, expected.energy, tolerance)
 }
 
+pub fn total(cells: [Conserved]) -> Conserved {
+  var sum = Conserved {}
+  for cell in cells { sum = sum.plus(cell) }
+  sum
+}
+
+// Returns the words of each row of the table with this title, headings first.
+pub fn table_in(report: Str, title: Str) -> List<List<Text>> {
+  (_, some(rest)) = report.cut_text("\n{title}") else return []
+  (section, _) = rest.cut_text("\n\n")
+  section.lines()[1..].map(line => line.words().map(word => "{word}"))
+}
+
 pub type Notch = Int where -8 <= it <= 8
 
 // A generated state. Density and pressure each span a factor of 65,536, and two of these can part
