@@ -246,3 +246,15 @@ test "whenever a run ends, the wall is within 10% of where its rows leave it, or
     expect gap < 0.1 or ends_in_ringing(readings)
   })
 }
+
+const blasts_example: [u8] = embed "../examples/blasts.tube"
+
+// Woodward and Colella's finest grid has the densest gas near 0.78, at a little over 6.
+test "the blast example ends with the published peak" {
+  tube = setup.parse(blasts_example.utf8_lossy())
+  results = conduct(Setup { ..tube, methods: [:muscl] })
+  expect results.stop is none
+  cells = (results.profile else panic("the run started")).methods[0]
+  peak = cells.find_max_by(cell => cell.density) else panic("there are cells")
+  expect tube.grid.center(peak).is_near(0.78, 0.005) and 6.0 < cells[peak].density < 6.6
+}

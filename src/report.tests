@@ -1,3 +1,4 @@
+import tasks
 import ./experiment { conduct }
 import ./grid { End }
 import ./methods { Method }
@@ -342,4 +343,63 @@ test "digits changes no result, and no word of the report but how its numbers ar
 fn words_of(results: Results) -> List<Text> {
   report = render(results, true)
   report.words().map(word => "{word.trim_chars(ascii_set("(),.:"))}")
+}
+
+// Changes one byte of a valid setup, or cuts it off there.
+test "a damaged setup is refused or run, without a panic or a hang" (position: u16, new_byte: u8?) {
+  var input =
+    concat([sod, "probe 0.7\ncells 6\nreports 2\ngamma 1.4\ncourant 0.8\nmethods hll muscl"])
+  index = Int(position) % input.size
+  if new_byte is some(byte) { input[index] = byte } else { input.truncate(index) }
+  tube = setup.parse(input.utf8_lossy()) catch _ { return }
+  _ = tasks.isolated(
+    limits: tasks.Limits { cpu: :total(10s), memory: 1 << 28 },
+    () => render(conduct(tube), true).size,
+  )
+}
+
+fn rows_at_right_wall(input: Str) -> List<List<Text>> {
+  output = render(conduct(setup.parse(input)), false)
+  table_in(output, "Reflections at the right wall")[1..]
+}
+
+fn without_times(rows: [List<Text>]) -> List<Text> {
+  rows.map(row => if row.size > 2 { (row[..2] + row[3..]).join(" ") } else { row.join(" ") })
+}
+
+test "a shock that has just begun to arrive is listed up to the last pressure" {
+  expect without_times(rows_at_right_wall(sod_until(0.28)))[1..] == [
+    "hll compression 0.1 to 0.14447 so far",
+    "godunov compression 0.1 to 0.13815 so far",
+    "lax-wendroff none",
+    "muscl none",
+  ]
+
+  blast = """
+    region 0 0.5 density 1 velocity 0 pressure 1000
+    region 0.5 1 density 1 velocity 0 pressure 0.01
+    ends wall wall
+    time 0.0203
+    methods godunov
+    """
+  expect without_times(rows_at_right_wall(blast)) == ["godunov compression 0.01 to 0.43981 so far"]
+}
+
+// The wall's own pressure peaks at 1.2411 in the first, and at 1.4126 or more in the second.
+test "a short pulse on a fine grid is listed when it arrives, at close to its height" {
+  (from, to, time, least, earliest, latest) =
+    each((0.85, 0.851, 0.2, 1.18, 0.113, 0.117), (0.96, 0.961, 0.05, 1.3, 0.027, 0.029))
+  rows = rows_at_right_wall("""
+    region 0 {from} density 1 velocity 0 pressure 1
+    region {from} {to} density 1 velocity 0 pressure 3
+    region {to} 1 density 1 velocity 0 pressure 1
+    ends open wall
+    time {time}
+    cells 2000
+    methods muscl
+    """)
+
+  expect rows.map(row => row[1]) == ["compression", "rarefaction"]
+  expect rows[0][2].to_float() is some(at) and earliest <= at <= latest
+  expect rows[0][5].to_float() is some(peak) and peak >= least
 }

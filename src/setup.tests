@@ -1,4 +1,4 @@
-import ./samples { AnyGas, AnyState, sod, state }
+import ./samples { AnyGas, AnyState, sod, sod_until, state }
 
 test "a setup is read, with defaults for what it leaves out" {
   expect parse(sod + "probe 0.75\nprobe 0") == Setup {
@@ -85,6 +85,12 @@ test "a canvas of a bad size is refused" {
   size = each("9 17", "201 17", "64 2", "64 101", "64.5 17", "64 17.5", "-64 17")
   expect mistake_in(sod + "canvas {size}")
     == "line 5: a canvas has 10 to 200 columns and 3 to 100 rows, in whole numbers"
+}
+
+test "a plot's time past the end is refused, though it rounds the last reported time" {
+  tube = sod_until(0.123456)
+  expect parse(tube + "plot density 0.123456") succeeds
+  expect parse(tube + "plot density 0.12346") fails Mistake { line_number: some(5), .. }
 }
 
 test "a setup needs regions, ends and a time" {

@@ -1,0 +1,89 @@
+// The setups in examples/.
+import server/scenarios { CommandResult, run_command }
+import ../main { expect_ending, with_tool }
+
+const sod_example: [u8] = embed "../../examples/sod.tube"
+const echo_example: [u8] = embed "../../examples/echo.tube"
+const rebound_example: [u8] = embed "../../examples/rebound.tube"
+const breakdown_example: [u8] = embed "../../examples/breakdown.tube"
+
+fn run_example(example: [u8]) -> CommandResult { run_command("", input: example.utf8_lossy()) }
+
+test "the Sod example prints its scores" with scenarios {
+  with_tool(() => {
+    expect run_example(sod_example).stdout.contains("""
+      Mean absolute error at time 0.2
+        quantity  lax-friedrichs        hll    godunov  lax-wendroff      muscl
+        density         0.024171   0.010893  0.0096643     0.0056026  0.0020079
+        velocity         0.04068   0.014566   0.012958      0.007848  0.0026725
+        pressure         0.02237  0.0083863  0.0076272     0.0038757  0.0012468
+
+      Smearing at time 0.2: cells between 10% and 90% of the jump in density
+        wave           exact  lax-friedrichs  hll  godunov  lax-wendroff  muscl
+        rarefaction 1     35              52   41       40            35     35
+        contact 2          0              30   16       14             6      4
+        shock 3            0               8    3        3             2      2
+
+      Overshoot at time 0.2: percent of the jump in density
+        wave           exact  lax-friedrichs  hll  godunov  lax-wendroff  muscl
+        rarefaction 1    0.0             0.0  0.0      0.3          24.5    0.3
+        contact 2        0.0             0.0  0.0      0.0          23.8    0.6
+        shock 3          0.0             0.0  0.0      0.0          23.6    0.1
+      """)
+  })
+}
+
+test "the echo example prints the shock, its echo from the contact, and the rarefaction"
+    with scenarios {
+  with_tool(() => {
+    (_, some(right_wall)) = run_example(echo_example).stdout.cut_text("at the right wall")
+      else panic("the right wall should have a section")
+    rows = right_wall.lines().filter(line => line.contains("muscl"))
+    expect rows.map(row => row.words().list()[1]) == ["compression", "compression", "rarefaction"]
+    expect rows.map(row => row.ends_with("so far")) == [false, false, true]
+  })
+}
+
+test "the rebound example has exact values before the reflection, and none after" with scenarios {
+  expect_ending("", rebound_example.utf8_lossy(), 0, """
+    Plot of pressure at time 0.2: godunov (*), exact (.)
+        1 |*************.
+          |             **
+          |               **
+          |                **
+          |                 .**
+          |                   ***
+          |                    .***
+          |                      .*******************.
+          |                                          *
+      0.1 |                                          ********
+          +--------------------------------------------------
+           x from 0 to 1
+
+    Plot of pressure at time 0.38: godunov (*), exact (.)
+      0.95097 |****
+              |    **
+              |      **                                      ****
+              |        **                                   *
+              |          **
+              |            **                               *
+              |              ***
+              |                ***
+              |                   ***                      *
+      0.30119 |                     ************************
+              +--------------------------------------------------
+               x from 0 to 1
+               exact is withheld from time 0.28536 on
+
+    Reached time 0.4 at step 110.
+
+    """)
+}
+
+test "the breakdown example stops" with scenarios {
+  with_tool(() => {
+    expect run_example(breakdown_example).stderr
+      == "shocktube: stopped at step 2, time 0.0027273: "
+        + "lax-wendroff has negative pressure (-0.042192) in cell 100 (x = 0.4975)\n"
+  })
+}
