@@ -7,6 +7,14 @@ pub fn with_tool(scene: fn()) {
   scenarios.run(main, autostart: false, files: [("sod", sod)], scene)
 }
 
+pub fn expect_report(input: Str, exit_code: Int, report: Str) {
+  with_tool(() => {
+    result = run_command("", input: input)
+    expect (result.exit_code, result.stdout) == (exit_code, report)
+    expect result.stderr.contains("stopped") == (exit_code == 1)
+  })
+}
+
 // The ending starts a section.
 pub fn expect_ending(arguments: Str, input: Str, exit_code: Int, ending: Str) {
   with_tool(() => {

@@ -4,6 +4,7 @@ import ../main { expect_ending, with_tool }
 
 const sod_example: [u8] = embed "../../examples/sod.tube"
 const echo_example: [u8] = embed "../../examples/echo.tube"
+const pictures_example: [u8] = embed "../../examples/pictures.tube"
 const rebound_example: [u8] = embed "../../examples/rebound.tube"
 const breakdown_example: [u8] = embed "../../examples/breakdown.tube"
 
@@ -42,6 +43,135 @@ test "the echo example prints the shock, its echo from the contact, and the rare
     expect rows.map(row => row.words().list()[1]) == ["compression", "compression", "rarefaction"]
     expect rows.map(row => row.ends_with("so far")) == [false, false, true]
   })
+}
+
+test "the pictures example draws a plot, a history and a map" with scenarios {
+  expect_ending("", pictures_example.utf8_lossy(), 0, """
+    Plot of density at time 0.2: lax-friedrichs (*), exact (.)
+          1 |**************...
+            |              ** .
+            |                ***.
+            |                  ***
+            |                     ***
+            |                       ***
+            |                        ..**
+            |                          ..****
+            |                            ....*****....
+            |                                    ******
+            |                                         ********..
+            |                                                ***
+      0.125 |                                                   *********
+            +------------------------------------------------------------
+             x from 0 to 1
+
+    Plot of density at time 0.2: lax-wendroff (*), exact (.)
+          1 |*****************
+            |                 **
+            |                  **
+            |                    **
+            |                     **
+            |                       **
+            |                        ***
+            |                          **
+            |                            **.*********.
+            |                              *         *.
+            |                                         *******.**
+            |                                                * *
+      0.125 |                                                   *********
+            +------------------------------------------------------------
+             x from 0 to 1
+
+    History of pressure at 0.7: lax-friedrichs (*), exact (.)
+      0.36206 |
+              |
+              |                                    ..............*.********
+              |                                          ******** *
+              |                                      * **
+              |                                       *
+              |                                    **
+              |                                  *
+              |                                   *
+              |                                *
+              |                              *  *
+              |                               *
+          0.1 |********************** *******.....
+              +------------------------------------------------------------
+               time from 0 to 0.2
+
+    History of pressure at 0.7: lax-wendroff (*), exact (.)
+      0.36206 |                                      **
+              |                                     *
+              |                                    ....*....***************
+              |                                         ****
+              |
+              |
+              |                                    *
+              |
+              |                                   .
+              |
+              |                                   *
+              |
+          0.1 |********************** ************
+              +------------------------------------------------------------
+               time from 0 to 0.2
+
+    Map of pressure, with time running up: exact
+       0.18667 |@@@@@@@@@@@@@@@@@@%#**++==-----------------------:..........
+          0.17 |@@@@@@@@@@@@@@@@@@@%##*++==--------------------:............
+       0.15667 |@@@@@@@@@@@@@@@@@@@@%#*++==-------------------..............
+          0.14 |@@@@@@@@@@@@@@@@@@@@@%#*++==----------------:...............
+       0.12333 |@@@@@@@@@@@@@@@@@@@@@@%#*+==---------------.................
+          0.11 |@@@@@@@@@@@@@@@@@@@@@@@##+==-------------...................
+      0.093334 |@@@@@@@@@@@@@@@@@@@@@@@@%*+=------------....................
+      0.080001 |@@@@@@@@@@@@@@@@@@@@@@@@@#*+=---------......................
+      0.063235 |@@@@@@@@@@@@@@@@@@@@@@@@@@#*=--------.......................
+      0.046314 |@@@@@@@@@@@@@@@@@@@@@@@@@@@%+------.........................
+      0.032428 |@@@@@@@@@@@@@@@@@@@@@@@@@@@@*----:..........................
+      0.018389 |@@@@@@@@@@@@@@@@@@@@@@@@@@@@@---............................
+             0 |@@@@@@@@@@@@@@@@@@@@@@@@@@@@@@..............................
+               +------------------------------------------------------------
+                x from 0 to 1
+                .:-=+*#%@ from 0.1 to 1
+
+    Map of pressure, with time running up: lax-friedrichs
+       0.18667 |@@@@@@@@@@@@@@@%%%%##**+++===----------------:::::..........
+          0.17 |@@@@@@@@@@@@@@@@%%%###**++====-------------:::::............
+       0.15667 |@@@@@@@@@@@@@@@@@%%%##**++++==------------:::::.............
+          0.14 |@@@@@@@@@@@@@@@@@@@%%##**++====---------:::::...............
+       0.12333 |@@@@@@@@@@@@@@@@@@@%%%##*+++===-------:::::.................
+          0.11 |@@@@@@@@@@@@@@@@@@@@%%%#**+++==------:::::..................
+      0.093334 |@@@@@@@@@@@@@@@@@@@@@@%###*+===------:::....................
+      0.080001 |@@@@@@@@@@@@@@@@@@@@@@%%%#*++==----::::.....................
+      0.063235 |@@@@@@@@@@@@@@@@@@@@@@@@%#**+==---:::.......................
+      0.046314 |@@@@@@@@@@@@@@@@@@@@@@@@@@%#+==--::.........................
+      0.032428 |@@@@@@@@@@@@@@@@@@@@@@@@@@@#*==-::..........................
+      0.018389 |@@@@@@@@@@@@@@@@@@@@@@@@@@@@#++-............................
+             0 |@@@@@@@@@@@@@@@@@@@@@@@@@@@@@@..............................
+               +------------------------------------------------------------
+                x from 0 to 1
+                .:-=+*#%@ from 0.1 to 1
+
+    Map of pressure, with time running up: lax-wendroff
+       0.18667 |@@@@@@@@@@@@@@@@@@%##**++==---:----------------:-...........
+          0.17 |@@@@@@@@@@@@@@@@@@@%##*++==---:--------------:-.............
+       0.15667 |@@@@@@@@@@@@@@@@@@@@%##*+===--.------------:--..............
+          0.14 |@@@@@@@@@@@@@@@@@@@@@%#**+==--.----------::-................
+       0.12333 |@@@@@@@@@@@@@@@@@@@@@@%#*+==--.---------:--.................
+          0.11 |@@@@@@@@@@@@@@@@@@@@@@@%#*+=--.-------::-...................
+      0.093334 |@@@@@@@@@@@@@@@@@@@@@@@@%#++=-.------:-:....................
+      0.080001 |@@@@@@@@@@@@@@@@@@@@@@@@@%*+=-.----::-......................
+      0.063235 |@@@@@@@@@@@@@@@@@@@@@@@@@@#*=-.-----:.......................
+      0.046314 |@@@@@@@@@@@@@@@@@@@@@@@@@@@%+-.:--:.........................
+      0.032428 |@@@@@@@@@@@@@@@@@@@@@@@@@@@@#=.--...........................
+      0.018389 |@@@@@@@@@@@@@@@@@@@@@@@@@@@@@+.:............................
+             0 |@@@@@@@@@@@@@@@@@@@@@@@@@@@@@@..............................
+               +------------------------------------------------------------
+                x from 0 to 1
+                .:-=+*#%@ from 0.1 to 1
+
+    Reached time 0.2 at step 59.
+
+    """)
 }
 
 test "the rebound example has exact values before the reflection, and none after" with scenarios {
