@@ -4,9 +4,10 @@ import ./gas { State }
 import ./grid { Side }
 import ./lockstep { Run, Stop }
 import ./measure { Rating, Site }
-import ./reflections { Watch }
+import ./reflections { Reflection }
 import ./setup { Setup }
 import ./sketch { Sketch }
+import ./watch { Watch }
 import ./waves { Wave }
 
 // Some of the cells, in every method at one moment. Probes and whole profiles both use this.
@@ -78,7 +79,7 @@ spec fn is_all_before(results: Results, stop: Stop) -> Bool {
         and if drawn.content is :plot(time, _) { precedes(time, stop) }
     })
     and every wall in results.walls {
-      every watch in wall.watches { precedes(watch.time, stop) }
+      every watch in wall.watches { precedes(watch.latest.time, stop) }
     }
 }
 
@@ -91,7 +92,7 @@ spec fn is_all_up_to(results: Results, time: F64, step: Int) -> Bool {
     and (if results.profile is some(snapshot) { snapshot.step <= step and snapshot.time <= time })
     and (if results.scorecard is some(card) { card.time <= time })
     and every wall in results.walls {
-      every watch in wall.watches { watch.time <= time }
+      every watch in wall.watches { watch.latest.time <= time }
     }
 }
 
@@ -124,6 +125,11 @@ pub fn conduct(setup: Setup) -> Results {
   results
 }
 
+// Returns each method's reflections at one of the walls.
+pub fn Results.reflections_at(self, wall: Wall) -> List<List<Reflection>> {
+  wall.watches.map(watch => reflections.find(watch, @pattern.waves))
+}
+
 fn Results.run_to_end(edit self) {
   proved require @probes.is_empty()
     and @profile is none
@@ -149,7 +155,7 @@ fn Results.run_to_end(edit self) {
   }
 
   var run = Run(@setup, @pattern.waves)
-  @walls = watch_walls(run, @pattern)
+  @walls = watch_walls(run)
   @sketches = sketch.start(@setup)
   @add_to_sketches(run, run)
   @record(run)
@@ -194,22 +200,22 @@ fn Results.finish_sketches(edit self, run: Run) {
   for edit sketch in @sketches { sketch.finish(run, @pattern) }
 }
 
-fn watch_walls(run: Run, pattern: Pattern) -> List<Wall> {
+fn watch_walls(run: Run) -> List<Wall> {
   claim every wall in result {
-    every watch in wall.watches { watch.time == 0.0 }
+    every watch in wall.watches { watch.latest.time == 0.0 }
   }
 
   setup = run.setup
   Side.all.filter(side => setup.end(side) is :wall).map(side => {
     cell = if side is :left { 0 } else { setup.grid.cells - 1 }
-    watches = run.lanes.map(lane => Watch(setup.gas, setup.grid, pattern.waves, lane.states[cell]))
+    watches = run.lanes.map(lane => Watch(setup.gas, setup.grid, lane.states[cell]))
     Wall { side, cell, watches }
   })
 }
 
 fn Wall.observe(edit self, run: Run) {
-  claim if every watch in old @watches { watch.time <= run.time } {
-    every watch in @watches { watch.time <= run.time }
+  claim if every watch in old @watches { watch.latest.time <= run.time } {
+    every watch in @watches { watch.latest.time <= run.time }
   }
 
   for method, lane in run.lanes { @watches[method].observe(run.time, lane.states[@cell]) }

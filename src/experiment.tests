@@ -1,6 +1,5 @@
 import ./measure { Shape }
 import ./methods { Method }
-import ./reflections { Reflection }
 import ./replay { Replay, take_full_step }
 import ./samples { AnyState, air, is_close_state, setup_of, sod, sod_until, state }
 
@@ -72,8 +71,8 @@ test "every method sees Sod's shock reflect at the right time and strength" {
   results = conduct(setup.parse(sod_until(0.4) + "cells {cells}"))
   [left, right] = results.walls[..] else panic("there are two walls")
   expect (left.side, right.side) == (:left, :right)
-  for watch in right.watches {
-    first = watch.reflections()[0]
+  for found in results.reflections_at(right) {
+    first = found[0]
     expect first.time.is_near(0.28536, 2.0 / F64(cells) / 1.75216)
     expect first.before.is_near(0.1, 0.001) and first.after.is_near(0.78039, 0.02)
   }
@@ -88,14 +87,14 @@ test "a shock that hits the wall just before the run ends is dated then" {
     time 0.022
     methods godunov
     """))
-  [found] = results.walls[0].watches[0].reflections()[..] else panic("one shock has arrived")
+  [found] = results.reflections_at(results.walls[0])[0][..] else panic("one shock has arrived")
   expect found.time.is_near(0.02126, 0.0004) and found.after > 3000.0
 }
 
 // By then each fan is so wide that the pressure falls by less than 1% in a window.
 test "Sod's rarefactions are still listed after many round trips" {
   results = conduct(setup.parse(sod_until(12.0) + "methods godunov"))
-  late = results.walls[1].watches[0].reflections().filter(found => 9.4 < found.time < 11.0)
+  late = results.reflections_at(results.walls[1])[0].filter(found => 9.4 < found.time < 11.0)
   expect late.any(found => found.before > 1.25 * found.after)
 }
 
@@ -110,8 +109,7 @@ test "weak waves go back and forth at the speed of sound" {
   states = [state(1.4, 0.0, 1.001), state(1.4, 0.0, 1.0)]
   results = conduct(setup_of(states, "ends wall wall\ntime 8\ncells 100\nmethods godunov muscl"))
   for wall in results.walls {
-    for watch in wall.watches {
-      found = watch.reflections()
+    for found in results.reflections_at(wall) {
       expect found.map(reflection => reflection.time.round_to(1)) == [1.0, 3.0, 5.0, 7.0]
       expect (found[0].after > found[0].before) == (wall.side is :right)
     }
@@ -121,8 +119,8 @@ test "weak waves go back and forth at the speed of sound" {
 test "a method's own ringing is listed as a reflection if it's large enough" {
   states = [state(1.4, 0.0, 1.001), state(1.4, 0.0, 1.0)]
   lines = "ends open wall\ntime 2\ncourant 0.3\nmethods lax-wendroff muscl"
-  watches = conduct(setup_of(states, lines)).walls[0].watches
-  expect watches.map(watch => watch.reflections().size) == [3, 1]
+  results = conduct(setup_of(states, lines))
+  expect results.reflections_at(results.walls[0]).map(found => found.size) == [3, 1]
 }
 
 type Reports = Int where 1 <= it <= 8
@@ -152,7 +150,7 @@ test "a run that stops after scores and reflections shows only what came before"
     setup.parse(sod_until(3.0) + "cells 20\nreports 15\ncourant 1.5\nmethods hll godunov\nprobe 1")
   results = conduct(tube)
   expect results.stop is some(Stop { step: 49, .. }) and results.scorecard is not none
-  expect results.walls[1].watches.all(watch => not watch.reflections().is_empty())
+  expect results.reflections_at(results.walls[1]).all(found => not found.is_empty())
   expect_as_replayed(tube)
 }
 
@@ -182,7 +180,7 @@ fn expect_as_replayed(tube: Setup) {
     == [(:left, 0), (:right, tube.grid.cells - 1)]
   for wall in results.walls {
     for lane in 0..tube.methods.size {
-      var watch = Watch(tube.gas, tube.grid, pattern.waves, steps[0].lanes[lane].states[wall.cell])
+      var watch = Watch(tube.gas, tube.grid, steps[0].lanes[lane].states[wall.cell])
       for then in steps[1..] { watch.observe(then.time, then.lanes[lane].states[wall.cell]) }
       expect wall.watches[lane] == watch
     }
@@ -207,7 +205,7 @@ fn each_step(states: [AnyState], method: Method, visit: fn([Reflection], [Readin
   tube = setup_of(states.map(one => one.state()), lines)
   starting = Pattern(tube).waves
   var run = Run(tube, starting), cells = 0.0
-  var watch = Watch(air, tube.grid, starting, run.lanes[0].states[23])
+  var watch = Watch(air, tube.grid, run.lanes[0].states[23])
   var readings: List<Reading> = [
     Reading { time: 0.0, cells, pressure: run.lanes[0].states[23].pressure },
   ]
@@ -218,7 +216,7 @@ fn each_step(states: [AnyState], method: Method, visit: fn([Reflection], [Readin
     watch.observe(run.time, at_wall)
     cells += air.signal_speed(at_wall) * (run.time - earlier.time) / tube.grid.cell_width()
     readings.push(Reading { time: run.time, cells, pressure: at_wall.pressure })
-    visit(watch.reflections(), readings)
+    visit(reflections.find(watch, starting), readings)
   }
 }
 

@@ -1,48 +1,26 @@
 // Finds reflections in the pressure that one method computes beside a wall. No exact solution is
 // used, so this goes on working after the comparison is withheld.
 //
-// The pressure is averaged over short windows of time, which evens out a method's ripples. A
-// reflection is a series of windows in which that average keeps moving the same way. A rarefaction
-// can spread until no one window shows it, so the stretches between those series are searched too.
-//
-// On a fine grid a window could hide a whole pulse, so it's kept in pieces of a few cells each.
-// Where the pressure turns, those take the window's place.
-import ./gas { Gas, State }
-import ./grid { Grid }
+// watch.stet records that pressure, and levels.stet regroups the record. A reflection is a series
+// of levels in which the pressure keeps moving the same way. A rarefaction can spread until no one
+// level shows it, so the stretches between those series are searched too.
+import ./levels { Level, gap }
+import ./watch { Watch }
 import ./waves { Wave }
+
+// The least change that makes a reflection, as a gap. This is README.md's "about 10%".
+const usual_least_change = 0.1
+
+// The pressure is still changing if, at the last step's pace, as long a run again would move it by
+// over this share of the least change. That's README.md's 0.1%. A slow change can creep on forever,
+// by amounts that nobody could see.
+const changing_share = 0.01
 
 pub data Reflection {
   time: F64,    // when a sudden jump would have given the wall the same push
   before: F64,  // the pressures
   after: F64,
   is_finished: Bool,  // false if the pressure was still changing when the run ended
-}
-
-pub type Watch {
-  gas: Gas,
-  window_length: F64,  // a window lasts until a signal in the gas at the wall has gone this far
-  piece_length: F64,
-  least_change: F64,             // for a reflection, in the logarithm of the pressure
-  pub readonly time: F64 = 0.0,  // of the last gas that it was shown
-  pressure: F64,                 // at that time
-  last_step: Level,
-  pieces: List<Piece>,  // the starting pressure, and all that has come since
-  window: Window = Window { number: 1, start: 0.0 },
-}
-
-// Its next piece starts once its distance has reached `next_piece`.
-data Window { number: Int, start: F64, distance: F64 = 0.0, next_piece: F64 = 0.0 }
-
-data Piece { window: Int, level: Level }
-
-// The pressure over a stretch of time.
-data Level {
-  start: F64,
-  finish: F64,
-  share: F64,  // of a whole window
-  mean: F64,
-  low: F64,
-  high: F64,
 }
 
 // How far a search for reflections has got. Its whole numbers are places in `levels`.
@@ -59,153 +37,52 @@ type Search {
 // A change that is under way, from this level to the one that the search is at.
 data Swing { first: Int, is_rising: Bool }
 
-pub fn Watch.new(gas: Gas, grid: Grid, waves: [Wave], start: State) -> Watch {
-  // A window is cut into equal pieces that are as near to 6 cells as they can be.
-  window_length = max(grid.length() / 50.0, 6.0 * grid.cell_width())
-  Watch {
-    gas,
-    window_length,
-    piece_length: window_length / max((F64(grid.cells) / (50.0 * 6.0)).round(), 1.0),
-    least_change: least_change(waves),
-    pressure: start.pressure,
-    last_step: instant(0.0, start.pressure),
-    pieces: [Piece { window: 0, level: instant(0.0, start.pressure) }],
-  }
-}
+// Returns the reflections so far, in order of time. The starting waves set how large one has to be.
+pub fn find(watch: Watch, waves: [Wave]) -> List<Reflection> {
+  claim if not is_changing(watch, least_change(waves)) { are_finished(result) }
 
-// This is about 10%, or a tenth of the strongest starting wave if all of them are weak. Without any
-// wave in pressure, there's nothing to reflect.
-fn least_change(waves: [Wave]) -> F64 {
-  strengths = waves
-    .filter(wave => wave.left.pressure != wave.right.pressure)
-    .map(wave => (wave.left.pressure / wave.right.pressure).ln().abs())
-  strongest = strengths.max() else return F64.infinity()
-  0.1 * min(strongest, 1.0)
-}
-
-// Takes the gas beside the wall, after each step.
-pub fn Watch.observe(edit self, time: F64, state: State) {
-  claim identical(@time, time)
-
-  // A shock into cold gas ends the long window that it arrives in, and so isn't averaged away.
-  speed = @gas.signal_speed(state)
-  distance = max(@window.distance + speed * (time - @time), speed * (time - @window.start))
-  step = Level {
-    start: @time,
-    finish: time,
-    share: (min(distance, @window_length) - @window.distance) / @window_length,
-    mean: 0.5 * @pressure + 0.5 * state.pressure,
-    low: min(@pressure, state.pressure),
-    high: max(@pressure, state.pressure),
-  }
-
-  if @window.distance >= @window.next_piece {
-    @pieces.push(Piece { window: @window.number, level: step })
-    @window.next_piece = ((@window.distance / @piece_length).floor() + 1.0) * @piece_length
-  } else {
-    @pieces[@pieces.size - 1].level.extend(step)
-  }
-
-  @time = time
-  @pressure = state.pressure
-  @last_step = step
-  @window.distance = distance
-  if distance >= @window_length { @window = Window { number: @window.number + 1, start: time } }
-}
-
-// Returns the reflections so far, in order of time.
-pub fn Watch.reflections(self) -> List<Reflection> {
-  claim if not @is_changing() { are_finished(result) }
-
-  averages = @levels()
-  levels = averages + [instant(@time, @pressure)]
-  var search = Search { levels, least_change: @least_change }
-  for at in 1..averages.size {
-    // The middle of a level that is short of a window is nearer to its neighbors' middles.
-    spacing = 0.5 * (levels[at - 1].share + levels[at].share)
-    search.advance(change(levels[at - 1], levels[at]) > 0.1 * @least_change * spacing)
-  }
+  least = least_change(waves)
+  averages = levels.averages_of(watch, least)
+  series = levels.levels_of(watch, averages, least)
+  var search = Search { levels: series, least_change: least }
+  for _ in averages { search.advance() }
 
   // The last average lags behind a reflection that is still arriving, and may hardly show it. So
   // the last pressure counts too, if that makes a reflection or carries one further.
-  averaged = search.listed(not @is_changing())
-  if is_ripple(@pressure, averages, @least_change) { return averaged }
-  search.advance(true)
-  latest = search.listed(not @is_changing())
+  averaged = search.listed(not is_changing(watch, least))
+  if levels.is_ripple(watch.latest.pressure, averages, least) { return averaged }
+  search.advance()
+  latest = search.listed(not is_changing(watch, least))
   is_arriving = search.swing is some(swing) and search.is_far_from(swing.first)
   if is_arriving or latest.size > averaged.size { latest } else { averaged }
 }
 
-// The pressure passed through this value in each of the three levels before the last, and yet they
-// all have much the same average.
-fn is_ripple(pressure: F64, levels: [Level], least: F64) -> Bool {
-  [first, second, third, last] = levels.last_items(4) else return false
-  [first, second, third].all(level => {
-    level.low <= pressure <= level.high and change(level, last) < 0.5 * least
-  })
+// If even the strongest starting wave has a gap of under 1, the least change shrinks with it.
+// Without any wave in pressure, there's nothing to reflect.
+fn least_change(waves: [Wave]) -> F64 {
+  gaps = waves
+    .filter(wave => wave.left.pressure != wave.right.pressure)
+    .map(wave => gap(wave.right.pressure, wave.left.pressure))
+  strongest = gaps.max() else return F64.infinity()
+  usual_least_change * min(strongest, 1.0)
 }
 
 spec fn are_finished(reflections: [Reflection]) -> Bool {
   every reflection in reflections { reflection.is_finished }
 }
 
-// At the last step's pace, as long a run again would move the pressure by a hundredth of the least
-// change. A slow change can creep on forever, by amounts that nobody could see.
-fn Watch.is_changing(self) -> Bool {
-  step = @last_step
-  (step.high / step.low).ln() > 0.01 * @least_change * ((step.finish - step.start) / step.finish)
-}
-
-// Returns a level for each window, or for each of its pieces if the pressure turns in or beside it.
-fn Watch.levels(self) -> List<Level> {
-  windows = @pieces.chunks_by(piece => piece.window)
-  var levels = List<Level>(), nearby = List<F64>()
-  for at, pieces in windows {
-    nearby.clear()
-    for window in windows[max(at - 1, 0)..min(at + 2, windows.size)] {
-      for piece in window { nearby.push(piece.level.mean) }
-    }
-
-    if at == windows.size - 1 { nearby.push(@pressure) }
-    is_split = pieces.size > 1 and rises_and_falls(nearby, 0.1 * @least_change)
-    levels.push(pieces[0].level)
-    for piece in pieces[1..] {
-      if is_split { levels.push(piece.level) } else { levels[levels.size - 1].extend(piece.level) }
-    }
-  }
-
-  levels
-}
-
-// Each has to be by more than `least`, in the logarithm of the pressure.
-fn rises_and_falls(pressures: [F64], least: F64) -> Bool {
-  var low = pressures[0], high = pressures[0], rise = 1.0, fall = 1.0
-  for pressure in pressures {
-    (low, high) = (min(low, pressure), max(high, pressure))
-    (rise, fall) = (max(rise, pressure / low), max(fall, high / pressure))
-  }
-
-  min(rise, fall).ln() > least
-}
-
-// The pressure at the start or the end, as if it held for a whole window.
-fn instant(time: F64, pressure: F64) -> Level {
-  Level { start: time, finish: time, share: 1.0, mean: pressure, low: pressure, high: pressure }
-}
-
-fn Level.extend(edit self, next: Level) {
-  @finish = next.finish
-  @share += next.share
-  @mean += (next.mean - @mean) * ((next.finish - next.start) / (@finish - @start))
-  @low = min(@low, next.low)
-  @high = max(@high, next.high)
+fn is_changing(watch: Watch, least: F64) -> Bool {
+  (from, to) = (watch.previous, watch.latest)
+  moved = gap(min(from.pressure, to.pressure), max(from.pressure, to.pressure))
+  moved > changing_share * least * ((to.time - from.time) / to.time)
 }
 
 // Goes on to the next level.
-fn Search.advance(edit self, is_moving: Bool) {
+fn Search.advance(edit self) {
   claim if are_finished(old @found) { are_finished(@found) }
 
-  is_rising = @levels[@at + 1].mean > @levels[@at].mean
+  is_moving = @levels[@at + 1].is_moving
+  is_rising = @levels[@at + 1].pressure > @levels[@at].pressure
   if not is_moving or @swing?.is_rising != is_rising { @close_swing(true) }
   if is_moving { @swing = @swing else Swing { first: @at, is_rising } } else { @peak = none }
   @at += 1
@@ -233,7 +110,7 @@ fn Search.close_swing(edit self, is_finished: Bool) {
 // enough for a reflection, it ends at its peak, and they're left to be listed.
 fn Search.settle(edit self, peak: Int) {
   last = @found[@found.size - 1]
-  if (@levels[@at].mean > @levels[peak].mean) == (last.after > last.before) {
+  if (@levels[@at].pressure > @levels[peak].pressure) == (last.after > last.before) {
     (@unlisted, @peak) = (@at, @at)
   } else if @is_far_from(peak) {
     (@unlisted, @peak) = (peak, none)
@@ -241,7 +118,7 @@ fn Search.settle(edit self, peak: Int) {
     @unlisted = @at
   }
 
-  @found[@found.size - 1].after = @levels[@unlisted].mean
+  @found[@found.size - 1].after = @levels[@unlisted].pressure
 }
 
 // Returns the reflections up to here. `is_finished` says whether one that lasts to here is.
@@ -261,8 +138,8 @@ fn slow_reflections(levels: [Level], least: F64, is_finished: Bool) -> List<Refl
   var found = List<Reflection>(), from = 0, to = 0
   for at, level in levels {
     size = change(levels[from], levels[to])
-    if (level.mean > levels[to].mean) == (levels[to].mean > levels[from].mean) {
-      if level.mean != levels[to].mean { to = at }
+    if (level.pressure > levels[to].pressure) == (levels[to].pressure > levels[from].pressure) {
+      if level.pressure != levels[to].pressure { to = at }
     } else if change(levels[to], level) >= min(size, least) {
       if size >= least { found.push(reflection_over(levels[from..to + 1], true)) }
       (from, to) = (to, at)
@@ -278,13 +155,13 @@ fn slow_reflections(levels: [Level], least: F64, is_finished: Bool) -> List<Refl
 
 // Its time is the mean of the levels' starts, each weighted by how far it moved the pressure.
 fn reflection_over(levels: [Level], is_finished: Bool) -> Reflection {
-  (before, after) = (levels[0].mean, levels[levels.size - 1].mean)
+  (before, after) = (levels[0].pressure, levels[levels.size - 1].pressure)
   var time = 0.0
   for at in 1..levels.size {
-    time += levels[at].start * ((levels[at].mean - levels[at - 1].mean) / (after - before))
+    time += levels[at].time * ((levels[at].pressure - levels[at - 1].pressure) / (after - before))
   }
 
   Reflection { time, before, after, is_finished }
 }
 
-fn change(from: Level, to: Level) -> F64 { (to.mean / from.mean).ln().abs() }
+fn change(from: Level, to: Level) -> F64 { gap(from.pressure, to.pressure) }

@@ -1,13 +1,15 @@
 import math
+import ./gas { State }
+import ./grid { Grid }
 import ./samples { Notch, air, setup_of, state }
 
 // Shows a watch the gas at each time, the first of which is 0. The tube starts out with these two
 // pressures, whose waves set how large a reflection has to be.
 fn found_by_watch(grid: Grid, left: F64, right: F64, history: [(F64, State)]) -> List<Reflection> {
   setup = setup_of([state(1.0, 0.0, left), state(2.0, 0.0, right)], "ends wall wall\ntime 1")
-  var watch = Watch(air, grid, waves.identify(setup), history[0].1)
+  var watch = Watch(air, grid, history[0].1)
   for (time, at_wall) in history[1..] { watch.observe(time, at_wall) }
-  watch.reflections()
+  find(watch, waves.identify(setup))
 }
 
 const usual_grid = Grid { start: 0.0, finish: 2.0, cells: 200 }
@@ -183,6 +185,11 @@ test "a change in the last few steps is listed up to the last pressure, whatever
   last = found.last() else panic("that's a reflection")
   expect (last.after > last.before) == is_rising and not last.is_finished
   expect (last.after / (cold * (0.005 * F64(drift) + jump).exp())).is_near(1.0, 1e-9)
+}
+
+// The next test relies on this.
+test "13% is enough for a reflection, with what can pass for steady on both sides" {
+  expect usual_least_change * (1.0 + 2.0 * levels.moving_share) < gap(1.0, 1.13)
 }
 
 type Cells = Int where 10 <= it <= 20_000

@@ -27,7 +27,7 @@ pub fn render(results: Results, shows_profile: Bool) -> Text {
     }
 
     sections.append(comparison_sections(results, profile.time, style))
-    for wall in results.walls { sections.push(reflections_section(setup, wall, style)) }
+    for wall in results.walls { sections.push(reflections_section(results, wall, style)) }
     if shows_profile {
       for quantity in Quantity.all {
         sections.push(profile_section(setup, profile, quantity, style))
@@ -203,11 +203,11 @@ fn shape_rows(results: Results, card: Scorecard, show: fn(Shape) -> Text) -> Lis
   rows
 }
 
-fn reflections_section(setup: Setup, wall: Wall, style: Style) -> Text {
-  found = wall.watches.map(watch => watch.reflections())
+fn reflections_section(results: Results, wall: Wall, style: Style) -> Text {
+  found = results.reflections_at(wall)
   if found.all(list => list.is_empty()) { return "No reflection at the {wall.side.name} wall.\n" }
   var rows: List<List<Text>> = [["method", "wave", "time", "pressure"]]
-  for index, method in setup.methods {
+  for index, method in results.setup.methods {
     if found[index].is_empty() { rows.push([method.label, "none"]) }
     for reflection in found[index] {
       rows.push([

@@ -149,8 +149,8 @@ test "a reflection is printed with its own method, time and pressures" {
   results = conduct(setup.parse(sod_until(0.4) + "cells 50\nmethods muscl hll"))
   rows = table_in(render(results, false), "Reflections at the right wall")
   expect rows[1..].map(row => row[..2].join(" ")) == ["muscl compression", "hll compression"]
-  for method, watch in results.walls[1].watches {
-    (row, found) = (rows[1 + method], watch.reflections()[0])
+  for method, listed in results.reflections_at(results.walls[1]) {
+    (row, found) = (rows[1 + method], listed[0])
     expect shows(row[2], found.time) and shows(row[3], found.before) and shows(row[5], found.after)
   }
 }
@@ -296,7 +296,7 @@ test "reflections, positions and a stop have the setup's digits" {
   expect table_in(report, "Profile")[1][1] == position
 
   row = table_in(report, "Reflections at the right wall")[1]
-  found = results.walls[1].watches[0].reflections()[0]
+  found = results.reflections_at(results.walls[1])[0][0]
   expect [row[2], row[3], row[5]][..]
     == [found.time, found.before, found.after].map(value => number(value, digits))
 
