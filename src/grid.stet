@@ -3,8 +3,7 @@ import ./gas { Conserved }
 
 pub type Count = Int where it >= 1
 
-// A wall reflects waves. An open end lets them out, as if the tube went on with the end
-// cell's gas, or with the starting gas where that flows in.
+// An end as the setup names it. A wall reflects waves, and an open end lets them out.
 pub type End = wall | open
 
 pub type Side = left | right

@@ -180,15 +180,7 @@ fn Run.lanes_at(self, time: F64) -> List<Lane> {
 
   gas = @setup.gas
   ratio = (time - @time) / @setup.grid.cell_width()
-  step = Step {
-    gas,
-    left_end: @setup.left_end,
-    right_end: @setup.right_end,
-    left_inflow: @setup.inflow(:left),
-    right_inflow: @setup.inflow(:right),
-    ratio,
-  }
-
+  step = Step { gas, left: @setup.boundary(:left), right: @setup.boundary(:right), ratio }
   @lanes.map(lane => {
     lane_of(gas, lane.method, methods.advance(lane.method, step, lane.amounts, lane.states))
   })
@@ -198,10 +190,8 @@ spec fn step_lasting(duration: F64, setup: Setup) -> Step {
   width = (setup.grid.finish - setup.grid.start) / F64(setup.grid.cells)
   Step {
     gas: setup.gas,
-    left_end: setup.left_end,
-    right_end: setup.right_end,
-    left_inflow: setup.inflow(:left),
-    right_inflow: setup.inflow(:right),
+    left: setup.boundary(:left),
+    right: setup.boundary(:right),
     ratio: duration / width,
   }
 }

@@ -155,8 +155,8 @@ test "a run stops at the first bad step and cell of methods that are stepped by 
     var stop: Stop? = none
     _ = take_full_step(edit run) catch e { stop = e }
     ratio = ((stop?.time else run.time) - before) / 0.25
-    right_inflow = if states[1].velocity < 0 { some(states[1].state()) } else { none }
-    step = Step { gas: air, left_end: :wall, right_end: :open, right_inflow, ratio }
+    right: methods.Boundary = if states[1].velocity < 0 { :fed(states[1].state()) } else { :open }
+    step = Step { gas: air, left: :wall, right, ratio }
     var bad = List<(Int, Int)>()
     for lane, method in tube.methods {
       tubes[lane] =

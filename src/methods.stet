@@ -1,7 +1,7 @@
 // The finite-volume methods. Each one only chooses the flux through every face. One shared update
 // then takes that flux from the cell on one side and gives it to the cell on the other.
 import ./gas { Conserved, Gas, State }
-import ./grid { End }
+import ./grid { Side }
 import ./riemann
 
 pub table Method | label: Str {
@@ -12,13 +12,17 @@ pub table Method | label: Str {
   muscl          | "muscl"
 }
 
+// What lies outside an end of the tube.
+pub type Boundary =
+  | wall
+  | open        // more of the end cell's own gas
+  | fed(State)  // this gas, whatever the end cell holds
+
 // What one time step is, which is the same for every method.
 pub data Step {
   gas: Gas,
-  left_end: End,
-  right_end: End,
-  left_inflow: State? = none,  // the gas that the tube goes on with, if that end is open
-  right_inflow: State? = none,
+  left: Boundary,
+  right: Boundary,
   ratio: F64,  // the step's duration divided by the cells' width
 }
 
@@ -63,8 +67,8 @@ data Edges { left: State, right: State }
 // Face i is on the left of cell i, and the last face is the right end.
 fn face_fluxes(method: Method, step: Step, states: [State]) -> List<Conserved> {
   claim result.size == states.size + 1
-  claim if step.left_end is :wall { result[0].mass == 0.0 and result[0].energy == 0.0 }
-  claim if step.right_end is :wall {
+  claim if step.left is :wall { result[0].mass == 0.0 and result[0].energy == 0.0 }
+  claim if step.right is :wall {
     result[states.size].mass == 0.0 and result[states.size].energy == 0.0
   }
 
@@ -72,37 +76,53 @@ fn face_fluxes(method: Method, step: Step, states: [State]) -> List<Conserved> {
   edges = List.filled_by(states.size, cell => {
     state = states[cell]
     if method is not :muscl { return Edges { left: state, right: state } }
-    before = if cell == 0 { beyond(step.left_end, state) } else { states[cell - 1] }
-    after = if cell == last { beyond(step.right_end, state) } else { states[cell + 1] }
+    before = if cell == 0 { neighbor_for_slope(step.left, state) } else { states[cell - 1] }
+    after = if cell == last { neighbor_for_slope(step.right, state) } else { states[cell + 1] }
     sloped_edges(step, before, state, after)
   })
 
-  var fluxes = List.filled_by(states.size + 1, face => {
-    left = if face == 0 { beyond(step.left_end, edges[0].left) } else { edges[face - 1].right }
-    right = if face > last { beyond(step.right_end, edges[last].right) } else { edges[face].left }
-    through = flux(method, step, left, right)
+  List.filled_by(states.size + 1, face => {
+    if face == 0 {
+      return end_flux(method, step, :left, states[0], edges[0].left)
+    }
 
-    // A wall only pushes. The mirror image isn't enough for that, since rounding can put a shock
-    // that barely leaves the wall on the wrong side of it.
-    is_wall = (face == 0 and step.left_end is :wall) or (face > last and step.right_end is :wall)
-    if is_wall { Conserved { momentum: through.momentum } } else { through }
+    if face > last {
+      return end_flux(method, step, :right, states[last], edges[last].right)
+    }
+
+    flux(method, step, edges[face - 1].right, edges[face].left)
   })
-
-  // Every method takes the exact flux between an inflow and the end cell.
-  if step.left_end is :open and step.left_inflow is some(inflow) {
-    fluxes[0] = flux(:godunov, step, beside(step.gas, inflow, states[0]), states[0])
-  }
-
-  if step.right_end is :open and step.right_inflow is some(inflow) {
-    fluxes[last + 1] = flux(:godunov, step, states[last], beside(step.gas, inflow, states[last]))
-  }
-
-  fluxes
 }
 
-// Filling a cell rounds its gas a little. Where that's all the difference, there must be no wave.
-fn beside(gas: Gas, inflow: State, cell: State) -> State {
-  if gas.state(gas.conserved(inflow)) == cell { cell } else { inflow }
+// Returns the flux through an end. `cell` is the end cell's gas, and `edge` is what the method
+// takes that to be at the end itself.
+fn end_flux(method: Method, step: Step, side: Side, cell: State, edge: State) -> Conserved {
+  match if side is :left { step.left } else { step.right } {
+    // A wall only pushes. The mirror image isn't enough for that, since rounding can put a shock
+    // that barely leaves the wall on the wrong side of it.
+    :wall => Conserved { momentum: flux_at(side, method, step, edge.mirrored(), edge).momentum }
+    :open => step.gas.flux(edge)
+
+    // Every method takes the exact flux here. Filling a cell rounds its gas a little, and where
+    // that's all the difference, there must be no wave.
+    :fed(feed) if step.gas.state(step.gas.conserved(feed)) == cell => step.gas.flux(cell)
+    :fed(feed) => flux_at(side, :godunov, step, feed, cell)
+  }
+}
+
+fn flux_at(side: Side, method: Method, step: Step, outside: State, inside: State) -> Conserved {
+  match side {
+    :left => flux(method, step, outside, inside)
+    :right => flux(method, step, inside, outside)
+  }
+}
+
+// Stands in for the neighbor that an end cell lacks. Only a wall's mirror image gives it a slope.
+fn neighbor_for_slope(boundary: Boundary, cell: State) -> State {
+  match boundary {
+    :wall => cell.mirrored()
+    :open | :fed(_) => cell
+  }
 }
 
 // MUSCL-Hancock gives the cell a limited slope, and moves both edges on by half of the step. If
@@ -139,14 +159,6 @@ fn half_slope(before: F64, here: F64, after: F64) -> F64 {
   behind = here - before
   ahead = after - here
   if behind.sign() * ahead.sign() <= 0.0 { 0.0 } else { behind * (ahead / (behind + ahead)) }
-}
-
-// Returns the gas that is imagined just outside an end.
-fn beyond(end: End, inside: State) -> State {
-  match end {
-    :wall => inside.mirrored()
-    :open => inside
-  }
 }
 
 fn flux(method: Method, step: Step, left: State, right: State) -> Conserved {
@@ -190,6 +202,6 @@ fn godunov(gas: Gas, left: State, right: State) -> Conserved {
 // Richtmyer's two-step form: the flux of the gas that is predicted at the face, half a step on.
 fn lax_wendroff(step: Step, left: State, right: State) -> Conserved {
   gas = step.gas
-  inflow = gas.flux(left).minus(gas.flux(right)).times(step.ratio)
-  gas.flux(gas.state(gas.conserved(left).plus(gas.conserved(right)).plus(inflow).times(0.5)))
+  gained = gas.flux(left).minus(gas.flux(right)).times(step.ratio)
+  gas.flux(gas.state(gas.conserved(left).plus(gas.conserved(right)).plus(gained).times(0.5)))
 }

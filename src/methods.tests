@@ -1,7 +1,17 @@
 import ./samples { AnyState, air, is_close, is_close_amount, state, total }
 
-fn step_between(left_end: End, right_end: End) -> Step {
-  Step { gas: air, left_end, right_end, ratio: 0.001 }
+fn step_between(left: Boundary, right: Boundary) -> Step {
+  Step { gas: air, left, right, ratio: 0.001 }
+}
+
+type AnyBoundary = wall | open | fed(AnyState)
+
+fn AnyBoundary.boundary(self) -> Boundary {
+  match self {
+    :wall => :wall
+    :open => :open
+    :fed(feed) => :fed(feed.state())
+  }
 }
 
 fn advanced(method: Method, step: Step, states: [State]) -> List<Conserved> {
@@ -128,10 +138,10 @@ test "in one step, a change in a cell is felt only next to it" (
   cells: [AnyState; 8],
   changed: u8,
   other: AnyState,
-  left_end: End,
-  right_end: End,
+  left: AnyBoundary,
+  right: AnyBoundary,
 ) {
-  step = step_between(left_end, right_end)
+  step = step_between(left.boundary(), right.boundary())
   var states = cells.map(cell => cell.state())
   before = advanced(method, step, states)
   place = Int(changed) % states.size

@@ -1,7 +1,7 @@
 // Reads the instructor's setup file. README.md describes its lines.
 import ./gas { Gamma, Gas, Quantity, State }
 import ./grid { Count, End, Grid, Side }
-import ./methods { Method }
+import ./methods { Boundary, Method }
 
 pub data Region { start: F64, finish: F64, state: State }
 
@@ -82,11 +82,14 @@ pub fn Setup.end(self, side: Side) -> End {
   if side is :left { @left_end } else { @right_end }
 }
 
-// Returns the starting gas at an end, if it's moving into the tube.
-pub fn Setup.inflow(self, side: Side) -> State? {
+// An open end is fed with its region's starting gas, if that's moving into the tube.
+pub fn Setup.boundary(self, side: Side) -> Boundary {
+  claim (result is :wall) == ((if side is :left { @left_end } else { @right_end }) is :wall)
+
+  if @end(side) is :wall { return :wall }
   state = @regions[if side is :left { 0 } else { @regions.size - 1 }].state
   flows_in = if side is :left { state.velocity > 0.0 } else { state.velocity < 0.0 }
-  if flows_in { state } else { none }
+  if flows_in { :fed(state) } else { :open }
 }
 
 pub fn Setup.report_time(self, report: Int) -> F64 {
