@@ -1,12 +1,12 @@
 // Keeps the values that a picture will draw, without changing the steps that the run takes. They
 // can't be drawn until the run is over, since their scale depends on all of them.
-import printf
 import ./exact { Pattern }
 import ./gas { Quantity, State }
 import ./grid { Grid }
 import ./lockstep { Fault, Run }
 import ./scale
 import ./setup { Canvas, Columns, Setup }
+import ./times
 
 // The values in each column of a plot or a history.
 pub type Series = List<List<F64>>
@@ -48,7 +48,7 @@ pub fn start(setup: Setup) -> List<Sketch> {
   canvas = setup.pictures.canvas()
   setup.pictures.list().map(picture => {
     content: Content = match picture.kind {
-      :plot(time) => :awaited(time.map(typed => time_meant(typed, setup)))
+      :plot(time) => :awaited(time.map(typed => times.meant_by(typed, setup)))
       :history(position) => :history(position, blank_chart(canvas.columns, setup.methods.size))
       :map => :map([])
     }
@@ -56,25 +56,6 @@ pub fn start(setup: Setup) -> List<Sketch> {
     Sketch { quantity: picture.quantity, canvas, content }
   })
 }
-
-// A reported time can seldom be typed exactly. It may have been copied from a table, and even 0.14
-// isn't 0.2 * (7 / 10) in 64-bit numbers.
-fn time_meant(typed: F64, setup: Setup) -> F64 {
-  nearest = (typed / setup.duration * F64(setup.reports)).round().to_int_clamped(0, setup.reports)
-  reported = setup.report_time(nearest)
-  if is_same_time(typed, reported) { return reported }
-
-  // With any more digits, it would be the same time.
-  for digits in 5..=13 {
-    if printf.format_double(reported, 'g', digits).to_float() == typed { return reported }
-  }
-
-  typed
-}
-
-// Times this close differ only by rounding. A step from one to the other would still smear
-// Lax-Friedrichs as much as a full one.
-fn is_same_time(time: F64, other: F64) -> Bool { time.is_near(other, 1e-13 * time) }
 
 fn blank_chart(columns: Columns, methods: Size) -> Chart {
   blank = List.filled(columns, List<F64>())
@@ -178,7 +159,7 @@ pub fn Sketch.finish(edit self, run: Run, pattern: Pattern) {
 }
 
 fn is_for_last_step(content: Content, run: Run) -> Bool {
-  content is :awaited(none) or (content is :awaited(some(time)) and is_same_time(time, run.time))
+  content is :awaited(none) or (content is :awaited(some(time)) and times.are_same(time, run.time))
 }
 
 // A time at which a step ends has that step's values, as the tables do. Any other has those of a
@@ -215,7 +196,7 @@ fn plot_during(
   claim is_plot_during(result, time, quantity, columns, earlier, run, pattern)
 
   if time == run.time { return plot_of(quantity, columns, run, pattern) }
-  if is_same_time(time, earlier.time) { return plot_of(quantity, columns, earlier, pattern) }
+  if times.are_same(time, earlier.time) { return plot_of(quantity, columns, earlier, pattern) }
   partway = earlier.cut_short_at(time) catch fault { return :unphysical(time, fault) }
   plot_of(quantity, columns, partway, pattern)
 }

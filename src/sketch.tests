@@ -1,3 +1,4 @@
+import printf
 import ./experiment { conduct }
 import ./samples { sod, sod_until }
 
