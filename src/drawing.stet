@@ -2,7 +2,8 @@
 import ./grid { Count }
 import ./scale { Scale }
 import ./setup { Setup }
-import ./sketch { Series, Sketch }
+import ./sketch { Sketch }
+import ./view { Series }
 
 pub table Mark | symbol: Str {
   blank        | " "
@@ -22,7 +23,8 @@ pub fn scale_of(sketch: Sketch, setup: Setup) -> Scale {
   }
 
   // A velocity can be 0 everywhere, so its own size says nothing about its rounding.
-  var scale = Scale(if sketch.quantity is :velocity { highest_sound_speed(setup) } else { none })
+  var scale =
+    Scale(if sketch.view.quantity is :velocity { highest_sound_speed(setup) } else { none })
   match sketch.content {
     :awaited(_) | :unphysical(_, _) => {}
     :plot(_, chart) | :history(_, chart) => {

@@ -29,7 +29,7 @@ pub data Wall { side: Side, cell: Int, watches: List<Watch> }
 
 pub type Results {
   pub readonly setup: Setup,
-  pub readonly pattern: Pattern,
+  pub readonly pattern: Frozen<Pattern>,
   pub readonly probes: List<Snapshot> = [],   // the probes' cells, at each reported time
   pub readonly profile: Snapshot? = none,     // every cell, at the last reported time
   pub readonly scorecard: Scorecard? = none,  // at the last reported time that allows one
@@ -120,7 +120,7 @@ pub fn conduct(setup: Setup) -> Results {
   claim if succeeds and result.stop is none { has_lasted(result, setup.duration) }
   claim if succeeds and result.stop is none { has_drawn_to_end(result) }
 
-  var results = Results { setup, pattern: Pattern(setup) }
+  var results = Results { setup, pattern: Frozen.of(Pattern(setup)) }
   results.run_to_end() catch stop { results.stop = stop }
   results
 }
@@ -156,7 +156,7 @@ fn Results.run_to_end(edit self) {
 
   var run = Run(@setup, @pattern.waves)
   @walls = watch_walls(run)
-  @sketches = sketch.start(@setup)
+  @sketches = sketch.start(@setup, @pattern)
   @add_to_sketches(run, run)
   @record(run)
   for report in 1..=@setup.reports {
@@ -188,7 +188,7 @@ fn Results.add_to_sketches(edit self, earlier: Run, run: Run) {
   claim identical(self, Results { ..old self, sketches: @sketches })
   claim have_seen(@sketches, run.time, run.steps)
 
-  for edit sketch in @sketches { sketch.observe(earlier, run, @pattern) }
+  for edit sketch in @sketches { sketch.observe(earlier, run) }
 }
 
 fn Results.finish_sketches(edit self, run: Run) {
@@ -197,7 +197,7 @@ fn Results.finish_sketches(edit self, run: Run) {
   claim identical(self, Results { ..old self, sketches: @sketches })
   claim have_seen(@sketches, run.time, run.steps)
 
-  for edit sketch in @sketches { sketch.finish(run, @pattern) }
+  for edit sketch in @sketches { sketch.finish(run) }
 }
 
 fn watch_walls(run: Run) -> List<Wall> {

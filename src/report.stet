@@ -8,7 +8,8 @@ import ./gas { Quantity, State }
 import ./lockstep { Fault, Stop }
 import ./measure { Shape }
 import ./setup { Setup }
-import ./sketch { Chart, Row, Sketch }
+import ./sketch { Sketch }
+import ./view { Chart, Row }
 import ./waves { Wave }
 
 pub fn render(results: Results, shows_profile: Bool) -> Text {
@@ -234,7 +235,7 @@ fn profile_section(setup: Setup, profile: Snapshot, quantity: Quantity, style: S
 }
 
 fn picture_sections(results: Results, sketch: Sketch, style: Style) -> List<Text> {
-  (grid, name) = (results.setup.grid, sketch.quantity.name)
+  (grid, name) = (results.setup.grid, sketch.view.quantity.name)
   along_tube = "x from {grid.start} to {grid.finish}"
   match sketch.content {
     :awaited(none) => panic("a finished sketch has plotted the last good step")
@@ -269,7 +270,7 @@ fn chart_sections(
   axis: Str,
   style: Style,
 ) -> List<Text> {
-  (setup, cutoff, rows) = (results.setup, results.pattern.cutoff, sketch.canvas.rows)
+  (setup, cutoff, rows) = (results.setup, results.pattern.cutoff, sketch.view.canvas.rows)
   scale = drawing.scale_of(sketch, setup)
   var notes: List<Text> = [axis]
   if latest >= cutoff {
@@ -283,13 +284,13 @@ fn chart_sections(
     marks = drawing.marks(chart.methods[method], chart.exact, scale, rows)
     lines = List.filled_by(rows, row => marks.map(column => column[row].symbol).join(""))
     heading = "{title}: {setup.methods[method].label} (*), exact (.)"
-    picture(heading, labels, lines, sketch.canvas.columns, notes)
+    picture(heading, labels, lines, sketch.view.canvas.columns, notes)
   })
 }
 
 fn map_sections(setup: Setup, sketch: Sketch, rows: [Row], axis: Str, style: Style) -> List<Text> {
   scale = drawing.scale_of(sketch, setup)
-  title = "Map of {sketch.quantity.name}, with time running up"
+  title = "Map of {sketch.view.quantity.name}, with time running up"
   labels = rows.map(row => style.time(row.time))
   key = "{drawing.shades} from {style.number(scale.low)} to {style.number(scale.high)}"
   notes: List<Text> = [axis, key]
@@ -299,11 +300,13 @@ fn map_sections(setup: Setup, sketch: Sketch, rows: [Row], axis: Str, style: Sty
   })
 
   var sections: List<Text> = [
-    picture("{title}: exact", labels, exact, sketch.canvas.columns, notes),
+    picture("{title}: exact", labels, exact, sketch.view.canvas.columns, notes),
   ]
   for index, method in setup.methods {
     lines = rows.map(row => row.methods[index].map(value => drawing.shade(value, scale)).join(""))
-    sections.push(picture("{title}: {method.label}", labels, lines, sketch.canvas.columns, notes))
+    sections.push(
+      picture("{title}: {method.label}", labels, lines, sketch.view.canvas.columns, notes)
+    )
   }
 
   sections

@@ -1,6 +1,8 @@
 import printf
 import ./experiment { conduct }
+import ./gas { Quantity, State }
 import ./samples { sod, sod_until }
+import ./view { Series }
 
 fn plots(text: Str) -> List<Content> {
   conduct(setup.parse(text)).sketches.map(drawn => drawn.content)
