@@ -26,7 +26,7 @@ pub fn scale_of(sketch: Sketch, setup: Setup) -> Scale {
   var scale =
     Scale(if sketch.view.quantity is :velocity { highest_sound_speed(setup) } else { none })
   match sketch.content {
-    :awaited(_) | :unphysical(_, _) => {}
+    :unphysical(_, _) | :unreached(_) => {}
     :plot(_, chart) | :history(_, chart) => {
       for values in chart.exact { scale.cover(values) }
       for series in chart.methods {

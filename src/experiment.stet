@@ -6,7 +6,7 @@ import ./lockstep { Run, Stop }
 import ./measure { Rating, Site }
 import ./reflections { Reflection }
 import ./setup { Setup }
-import ./sketch { Sketch }
+import ./sketch { Sketch, Sketcher }
 import ./watch { Watch }
 import ./waves { Wave }
 
@@ -39,7 +39,7 @@ pub type Results {
 }
   claim every snapshot in @probes { is_withheld_in_time(snapshot, @pattern) }
   claim if @profile is some(snapshot) { is_withheld_in_time(snapshot, @pattern) }
-  claim every drawn in @sketches { sketch.is_withheld_in_time(drawn, @pattern) }
+  claim every drawn in @sketches { sketch.is_withheld_in_time(drawn.content, @pattern) }
   claim if @scorecard is some(card) { card.time < @pattern.cutoff }
   claim if @scorecard is some(card) { spares_weak_waves(card, @pattern.waves) }
 
@@ -156,48 +156,47 @@ fn Results.run_to_end(edit self) {
 
   var run = Run(@setup, @pattern.waves)
   @walls = watch_walls(run)
-  @sketches = sketch.start(@setup, @pattern)
-  @add_to_sketches(run, run)
+  var sketchers = sketch.start(run, @pattern)
   @record(run)
   for report in 1..=@setup.reports {
     // Nothing that's kept is ahead of the run, which a failed step leaves where it was.
     invariant is_all_up_to(self, run.time, run.steps)
+    invariant are_following(sketchers, run, @pattern)
 
     target = @setup.report_time(report)
     while run.time < target {
       earlier = run.step_toward(target) catch stop {
-        @finish_sketches(run)
+        @finish_sketches(sketchers, run)
         fail stop
       }
 
       for edit wall in @walls { wall.observe(run) }
-      @add_to_sketches(earlier, run)
+      for edit sketcher in sketchers { sketcher.observe(earlier, run) }
     }
 
     @record(run)
   }
 
-  @finish_sketches(run)
+  @finish_sketches(sketchers, run)
 }
 
-fn Results.add_to_sketches(edit self, earlier: Run, run: Run) {
-  proved require 0.0 <= earlier.time <= run.time and every drawn in @sketches {
-    drawn.steps_seen == run.steps and if run.steps > 0 { drawn.time == earlier.time }
+// Every sketcher has seen each step of the run so far.
+spec fn are_following(sketchers: [Sketcher], run: Run, pattern: Pattern) -> Bool {
+  every sketcher in sketchers {
+    sketcher.steps_seen == run.steps + 1
+      and sketcher.time == run.time
+      and sketch.goes_by(sketcher, pattern)
   }
-
-  claim identical(self, Results { ..old self, sketches: @sketches })
-  claim have_seen(@sketches, run.time, run.steps)
-
-  for edit sketch in @sketches { sketch.observe(earlier, run) }
 }
 
-fn Results.finish_sketches(edit self, run: Run) {
-  proved require have_seen(@sketches, run.time, run.steps) and run.steps >= 0
+fn Results.finish_sketches(edit self, take sketchers: List<Sketcher>, run: Run) {
+  proved require are_following(sketchers, run, @pattern)
 
   claim identical(self, Results { ..old self, sketches: @sketches })
   claim have_seen(@sketches, run.time, run.steps)
 
-  for edit sketch in @sketches { sketch.finish(run) }
+  @sketches = []
+  for sketcher in take sketchers { @sketches.push(sketcher.finish(run)) }
 }
 
 fn watch_walls(run: Run) -> List<Wall> {

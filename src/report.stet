@@ -238,8 +238,7 @@ fn picture_sections(results: Results, sketch: Sketch, style: Style) -> List<Text
   (grid, name) = (results.setup.grid, sketch.view.quantity.name)
   along_tube = "x from {grid.start} to {grid.finish}"
   match sketch.content {
-    :awaited(none) => panic("a finished sketch has plotted the last good step")
-    :awaited(some(time)) => [missing_plot(name, time, "that's after the last good step", style)]
+    :unreached(time) => [missing_plot(name, time, "that's after the last good step", style)]
     :unphysical(time, fault) => {
       reason = "after a short step to that time, {describe_fault(results.setup, fault, style)}"
       [missing_plot(name, time, reason, style)]

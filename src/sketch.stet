@@ -1,51 +1,106 @@
 // Keeps the values that a picture will draw, without changing the steps that the run takes. They
-// can't be drawn until the run is over, since their scale depends on all of them.
+// can't be drawn until the run is over, since their scale depends on all of them. So a Sketcher
+// follows the run, and leaves a Sketch at its end.
 import ./exact { Pattern }
 import ./lockstep { Fault, Run }
-import ./setup { Setup }
+import ./setup { Canvas, Picture, Setup }
 import ./times
 import ./view { Chart, Row, View, are_withheld_in_time, blank_chart, is_extended, is_tube }
 
 pub type Content =
-  | awaited(time: F64?)  // a plot whose time hasn't come, or with none, one of the last good step
   | plot(time: F64, Chart)
   | unphysical(time: F64, Fault)  // a plot whose own short step failed
+  | unreached(time: F64)          // a plot for a time after the last good step
   | history(position: F64, Chart)
   | map(List<Row>)
 
-// What one line of the setup asks for.
+// What one line of the setup asked for, once the run is over.
 pub type Sketch {
   pub readonly view: View,
   pub readonly content: Content,
-  pub readonly time: F64 = 0.0,      // of the latest step
-  pub readonly steps_seen: Int = 0,  // counting step 0
+  pub readonly time: F64,        // of the last good step
+  pub readonly steps_seen: Int,  // counting step 0
 }
-  // No plot is ahead of the run, and none is still awaited once its time has come.
-  claim if @content is :plot(time, _) { @steps_seen > 0 and time <= @time }
-  claim if @content is :awaited(some(time)) and @steps_seen > 0 { not (time <= @time) }
-  claim @steps_seen >= 0
+  claim if @content is :plot(time, _) { time <= @time }
+  claim if @content is :unreached(time) { not (time <= @time) }
 
-// Returns an empty sketch for each picture.
-pub fn start(setup: Setup, pattern: Frozen<Pattern>) -> List<Sketch> {
-  claim every sketch in result { sketch.steps_seen == 0 and is_empty(sketch.content) }
-  claim every sketch in result { identical(sketch.view.pattern, pattern) }
+// Only a plot waits. A history or a map has its content from the start, and adds to it.
+type Stage = awaiting_time(F64) | awaiting_last_step | holding(Content)
 
-  canvas = setup.pictures.canvas()
-  setup.pictures.list().map(picture => {
-    content: Content = match picture.kind {
-      :plot(time) => :awaited(time.map(typed => times.meant_by(typed, setup)))
-      :history(position) => :history(position, blank_chart(canvas.columns, setup.methods.size))
-      :map => :map([])
-    }
+// Follows the run for one line of the setup.
+pub type Sketcher {
+  view: View,
+  stage: Stage,
+  pub readonly time: F64,        // of the latest step
+  pub readonly steps_seen: Int,  // counting step 0
+}
+  claim keeps_pace(@stage, @time)
 
-    Sketch { view: View { quantity: picture.quantity, canvas, pattern }, content }
+// No plot is ahead of the run, and none is still awaited once its time has come.
+spec fn keeps_pace(stage: Stage, now: F64) -> Bool {
+  match stage {
+    :holding(:plot(time, _)) => time <= now
+    :awaiting_time(time) => not (time <= now)
+    :holding(:unreached(_)) => false
+    :holding(_) | :awaiting_last_step => true
+  }
+}
+
+// A map has exact values for just the steps before the cutoff. A plot has none from then on.
+pub spec fn is_withheld_in_time(content: Content, pattern: Pattern) -> Bool {
+  match content {
+    :map(rows) => are_withheld_in_time(rows, pattern)
+    :plot(time, chart) => time < pattern.cutoff or every values in chart.exact { values.is_empty() }
+    :unphysical(_, _) | :unreached(_) | :history(_, _) => true
+  }
+}
+
+// The sketcher goes by this pattern, and has withheld in time so far.
+pub spec fn goes_by(sketcher: Sketcher, pattern: Pattern) -> Bool {
+  identical(sketcher.view.pattern.value, pattern)
+    and if sketcher.stage is :holding(content) { is_withheld_in_time(content, pattern) }
+}
+
+// Returns a sketcher for each picture, which has seen step 0.
+pub fn start(run: Run, pattern: Frozen<Pattern>) -> List<Sketcher> {
+  proved require run.steps == 0 and run.time == 0.0
+
+  claim every sketcher in result {
+    sketcher.steps_seen == 1 and sketcher.time == 0.0 and goes_by(sketcher, pattern)
+  }
+
+  canvas = run.setup.pictures.canvas()
+  run.setup.pictures.list().map(picture => {
+    Sketcher(picture, View { quantity: picture.quantity, canvas, pattern }, run)
   })
+}
+
+fn Sketcher.new(picture: Picture, view: View, run: Run) -> Sketcher {
+  proved require run.time == 0.0
+
+  claim result.steps_seen == 1 and result.time == 0.0 and goes_by(result, view.pattern)
+  claim has_taken_in(result.stage, blank_stage(picture, view.canvas, run.setup), view, run)
+
+  var stage = blank_stage(picture, view.canvas, run.setup)
+  stage.take_in(view, run)
+  Sketcher { view, stage, time: run.time, steps_seen: 1 }
+}
+
+fn blank_stage(picture: Picture, canvas: Canvas, setup: Setup) -> Stage {
+  claim if result is :holding(content) { is_empty(content) }
+
+  match picture.kind {
+    :plot(none) => :awaiting_last_step
+    :plot(some(typed)) => :awaiting_time(times.meant_by(typed, setup))
+    :history(position) =>
+      :holding(:history(position, blank_chart(canvas.columns, setup.methods.size)))
+    :map => :holding(:map([]))
+  }
 }
 
 spec fn is_empty(content: Content) -> Bool {
   match content {
-    :awaited(_) => true
-    :plot(_, _) | :unphysical(_, _) => false
+    :plot(_, _) | :unphysical(_, _) | :unreached(_) => false
     :history(_, chart) => (every values in chart.exact { values.is_empty() })
       and every series in chart.methods {
         every values in series { values.is_empty() }
@@ -54,81 +109,94 @@ spec fn is_empty(content: Content) -> Bool {
   }
 }
 
-// A map has exact values for just the steps before the cutoff. A plot has none from then on.
-pub spec fn is_withheld_in_time(sketch: Sketch, pattern: Pattern) -> Bool {
-  identical(sketch.view.pattern.value, pattern) and match sketch.content {
-    :map(rows) => are_withheld_in_time(rows, pattern)
-    :plot(time, chart) => time < pattern.cutoff or every values in chart.exact { values.is_empty() }
-    :awaited(_) | :unphysical(_, _) | :history(_, _) => true
-  }
-}
-
-// Looks at the run at time 0, and after each good step, which started from `earlier`.
-pub fn Sketch.observe(edit self, earlier: Run, run: Run) {
+// Looks at a good step, which took the run from `earlier` to `run`.
+pub fn Sketcher.observe(edit self, earlier: Run, run: Run) {
   // No step is skipped, or seen twice.
-  proved require run.steps == @steps_seen
-  proved require earlier.time <= run.time and if run.steps > 0 { earlier.time == @time }
+  proved require run.steps == @steps_seen and @time == earlier.time <= run.time
 
   claim @steps_seen == run.steps + 1 and identical(@time, run.time)
   claim identical(@view, old @view)
-  claim if is_withheld_in_time(old self, @view.pattern) { is_withheld_in_time(self, @view.pattern) }
-  claim if old @content is :awaited(none) | :plot(_, _) | :unphysical(_, _) {
-    identical(@content, old @content)
-  }
-
-  // A plot is drawn in the step that reaches its time.
-  claim if old @content is :awaited(some(time)) {
-    if time <= run.time {
-      is_plot_during(@content, time, @view, earlier, run)
-    } else {
-      identical(@content, old @content)
-    }
-  }
-
-  claim if old @content is :history(position, before) {
-    @content is :history(same, after)
-      and identical(same, position)
-      and is_extended(after, before, position, @view, run)
+  claim if goes_by(old self, @view.pattern) { goes_by(self, @view.pattern) }
+  claim if old @stage is :awaiting_time(time) and time < run.time {
+    @stage is :holding(content) and is_plot_between_steps(content, time, @view, earlier)
+  } else {
+    has_taken_in(@stage, old @stage, @view, run)
   }
 
   @time = run.time
   @steps_seen += 1
-  match edit @content {
-    :awaited(some(time)) if time <= run.time => {
-      @content = plot_during(time, @view, earlier, run)
-    }
-    :awaited(_) | :plot(_, _) | :unphysical(_, _) => {}
-    :history(position, chart) => @view.extend_history(edit chart, position, run)
-    :map(rows) => @view.extend_map(edit rows, run)
+  if @stage is :awaiting_time(time) and time < run.time {
+    @stage = :holding(plot_between_steps(time, @view, earlier))
+  } else {
+    @stage.take_in(@view, run)
+  }
+}
+
+// Takes whatever values the picture wants from the run as it stands.
+fn Stage.take_in(edit self, view: View, run: Run) {
+  claim has_taken_in(self, old self, view, run)
+
+  match edit self {
+    :awaiting_time(time) if time <= run.time => self = :holding(plot_of(view, run))
+    :holding(:history(position, chart)) => view.extend_history(edit chart, position, run)
+    :holding(:map(rows)) => view.extend_map(edit rows, run)
+    :awaiting_time(_) | :awaiting_last_step | :holding(_) => {}
+  }
+}
+
+// A plot for a time at which a step ends has that step's values, as the tables do. Once it's taken,
+// it never changes.
+spec fn has_taken_in(after: Stage, before: Stage, view: View, run: Run) -> Bool {
+  match before {
+    :awaiting_time(time) if time <= run.time =>
+      after is :holding(content) and is_plot_of(content, view, run)
+    :holding(:history(position, chart)) => after is :holding(:history(same, extended))
+      and identical(same, position)
+      and is_extended(extended, chart, position, view, run)
+    :holding(:map(rows)) => after is :holding(:map(extended))
+      and if are_withheld_in_time(rows, view.pattern) {
+        are_withheld_in_time(extended, view.pattern)
+      }
+    :awaiting_time(_) | :awaiting_last_step | :holding(_) => identical(after, before)
   }
 }
 
 // Looks again at the step that turned out to be the last good one.
-pub fn Sketch.finish(edit self, run: Run) {
-  proved require run.steps + 1 == @steps_seen and run.time == @time and run.steps >= 0
+pub fn Sketcher.finish(take self, run: Run) -> Sketch {
+  proved require run.steps + 1 == @steps_seen and run.time == @time
 
-  claim @steps_seen == old @steps_seen and identical(@time, old @time)
-  claim identical(@view, old @view)
-  claim if is_withheld_in_time(old self, @view.pattern) { is_withheld_in_time(self, @view.pattern) }
-  claim if is_for_last_step(old @content, run) {
-    is_plot_of(@content, @view, run)
-  } else {
-    identical(@content, old @content)
+  claim result.steps_seen == @steps_seen and identical(result.time, @time)
+  claim if goes_by(self, @view.pattern) { is_withheld_in_time(result.content, @view.pattern) }
+  claim match @stage {
+    :holding(content) => identical(result.content, content)
+    :awaiting_time(time) if not time.is_near(run.time, 1e-13 * time) =>
+      result.content is :unreached(same) and identical(same, time)
+    :awaiting_time(_) | :awaiting_last_step => is_plot_of(result.content, @view, run)
   }
 
-  if is_for_last_step(@content, run) { @content = plot_of(@view, run) }
+  content: Content = match take @stage {
+    :holding(held) => held
+    :awaiting_last_step => plot_of(@view, run)
+    :awaiting_time(time) if times.are_same(time, run.time) => plot_of(@view, run)
+    :awaiting_time(time) => :unreached(time)
+  }
+
+  Sketch { view: @view, content, time: @time, steps_seen: @steps_seen }
 }
 
-fn is_for_last_step(content: Content, run: Run) -> Bool {
-  content is :awaited(none) or (content is :awaited(some(time)) and times.are_same(time, run.time))
+// Plots a time that the step after `earlier` went past.
+fn plot_between_steps(time: F64, view: View, earlier: Run) -> Content {
+  claim is_plot_between_steps(result, time, view, earlier)
+
+  if times.are_same(time, earlier.time) { return plot_of(view, earlier) }
+  partway = earlier.cut_short_at(time) catch fault { return :unphysical(time, fault) }
+  plot_of(view, partway)
 }
 
-// A time at which a step ends has that step's values, as the tables do. Any other has those of a
+// A time that's only a rounding error after a step has that step's values. Any other has those of a
 // step that is cut short there, and no plot if that step fails.
-spec fn is_plot_during(content: Content, time: F64, view: View, earlier: Run, run: Run) -> Bool {
-  if time == run.time {
-    is_plot_of(content, view, run)
-  } else if time.is_near(earlier.time, 1e-13 * time) {
+spec fn is_plot_between_steps(content: Content, time: F64, view: View, earlier: Run) -> Bool {
+  if time.is_near(earlier.time, 1e-13 * time) {
     is_plot_of(content, view, earlier)
   } else if earlier.cut_short_at(time) returns partway {
     is_plot_of(content, view, partway)
@@ -137,22 +205,12 @@ spec fn is_plot_during(content: Content, time: F64, view: View, earlier: Run, ru
   }
 }
 
-// Plots a time that was reached in the step from `earlier` to `run`.
-fn plot_during(time: F64, view: View, earlier: Run, run: Run) -> Content {
-  claim is_plot_during(result, time, view, earlier, run)
-
-  if time == run.time { return plot_of(view, run) }
-  if times.are_same(time, earlier.time) { return plot_of(view, earlier) }
-  partway = earlier.cut_short_at(time) catch fault { return :unphysical(time, fault) }
-  plot_of(view, partway)
-}
-
-spec fn is_plot_of(content: Content, view: View, run: Run) -> Bool {
-  content is :plot(time, chart) and identical(time, run.time) and is_tube(chart, view, run)
-}
-
 fn plot_of(view: View, run: Run) -> Content {
   claim is_plot_of(result, view, run)
 
   :plot(run.time, view.tube(run))
+}
+
+spec fn is_plot_of(content: Content, view: View, run: Run) -> Bool {
+  content is :plot(time, chart) and identical(time, run.time) and is_tube(chart, view, run)
 }
