@@ -5,7 +5,7 @@ import ./exact { Pattern }
 import ./experiment { conduct }
 import ./gas { Quantity, State }
 import ./grid { End }
-import ./lockstep { Run }
+import ./lockstep { Fault, Run }
 import ./methods { Method }
 import ./replay { Replay }
 import ./report { render }
@@ -95,13 +95,32 @@ fn Model.timed_plots(self, quantity: Quantity, time: F64) -> Text {
   if time - run.time > 1e-13 * time {
     if run.steps == @steps.size - 1 { return "{missing}: that's after the last good step.\n\n" }
     _ = run.step_toward(time) catch stop {
-      words = report.describe_stop(conduct(@tube), stop)
-      reason = words.cut_text(": ").1 else panic("a stop has a reason")
+      :unphysical(fault) = stop.reason else panic("a step this short can't stall")
+      reason = @fault_in_words(fault)
       return "{missing}: after a short step to that time, {reason}.\n\n"
     }
   }
 
   Model { ..self, steps: [run] }.pictures(:plot(quantity))
+}
+
+fn Model.fault_in_words(self, fault: Fault) -> Text {
+  gas = fault.state
+  (name, value) = if gas.density > 0.0 {
+    ("pressure", gas.pressure)
+  } else {
+    ("density", gas.density)
+  }
+
+  flaw: Text = if not value.is_finite() {
+    "a value that doesn't fit in a 64-bit number"
+  } else if value == 0.0 {
+    "zero {name}"
+  } else {
+    "negative {name} ({printed(value)})"
+  }
+
+  "{fault.method.label} has {flaw} in cell {fault.cell + 1} (x = {printed(@tube.grid.center(fault.cell))})"
 }
 
 fn Model.pictures(self, line: Line) -> Text {

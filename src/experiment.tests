@@ -2,6 +2,7 @@ import ./measure { Shape }
 import ./methods { Method }
 import ./replay { Replay, take_full_step }
 import ./samples { AnyState, air, is_close_state, setup_of, sod, sod_until, state }
+import ./stops
 
 test "probes are read at evenly spaced times, and have exact values until the horizon" {
   results = conduct(setup.parse(sod_until(0.4) + "cells 50\nreports 4\nprobe 0.75\nprobe 0"))
@@ -28,6 +29,13 @@ test "a run that stops keeps only what came before" {
   stop = results.stop else panic("that Courant number is unstable")
   expect results.probes.size < 5
   expect results.probes.all(snapshot => snapshot.step < stop.step and snapshot.time < stop.time)
+}
+
+// Only this module can give results a stop of its choosing.
+test "a stop doesn't print as the time of the report before it" {
+  var results = conduct(setup.parse(sod + "cells 2"))
+  results.stop = Stop { step: 99, time: 0.2000001, reason: :stalled }
+  expect stops.describe(results) is some(words) and words.contains("time 0.2000001:")
 }
 
 fn scorecard(text: Str) -> Scorecard {

@@ -7,6 +7,7 @@ import system
 import ./experiment
 import ./report
 import ./setup
+import ./stops
 
 // Steps gas along a shock tube with several finite-volume methods, and compares them with the exact
 // solution.
@@ -41,9 +42,6 @@ fn main() -> u8 {
     return complain(lost_output, "the report is incomplete: {e}")
   }
 
-  if results.stop is some(stop) {
-    return complain(stopped, report.describe_stop(results, stop))
-  }
-
+  if stops.describe(results) is some(stop) { return complain(stopped, stop) }
   0
 }

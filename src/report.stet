@@ -1,19 +1,19 @@
 // Words the results as plain-text sections.
-import printf
 import unicode { Align }
 import ./drawing
 import ./exact { Pattern }
 import ./experiment { Results, Scorecard, Snapshot, Wall }
 import ./gas { Quantity, State }
-import ./lockstep { Fault, Stop }
 import ./measure { Shape }
 import ./setup { Setup }
 import ./sketch { Sketch }
+import ./stops
+import ./style { Style }
 import ./view { Chart, Row }
 import ./waves { Wave }
 
 pub fn render(results: Results, shows_profile: Bool) -> Text {
-  (setup, style) = (results.setup, style_for(results, results.stop))
+  (setup, style) = (results.setup, Style(results))
   var sections: List<Text> = [
     tube_section(setup),
     waves_section(results.pattern.waves, style),
@@ -41,34 +41,8 @@ pub fn render(results: Results, shows_profile: Bool) -> Text {
     }
   }
 
-  if results.stop is some(stop) { sections.push("The run {describe_stop(results, stop)}.\n") }
+  if stops.describe(results) is some(stop) { sections.push("The run {stop}.\n") }
   sections.join("\n")
-}
-
-pub fn describe_stop(results: Results, stop: Stop) -> Text {
-  (setup, style) = (results.setup, style_for(results, stop))
-  reason = match stop.reason {
-    :stalled => "the steps are too short ever to reach the next reported time"
-    :unphysical(fault) => describe_fault(setup, fault, style)
-  }
-
-  "stopped at step {stop.step}, time {style.time(stop.time)}: {reason}"
-}
-
-fn describe_fault(setup: Setup, fault: Fault, style: Style) -> Text {
-  flaw = describe_flaw(fault.state, style)
-  "{fault.method.label} has {flaw} in {cell_name(setup, fault.cell, style)}"
-}
-
-fn describe_flaw(state: State, style: Style) -> Text {
-  for quantity in [Quantity.density, Quantity.pressure] {
-    value = quantity.of(state)
-    if not value.is_finite() { break }
-    if value < 0.0 { return "negative {quantity.name} ({style.number(value)})" }
-    if value == 0.0 { return "zero {quantity.name}" }
-  }
-
-  "a value that doesn't fit in a 64-bit number"
 }
 
 fn tube_section(setup: Setup) -> Text {
@@ -121,7 +95,7 @@ fn probe_section(results: Results, probe: Int, quantity: Quantity, style: Style)
   }
 
   position = setup.probes[probe]
-  cell = cell_name(setup, setup.grid.cell_at(position), style)
+  cell = style.cell(setup.grid, setup.grid.cell_at(position))
   section("Probe at {position}, in {cell}: {quantity.name}", rows)
 }
 
@@ -240,7 +214,7 @@ fn picture_sections(results: Results, sketch: Sketch, style: Style) -> List<Text
   match sketch.content {
     :unreached(time) => [missing_plot(name, time, "that's after the last good step", style)]
     :unphysical(time, fault) => {
-      reason = "after a short step to that time, {describe_fault(results.setup, fault, style)}"
+      reason = "after a short step to that time, {stops.describe_fault(grid, fault, style)}"
       [missing_plot(name, time, reason, style)]
     }
     :plot(time, chart) => {
@@ -349,10 +323,6 @@ fn reading(state: State, quantity: Quantity, style: Style) -> Text {
   if quantity.reading(state) is some(value) { style.number(value) } else { "vacuum" }
 }
 
-fn cell_name(setup: Setup, cell: Int, style: Style) -> Text {
-  "cell {cell + 1} (x = {style.place(setup.grid.center(cell))})"
-}
-
 fn wave_name(waves: [Wave], index: Int) -> Text { "{waves[index].kind.name} {index + 1}" }
 
 // The first row holds the headings, and the first column the labels.
@@ -362,41 +332,3 @@ fn section(title: Str, rows: [List<Text>]) -> Text {
   for line in unicode.format_table(rows, alignments).lines() { text.add("  {line}\n") }
   text
 }
-
-// How many significant digits one report's numbers have.
-data Style { digits: Int, time_digits: Int }
-
-fn style_for(results: Results, stop: Stop?) -> Style {
-  Style { digits: results.setup.digits.count(), time_digits: time_digits(results, stop) }
-}
-
-fn Style.number(self, value: F64) -> Text { number(value, @digits) }
-
-fn Style.time(self, time: F64) -> Text { number(time, @time_digits) }
-
-fn Style.span(self, left: F64, right: F64) -> Text {
-  if left == right { @number(left) } else { "{@number(left)} to {@number(right)}" }
-}
-
-// A position needs at least 8 digits, to tell small cells apart.
-fn Style.place(self, position: F64) -> Text { number(position, max(@digits, 8)) }
-
-// Counts up from the setup's digits until no reported time looks like the next one, or like a
-// cutoff or a stop that comes after it. Any two numbers differ within 17.
-fn time_digits(results: Results, stop: Stop?) -> Int {
-  var times = results.probes.map(snapshot => snapshot.time)
-  if stop is some(last) { times.push(last.time) }
-  var pairs = List<(F64, F64)>()
-  for at in 1..times.size { pairs.push((times[at - 1], times[at])) }
-  if results.scorecard is some(card) { pairs.push((card.time, results.pattern.cutoff)) }
-
-  var digits = results.setup.digits.count()
-  while pairs.any(((one, next)) => one < next and number(one, digits) == number(next, digits)) {
-    digits += 1
-  }
-
-  digits
-}
-
-// Adding 0 turns a negative zero into a plain one.
-fn number(value: F64, digits: Int) -> Text { printf.format_double(value + 0.0, 'g', digits) }

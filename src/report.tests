@@ -1,3 +1,4 @@
+import printf
 import tasks
 import ./experiment { conduct }
 import ./grid { End }
@@ -35,8 +36,8 @@ fn expect_tables(report: Str, results: Results, quantity: Str, pick: fn(State) -
   }
 
   profile = results.profile else panic("the run started")
-  digits = time_digits(results, results.stop)
-  rows = table_in(report, "Profile at time {number(profile.time, digits)}: {quantity}")
+  style = Style(results)
+  rows = table_in(report, "Profile at time {style.time(profile.time)}: {quantity}")
   expect rows.size == 5 and rows[0][3..] == labels
   for cell, row in rows[1..] {
     expect row[0] == "{cell + 1}" and shows(row[1], 0.25 + 0.5 * F64(cell))
@@ -46,8 +47,7 @@ fn expect_tables(report: Str, results: Results, quantity: Str, pick: fn(State) -
   errors = table_in(report, "Mean absolute error")
   expect errors.is_empty() == (results.scorecard is none)
   if results.scorecard is some(card) {
-    expect report.contains("error at time {number(card.time, digits)}\n")
-      and errors[0][1..] == labels
+    expect report.contains("error at time {style.time(card.time)}\n") and errors[0][1..] == labels
     row = errors.first_where(row => row[0] == quantity) else panic("each quantity has a row")
     for method, score in card.methods { expect shows(row[1 + method], pick(score.errors)) }
   }
@@ -166,8 +166,6 @@ test "advice and footnotes come only where they apply" {
   expect coarse.contains("(- has no jump") and not coarse.contains("(+")
 }
 
-expect number(-0.0, 5) == "0" and Style { digits: 5, time_digits: 5 }.place(-0.0) == "0"
-
 test "every time in a report has the digits that the closest two need" {
   tube = setup.parse(sod_until(0.2853627) + "cells 2\nreports 1\nprobe 0")
   report = render(conduct(tube), true)
@@ -177,12 +175,6 @@ test "every time in a report has the digits that the closest two need" {
 
   longer = render(conduct(Setup { ..tube, duration: 2.0 * tube.duration, reports: 2 }), false)
   expect longer.contains("is withheld from time 0.2853628 on")
-}
-
-test "a stop doesn't print as the time of the report before it" {
-  results = conduct(setup.parse(sod + "cells 2"))
-  stop = Stop { step: 99, time: 0.2000001, reason: :stalled }
-  expect describe_stop(results, stop).contains("time 0.2000001:")
 }
 
 fn strength_of(wave: Wave) -> F64 {
@@ -287,6 +279,8 @@ test "the report names the first wave at a wall, or else an event that its waves
   }
 }
 
+fn number(value: F64, digits: Int) -> Text { printf.format_double(value, 'g', digits) }
+
 test "reflections, positions and a stop have the setup's digits" {
   (digits, position) = each((3, "0.16666667"), (9, "0.166666667"), (10, "0.1666666667"))
   lines = "cells 3\nreports 1\nprobe 0.123456789012\nmethods hll\ndigits {digits}\n"
@@ -303,7 +297,7 @@ test "reflections, positions and a stop have the setup's digits" {
   unstable = conduct(setup.parse(sod_until(9.0) + lines + "courant 9"))
   some(stop) = unstable.stop else panic("that Courant number is unstable")
   :unphysical(fault) = stop.reason else panic("it doesn't stall")
-  expect describe_stop(unstable, stop)
+  expect stops.describe(unstable)
     == "stopped at step 1, time {number(stop.time, digits)}: hll has negative density"
       + " ({number(fault.state.density, digits)}) in cell 1 (x = {position})"
 }

@@ -21,7 +21,7 @@ pub data Setup {
 }
 
 // How many significant digits are printed. So that nothing else can depend on it, the count is
-// private, and package.stet lets only the report ask for it.
+// private, and package.stet lets only the report's style ask for it.
 pub type Digits { value: DigitCount }
 
 type DigitCount = Int where 3 <= it <= 10
