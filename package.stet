@@ -4,5 +4,5 @@ stet 55 sha384:26ddffcae810c9e652173bd82c143449b901fbec22662ef3d37be99e9c436ea6b
 limits src/main.stet
   may read args
   only src/style may use src/setup.Digits.count
-  only src/report, src/stops may use src/style.stet
+  only src/drawing, src/report, src/stops may use src/style.stet
   only src/sketch may use src/setup.Pictures.list, src/setup.Pictures.canvas

@@ -1,4 +1,4 @@
-// Words the results as plain-text sections.
+// Words the results as plain-text sections, and sets out their tables.
 import unicode { Align }
 import ./drawing
 import ./exact { Pattern }
@@ -6,10 +6,8 @@ import ./experiment { Results, Scorecard, Snapshot, Wall }
 import ./gas { Quantity, State }
 import ./measure { Shape }
 import ./setup { Setup }
-import ./sketch { Sketch }
 import ./stops
 import ./style { Style }
-import ./view { Chart, Row }
 import ./waves { Wave }
 
 pub fn render(results: Results, shows_profile: Bool) -> Text {
@@ -35,7 +33,7 @@ pub fn render(results: Results, shows_profile: Bool) -> Text {
       }
     }
 
-    for sketch in results.sketches { sections.append(picture_sections(results, sketch, style)) }
+    for sketch in results.sketches { sections.append(drawing.pictures(sketch, setup, style)) }
     if results.stop is none {
       sections.push("Reached time {style.time(profile.time)} at step {profile.step}.\n")
     }
@@ -206,99 +204,6 @@ fn profile_section(setup: Setup, profile: Snapshot, quantity: Quantity, style: S
   }
 
   section("Profile at time {style.time(profile.time)}: {quantity.name}", rows)
-}
-
-fn picture_sections(results: Results, sketch: Sketch, style: Style) -> List<Text> {
-  (grid, name) = (results.setup.grid, sketch.view.quantity.name)
-  along_tube = "x from {grid.start} to {grid.finish}"
-  match sketch.content {
-    :unreached(time) => [missing_plot(name, time, "that's after the last good step", style)]
-    :unphysical(time, fault) => {
-      reason = "after a short step to that time, {stops.describe_fault(grid, fault, style)}"
-      [missing_plot(name, time, reason, style)]
-    }
-    :plot(time, chart) => {
-      title = "Plot of {name} at time {style.time(time)}"
-      chart_sections(results, sketch, chart, time, title, along_tube, style)
-    }
-    :history(position, chart) => {
-      axis = "time from 0 to {style.time(results.setup.duration)}"
-      title = "History of {name} at {position}"
-      chart_sections(results, sketch, chart, sketch.time, title, axis, style)
-    }
-    :map(rows) => map_sections(results.setup, sketch, rows, along_tube, style)
-  }
-}
-
-fn missing_plot(name: Str, time: F64, reason: Str, style: Style) -> Text {
-  "No plot of {name} at time {style.time(time)}: {reason}.\n"
-}
-
-fn chart_sections(
-  results: Results,
-  sketch: Sketch,
-  chart: Chart,
-  latest: F64,  // the time of its last values
-  title: Str,
-  axis: Str,
-  style: Style,
-) -> List<Text> {
-  (setup, cutoff, rows) = (results.setup, results.pattern.cutoff, sketch.view.canvas.rows)
-  scale = drawing.scale_of(sketch, setup)
-  var notes: List<Text> = [axis]
-  if latest >= cutoff {
-    notes.push("exact is withheld from time {style.time(cutoff)} on")
-  }
-
-  var labels: List<Text> = List.filled(rows, "")
-  labels[0] = style.number(scale.low)
-  labels[rows - 1] = style.number(scale.high)
-  List.filled_by(setup.methods.size, method => {
-    marks = drawing.marks(chart.methods[method], chart.exact, scale, rows)
-    lines = List.filled_by(rows, row => marks.map(column => column[row].symbol).join(""))
-    heading = "{title}: {setup.methods[method].label} (*), exact (.)"
-    picture(heading, labels, lines, sketch.view.canvas.columns, notes)
-  })
-}
-
-fn map_sections(setup: Setup, sketch: Sketch, rows: [Row], axis: Str, style: Style) -> List<Text> {
-  scale = drawing.scale_of(sketch, setup)
-  title = "Map of {sketch.view.quantity.name}, with time running up"
-  labels = rows.map(row => style.time(row.time))
-  key = "{drawing.shades} from {style.number(scale.low)} to {style.number(scale.high)}"
-  notes: List<Text> = [axis, key]
-  exact: List<Text> = rows.map(row => {
-    values = row.exact else return "withheld"
-    values.map(value => drawing.shade(value, scale)).join("")
-  })
-
-  var sections: List<Text> = [
-    picture("{title}: exact", labels, exact, sketch.view.canvas.columns, notes),
-  ]
-  for index, method in setup.methods {
-    lines = rows.map(row => row.methods[index].map(value => drawing.shade(value, scale)).join(""))
-    sections.push(
-      picture("{title}: {method.label}", labels, lines, sketch.view.canvas.columns, notes)
-    )
-  }
-
-  sections
-}
-
-// Each line has a label, and they're given from the bottom up. The notes go under the axis.
-fn picture(title: Str, labels: [Text], lines: [Text], columns: Int, notes: [Text]) -> Text {
-  var width = 0
-  for label in labels { width = max(width, label.size) }
-
-  var text = "{title}\n"
-  for row in reverse 0..lines.size {
-    text.add("  {labels[row].pad_start(width)} |{lines[row].trim_end()}\n")
-  }
-
-  margin = " ".repeat(width)
-  text.add("  {margin} +{"-".repeat(columns)}\n")
-  for note in notes { text.add("  {margin}  {note}\n") }
-  text
 }
 
 fn headings(take first: List<Text>, setup: Setup) -> List<Text> {
