@@ -21,7 +21,7 @@ pub type Sketch {
   pub readonly time: F64,        // of the last good step
   pub readonly steps_seen: Int,  // counting step 0
 }
-  claim if @content is :plot(time, _) { time <= @time }
+  claim if @content is :plot(time, _) { @steps_seen > 0 and time <= @time }
   claim if @content is :unreached(time) { not (time <= @time) }
 
 // Only a plot waits. A history or a map has its content from the start, and adds to it.
@@ -34,7 +34,7 @@ pub type Sketcher {
   pub readonly time: F64,        // of the latest step
   pub readonly steps_seen: Int,  // counting step 0
 }
-  claim keeps_pace(@stage, @time)
+  claim @steps_seen > 0 and keeps_pace(@stage, @time)
 
 // No plot is ahead of the run, and none is still awaited once its time has come.
 spec fn keeps_pace(stage: Stage, now: F64) -> Bool {
@@ -78,7 +78,8 @@ pub fn start(run: Run, pattern: Frozen<Pattern>) -> List<Sketcher> {
 fn Sketcher.new(picture: Picture, view: View, run: Run) -> Sketcher {
   proved require run.time == 0.0
 
-  claim result.steps_seen == 1 and result.time == 0.0 and goes_by(result, view.pattern)
+  claim result.steps_seen == 1 and result.time == 0.0
+  claim identical(result.view, view) and goes_by(result, view.pattern)
   claim has_taken_in(result.stage, blank_stage(picture, view.canvas, run.setup), view, run)
 
   var stage = blank_stage(picture, view.canvas, run.setup)
@@ -166,6 +167,7 @@ pub fn Sketcher.finish(take self, run: Run) -> Sketch {
   proved require run.steps + 1 == @steps_seen and run.time == @time
 
   claim result.steps_seen == @steps_seen and identical(result.time, @time)
+  claim identical(result.view, @view)
   claim if goes_by(self, @view.pattern) { is_withheld_in_time(result.content, @view.pattern) }
   claim match @stage {
     :holding(content) => identical(result.content, content)
