@@ -42,9 +42,8 @@ These are the ones that neither SPEC.md nor README.md gives.
   flow there turns later, or the region is thinner than the end cell. Gas at rest isn't flowing
   inward. The gas outside doesn't shorten the steps, or give MUSCL's end cell a slope.
 - MUSCL drops a cell's slope for a step if it would give a face no density or pressure.
-- Zero density and overflow also stop the run, and so do steps that are too short for the clock
-  ever to reach the next reported time. Only cells are checked, and not the values that a method
-  predicts at a face. Step 0 is the filling of the cells.
+- Only cells can stop a run, and not the values that a method predicts at a face. The filling of the
+  cells is checked too, as step 0.
 
 ### Waves and the exact comparison
 - With more than two regions, each partition has its own two-region solution, and together they are
@@ -60,7 +59,6 @@ These are the ones that neither SPEC.md nor README.md gives.
 - An exact vacuum adds nothing to the error in velocity.
 
 ### Reflections
-- If all the starting waves are weak, a tenth of the strongest is enough for a reflection.
 - Two reflections that push the same way with no pause between count as one. Echoes from a contact
   are listed when they reach a wall. Slow or small changes that add up to a reflection's worth get a
   row of their own, so a very wide rarefaction can be listed in parts.

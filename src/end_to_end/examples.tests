@@ -1,6 +1,6 @@
-// The setups in examples/.
+// The setups in examples/, and README.md's first run.
 import server/scenarios { CommandResult, run_command }
-import ../main { expect_ending, with_tool }
+import ../main { expect_ending, expect_report, with_tool }
 
 const sod_example: [u8] = embed "../../examples/sod.tube"
 const echo_example: [u8] = embed "../../examples/echo.tube"
@@ -216,4 +216,18 @@ test "the breakdown example stops" with scenarios {
       == "shocktube: stopped at step 2, time 0.0027273: "
         + "lax-wendroff has negative pressure (-0.042192) in cell 100 (x = 0.4975)\n"
   })
+}
+
+const readme: [u8] = embed "../../README.md"
+
+// Returns the indented lines of README.md that come between these two texts, without the indent.
+fn shown_between(before: Str, after: Str) -> Text {
+  text = readme.utf8_lossy()
+  (_, some(rest)) = text.cut_text(before) else panic("README.md should have that text")
+  rest.cut_text(after).0.lines().map(line => "{line.trim_prefix("    ")}\n").join("")
+}
+
+test "README.md's first run prints what it shows" with scenarios {
+  report = shown_between("It prints this report:\n\n", "\nThe shock reaches")
+  expect_report(shown_between("<<END\n", "    END\n"), 0, report)
 }
