@@ -161,6 +161,8 @@ fn Results.run_to_end(edit self) {
   for report in 1..=@setup.reports {
     // Nothing that's kept is ahead of the run, which a failed step leaves where it was.
     invariant is_all_up_to(self, run.time, run.steps)
+
+    // No picture has missed a step.
     invariant are_following(sketchers, run, @pattern)
 
     target = @setup.report_time(report)
