@@ -42,8 +42,9 @@ These are the ones that neither SPEC.md nor README.md gives.
   flow there turns later, or the region is thinner than the end cell. Gas at rest isn't flowing
   inward. The gas outside doesn't shorten the steps, or give MUSCL's end cell a slope.
 - MUSCL drops a cell's slope for a step if it would give a face no density or pressure.
-- Only cells can stop a run, and not the values that a method predicts at a face. The filling of the
-  cells is checked too, as step 0.
+- The check for bad values looks only at cells, and not at what a method predicts at a face. The
+  filling of the cells is checked too, as step 0.
+- Steps that are too short for the clock ever to reach the next reported time stop the run at once.
 
 ### Waves and the exact comparison
 - With more than two regions, each partition has its own two-region solution, and together they are
